@@ -1,13 +1,17 @@
 // Turns capacities and requests into a schedule. The claims on `make` are the court's rules.
 import ./calendar { Seats, Week, fill, has_room, is_earliest }
 import ./scan
+import ./skip
+import ./week_tree { WeekTree }
+
+pub type Method = tree | scan
 
 pub data Schedule {
   placements: List<Week?>,  // For each request, its week, or none if it's unplaced.
   spare: List<Seats>,       // For each week, the seats that are left.
 }
 
-pub fn make(capacities: [Seats], requests: [Week]) -> Schedule {
+pub fn make(method: Method, capacities: [Seats], requests: [Week]) -> Schedule {
   claim result.placements.size == requests.size and result.spare.size == capacities.size
 
   // No week is overfilled, and the seats that are said to be left are.
@@ -38,6 +42,17 @@ pub fn make(capacities: [Seats], requests: [Week]) -> Schedule {
 
   var spare = copy capacities, placements = List<Week?>()
   placements.grow_to(requests.size, none)
-  scan.place_all(edit spare, requests, edit placements)
+  match method {
+    :scan => scan.place_all(edit spare, requests, edit placements)
+    :tree => {
+      var open_weeks = WeekTree.new(spare)
+      skip.place_all(edit spare, requests, edit placements, edit open_weeks)
+    }
+  }
+
   Schedule { placements, spare }
+}
+
+pub proof fn methods_agree(capacities: [Seats], requests: [Week]) {
+  claim make(:tree, capacities, requests) == make(:scan, capacities, requests)
 }
