@@ -1,0 +1,19 @@
+#!/bin/sh
+# Places half a million jurors with the built program, $PROGRAM, in a calendar that's long enough to
+# give the tree four levels. Everyone asks for week 1, which would take the plain scan minutes.
+set -eu
+
+awk 'BEGIN { print "week,capacity"; for (w = 1; w <= 400000; w++) print w "," (w % 2 ? 0 : 2) }' > weeks.csv
+awk 'BEGIN { print "juror,week"; for (j = 1; j <= 500000; j++) print "J" j ",1" }' > requests.csv
+"$PROGRAM" place weeks.csv requests.csv > report
+
+# The even weeks take two jurors each, in order, and the last 100,000 jurors are left over.
+awk 'BEGIN {
+  print "Placed jurors: 400000\nAsked Given Juror"
+  for (j = 1; j <= 400000; j++) print 1, j + j % 2, "J" j
+  print "\nUnplaced jurors: 100000\nAsked Juror"
+  for (j = 400001; j <= 500000; j++) print 1, "J" j
+  print "\nWeeks: 400000\nWeek Capacity Filled Spare"
+  for (w = 1; w <= 400000; w++) print w, (w % 2 ? "0 0 0" : "2 2 0")
+}' > expected
+awk '{ $1 = $1; print }' report | cmp - expected
