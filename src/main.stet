@@ -2,29 +2,47 @@
 import cli
 import io
 import system
+import ./bench
 import ./input
 import ./report
 import ./schedule { Method }
 
 // Places deferred jurors, each in the earliest week with room, from the week they asked for.
 type Command =
-  // place the jurors, and print each week's fill
-  | place(weeks: cli.File, requests: cli.File, PlaceOptions)
+  | place(weeks: cli.File, requests: cli.File, PlaceOptions)  // print a schedule for two CSV files
+  | bench(BenchOptions)  // check and time the tree against the scan
 
 data PlaceOptions {
   method: Method = :tree,  // how to find a week with room
 }
 
+data BenchOptions {
+  weeks: List<bench.WeekCount>,   // a calendar's length (default: several, up to 13,312)
+  load: List<bench.LoadPercent>,  // jurors per 100 seats (default: 50, 90, 100 and 120)
+  seed: Int = 1,                  // chooses the capacities and the requests
+}
+
 Command is cli.Cli
+BenchOptions is cli.Cli
 PlaceOptions is cli.Cli { method as "--method" }
 
 // The ways that a run can fail. Each one holds the message for the user.
-type Failure = bad_input(Text) | write_failed(Text)
+type Failure = methods_differ(Text) | bad_input(Text) | write_failed(Text)
 
 fn place(weeks_file: cli.File, requests_file: cli.File, method: Method) {
   capacities = read_file(weeks_file, input.read_capacities)
   requests = read_file(requests_file, input.read_requests)
   print(report.text(capacities, requests, schedule.make(method, capacities, requests.weeks)))
+}
+
+fn run_bench(options: BenchOptions) {
+  lengths = if options.weeks.is_empty() { bench.default_lengths } else { options.weeks }
+  loads = if options.load.is_empty() { bench.default_loads } else { options.load }
+  results = bench.run(lengths, loads, options.seed) catch e {
+    fail Failure.methods_differ("the tree and the scan differ on {e.week_count} weeks at {e.load}%")
+  }
+
+  print(results)
 }
 
 fn read_file<T: Owned>(file: cli.File, parse: fn(Str) -> T fails input.Invalid) -> T {
@@ -48,9 +66,11 @@ fn main() -> u8 {
   {
     match command {
       :place(weeks, requests, options) => place(weeks, requests, options.method)
+      :bench(options) => run_bench(options)
     }
   } catch failure {
     return match failure {
+      :methods_differ(message) => report_error(1, message)
       :bad_input(message) => report_error(2, message)
       :write_failed(message) => report_error(3, message)
     }

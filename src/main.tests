@@ -97,3 +97,11 @@ test "a reader that goes away ends the tool with 141" with scenarios {
     expect process.wait_for_exit(1m) == 141
   })
 }
+
+test "the bench refuses a length or a load that's out of range" with scenarios {
+  option = each("--weeks 0", "--weeks 1000000001", "--load 0", "--load 100001")
+  with_files("", "", () => {
+    outcome = run_command("bench {option}")
+    expect outcome.exit_code == 2 and outcome.stdout == ""
+  })
+}

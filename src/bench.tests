@@ -1,0 +1,26 @@
+test "a workload has the length and the load that were asked for" {
+  workload = Workload.new(26, 120, 1)
+  expect workload.capacities.size == 26
+  for week, capacity in workload.capacities {
+    expect if week is 12 | 25 { capacity == 0 } else { 10 <= capacity <= 30 }
+  }
+
+  seats = workload.capacities.sum()
+  for requests in workload.request_lists {
+    expect requests.size == (seats * 6).ceil_div(5) and requests.all(week => week < 26)
+  }
+}
+
+test "the seed decides the workload" {
+  expect Workload.new(52, 90, 7) == Workload.new(52, 90, 7)
+  expect Workload.new(52, 90, 7) != Workload.new(52, 90, 8)
+}
+
+test "the smallest workload still has a juror" {
+  expect Workload.new(1, 1, 1).request_lists[0] == [0]
+}
+
+test "a time is the median round's, shared among the jurors" {
+  expect time_per_juror(timing.Case { name: "scan", samples_ns: [900.0, 10.0, 50.0] }, 20)
+    == "2.5 ns"
+}

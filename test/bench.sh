@@ -1,0 +1,12 @@
+#!/bin/sh
+# Runs the bench in the built program, $PROGRAM, where the clock is real.
+set -eu
+
+"$PROGRAM" bench --weeks 52 --weeks 5000 --load 50 --load 120 > report
+
+printf '52 50%%\n5,000 50%%\n52 120%%\n5,000 120%%\n' > expected
+awk '$2 ~ /%$/ { print $1, $2 }' report | diff expected -
+grep -q 'Both versions gave the same placement' report
+
+# On the long, overloaded calendar the tree wins by about 40 times, so a busy machine won't hide it.
+awk '$1 == "5,000" && $2 == "120%" { exit !($6 > 0 && $4 > 5 * $6) }' report || { cat report; exit 1; }
