@@ -20,6 +20,7 @@ pub fn place_all(edit spare: [Seats], requests: [Week], edit placements: [Week?]
       seats == (old spare)[week] - fill(placements[..turn], week)
     }
 
+    // The jurors so far got their earliest weeks, and a later turn doesn't change that.
     invariant every done in 0..turn {
       is_earliest(old spare, placements[..done], requests[done], placements[done])
     }

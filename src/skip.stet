@@ -21,6 +21,8 @@ pub fn place_all(
 
   for turn, asked in requests {
     invariant open_weeks.matches(spare)
+
+    // After each turn, both lists are what the plain scan has after the same turn.
     invariant spare == scan.place_all.after(turn).spare
     invariant placements == scan.place_all.after(turn).placements
 

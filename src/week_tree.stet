@@ -41,7 +41,6 @@ pub fn WeekTree.new(spare: [Seats]) -> WeekTree {
   var first_leaf: Size = 0
   spec var depth = 0
   while first_leaf + spare.size > first_child(first_leaf) {
-    invariant 0 <= depth <= first_leaf and first_leaf == level_start(depth)
     decreases 64 * spare.size - first_leaf
 
     first_leaf = first_child(first_leaf)
@@ -99,6 +98,7 @@ pub inline fn WeekTree.first_open(self, from: Week) -> Week? {
       bit % 64 + 1 + rest.trailing_zeros() < 64 and is_set(@words, bit + 1 + rest.trailing_zeros())
     }
 
+    // No open week has been passed over.
     invariant every week in from..@week_count {
       if @is_open(week) {
         ancestor(@first_leaf + week, height)
@@ -111,8 +111,6 @@ pub inline fn WeekTree.first_open(self, from: Week) -> Week? {
     proof stays_in_level(@depth, start, height)
     prove every week in from..@week_count {
       ancestor(@first_leaf + week, height) < level_start(@depth - height + 1)
-    } by {
-      stays_in_level(@depth, @first_leaf + week, height)
     }
 
     if bit < 64 { return none }
@@ -134,13 +132,14 @@ pub inline fn WeekTree.first_open(self, from: Week) -> Week? {
     invariant 0 <= height <= @depth
       and level_start(@depth - height) <= bit < level_start(@depth - height + 1)
     invariant is_set(@words, bit) and bit > ancestor(start, height)
+
+    // No open week is under an earlier bit of this level.
     invariant every week in from..@week_count {
       if @is_open(week) { ancestor(@first_leaf + week, height) >= bit }
     }
 
     decreases height
 
-    proof first_bit_from(@words, first_child(bit))
     bit = first_child(bit) + @words[bit + 1].trailing_zeros()
     spec height -= 1
     prove every week in from..@week_count {
@@ -154,6 +153,7 @@ pub inline fn WeekTree.first_open(self, from: Week) -> Week? {
   bit - @first_leaf
 }
 
+// Clears the week's bit, and the bit above each word that this empties.
 pub inline fn WeekTree.close(edit self, week: Week) {
   require week < @week_count
 
@@ -172,10 +172,6 @@ pub inline fn WeekTree.close(edit self, week: Week) {
       or (0 <= bit < @first_leaf and not is_nonzero(@words, bit + 1))
     invariant every other in 0..@first_leaf {
       other == bit or is_set(@words, other) == is_nonzero(@words, other + 1)
-    }
-
-    invariant every other: Int {
-      if is_set(@words, other) { other < @first_leaf + @week_count }
     }
 
     invariant every other: Int {
@@ -207,7 +203,6 @@ inline fn set_if(edit words: [u64], bit: Size, condition: Bool) {
 
   claim every at, word in words { at == bit / 64 or word == (old words)[at] }
 
-  proof set_bit_if(words[bit / 64], bit % 64, condition)
   words[bit / 64] |= (if condition { u64(1) << (bit % 64) } else { 0 })
 }
 
@@ -221,6 +216,5 @@ inline fn clear(edit words: [u64], bit: Size) {
   claim every at, word in words { at == bit / 64 or word == (old words)[at] }
   claim if (old words)[bit / 64] == 0 { words[bit / 64] == 0 }
 
-  proof clears_one_bit(words[bit / 64], bit % 64)
   words[bit / 64] &= ~(u64(1) << (bit % 64))
 }

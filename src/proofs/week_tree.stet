@@ -41,8 +41,6 @@ proof fn ancestors_are_set(tree: WeekTree, week: Int, height: Int) {
   if height > 0 {
     ancestors_are_set(tree, week, height - 1)
     stays_in_level(tree.depth, tree.first_leaf + week, height)
-    levels_are_in_order(tree.depth - height + 1, tree.depth)
-    zero_has_no_bits()
   }
 }
 
@@ -87,12 +85,4 @@ proof fn two_shifts(word: u64, count: Int) {
   require 0 <= count < 64
 
   claim (word >> count) >> 1 == if count < 63 { word >> (count + 1) } else { 0 } by bits
-}
-
-proof fn clears_one_bit(word: u64, at: Int) {
-  require 0 <= at < 64
-
-  claim every k in 0..64 {
-    has_bit(word & ~(u64(1) << at), k) == (has_bit(word, k) and k != at)
-  } by bits
 }
