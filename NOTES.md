@@ -14,3 +14,14 @@
 4. A juror is reported as unplaced only if there was no such week.
 5. The fill that's reported for a week is the number of jurors who were placed in it.
 6. The tree and the plain scan give the same placement for every input.
+
+## Other rules
+- A request for a week past the horizon is valid, and its juror is listed as unplaced.
+- The first mistake in either file stops the run, with its line number, and nothing is placed.
+- Columns may be in any order and their names in any case. Other columns, blank lines and spaces
+  around a cell are ignored.
+- Two jurors are the same only if their cells match exactly, apart from those spaces.
+- A control character in a juror's name is printed as U+FFFD.
+- A bench calendar is closed every 13th week and has 10 to 30 seats in each other week. Its requests
+  are spread evenly at random over its weeks.
+- The bench takes lengths up to 1,000,000,000 weeks and loads up to 100,000%, memory permitting.
