@@ -40,7 +40,7 @@ takes about 6 seconds, and these are some of its rows, with the time per juror:
 
 The scan wins when there are few full weeks to skip. Above 100% load its total time grows with the
 square of the length, so 100,000 weeks at 120% take over a minute to bench. The bench needs about
-1 KB of memory for each week at 100% load.
+500 bytes of memory for each week at 100% load.
 
 ## Exit codes
 
