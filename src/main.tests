@@ -1,5 +1,7 @@
 // These tests run the real main on a simulated machine.
 import server/scenarios { CommandResult, run_command, start_command }
+import ./made_up
+import ./plain
 
 const sample_weeks: Str = embed "../sample/weeks.csv"
 const sample_requests: Str = embed "../sample/requests.csv"
@@ -74,6 +76,19 @@ test "the whole report matches a model" (capacities: List<FewSeats>, asked_weeks
 
 fn model_section(title: Str, headings: Str, rows: [Text]) -> Text {
   "{title}: {rows.size}\n" + if rows.is_empty() { "" } else { "{headings}\n{rows.join("\n")}\n" }
+}
+
+test "made-up files get the plain version's report or refusal" (seed: u32) with scenarios {
+  (weeks, requests) = (made_up.weeks_file(Int(seed) + 1), made_up.requests_file(seed))
+  with_files(weeks, requests, () => {
+    expect run_command("place weeks requests") == plain_result(weeks, requests)
+  })
+}
+
+fn plain_result(weeks: Str, requests: Str) -> CommandResult {
+  capacities = plain.read_capacities(weeks) catch e { return refusal("weeks: {e}") }
+  rows = plain.read_requests(requests) catch e { return refusal("requests: {e}") }
+  CommandResult { stdout: plain.report(capacities, rows) }
 }
 
 test "a bad file is named, and nothing is placed" with scenarios {

@@ -1,0 +1,133 @@
+// Makes up files for the tests, in the many ways that a valid file can be written, and with the
+// mistakes that one can have. A seed decides how often a file does each odd thing, so that some
+// files are wholly ordinary.
+import random { Rng }
+
+const names: List<Text> = [
+  "Ana",
+  "Müller, Ana",
+  "O’Brien",
+  "0",
+  "A name that is a good deal longer than thirty-two bytes",
+  "李",
+]
+
+const odd_names: List<Text> = [
+  "Bo \"Red\" Chen",
+  "two\nlines",
+  "cr\r\nlf",
+  "a\tb\u{1b}\u{7f}",
+  "\u{feff}mark",
+  "\u{85}",
+  "\u{2028}\u{202e}",
+  "\u{2066}",
+  "\u{10fe80}",
+  "\u{200e}\u{61c}",
+  "a \u{200f}",
+]
+
+const large_numbers = [255, 256, 99_999, 100_000, 99_999_999, 100_000_000, 9223372036854775807]
+const mistakes: List<Text> = ["\"", "\r", ",", "\n", "x", "-", " ", "0", "\"\"", ":", "/"]
+
+type Writer { rng: Rng, odd_percent: Int, quoted_percent: Int, ending: Text, text: Text = "" }
+
+fn Writer.new(seed: Int) -> Writer {
+  var rng = random.new(seed)
+  odd_percent = [0, 0, 2, 20][rng.below(4)]
+  quoted_percent = [0, 30, 100][rng.below(3)]
+  Writer { odd_percent, quoted_percent, ending: if rng.below(3) == 0 { "\r\n" } else { "\n" }, rng }
+}
+
+fn Writer.is_odd(edit self) -> Bool { @rng.below(100) < @odd_percent }
+
+fn Writer.cell(edit self, value: Str) -> Text {
+  padded = if @is_odd() { " {value}\t" } else { Text(value) }
+  if padded.find_in(ascii_set(",\"\r\n")) is none and @rng.below(100) >= @quoted_percent {
+    return padded
+  }
+
+  "\"{padded.replace("\"", "\"\"")}\""
+}
+
+fn Writer.number(edit self, number: Int) -> Text {
+  if @is_odd() { "{["+", "0", "000000000"][@rng.below(3)]}{number}" } else { "{number}" }
+}
+
+// Writes rows of two cells, in either order and perhaps with a third column, and may then spoil the
+// result.
+fn Writer.file(edit self, rows: [(Text, Text)]) -> Text {
+  is_swapped = @rng.below(3) == 0
+  extra_column = @rng.below(9)
+  if @is_odd() { @text.add("\u{feff}") }
+  for (first, second) in rows {
+    if @is_odd() { @text.add(@ending) }
+    var cells: List<Text> = [@cell(first), @cell(second)]
+    if is_swapped { cells.reverse() }
+    if extra_column < 3 {
+      note = if @is_odd() { "a\n\"note\"\n" } else { ["", "née"][@rng.below(2)] }
+      cells.insert(extra_column, @cell(note))
+    }
+
+    @text.add(cells.join(","))
+    @text.add(if @is_odd() { "\r\n" } else { @ending })
+  }
+
+  if @rng.below(4) == 0 { _ = @text.pop() }
+  while @rng.below(5) == 0 {
+    at = @text.first_bytes(@rng.below(@text.size + 1)).size
+    @text.insert(at, mistakes[@rng.below(mistakes.size)])
+  }
+
+  @text
+}
+
+pub fn weeks_file(seed: Int) -> Text {
+  var writer = Writer.new(seed), rows: List<(Text, Text)> = [("Week", "capacity")]
+  for week in 1..=writer.rng.below(20) {
+    seats = if writer.is_odd() { large_numbers[writer.rng.below(7)] } else { writer.rng.below(4) }
+    rows.push((writer.number(week), writer.number(seats)))
+  }
+
+  writer.file(rows)
+}
+
+pub fn requests_file(seed: Int) -> Text {
+  var writer = Writer.new(seed), rows: List<(Text, Text)> = [("juror", "WEEK")]
+  for _ in 0..writer.rng.below(40) {
+    week = if writer.is_odd() {
+      large_numbers[writer.rng.below(7)]
+    } else {
+      1 + writer.rng.below(20)
+    }
+
+    juror = if writer.rng.below(100) == 0 {
+      rows[writer.rng.below(rows.size)].0
+    } else {
+      writer.juror()
+    }
+
+    rows.push((juror, writer.number(week)))
+  }
+
+  writer.file(rows)
+}
+
+// Some jurors share a number, and differ only in the name that follows it.
+fn Writer.juror(edit self) -> Text {
+  number = @rng.below(10.pow(3 + @rng.below(9)))
+  name = if @is_odd() {
+    odd_names[@rng.below(odd_names.size)]
+  } else {
+    names[@rng.below(names.size)]
+  }
+
+  match @rng.below(12) {
+    0..=3 => "{number}"
+    4..=6 => "{number} {name}"
+    7 => "{number % 11} {number}"
+    8 => "{number}{name}"
+    9 => "0{number}"
+    10 => "{name}{number}"
+    else => if @is_odd() { name } else { "J{number}" }
+  }
+}
