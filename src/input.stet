@@ -1,9 +1,10 @@
 // Reads the two CSV files. They number the weeks from 1, and the rest of the program from 0.
 import csv
+import ./batch { Batch }
 import ./calendar { Seats, Week }
+import ./repeats
 
-// The two lists are in the order of the file, and have an item for each request.
-pub data Requests { jurors: List<Text> = [], weeks: List<Week> = [] }
+const rows_per_batch = 20_000
 
 pub data Invalid { line: Int, problem: Problem }
 
@@ -45,20 +46,32 @@ pub fn read_capacities(text: Str) -> List<Seats> {
   capacities
 }
 
-pub fn read_requests(text: Str) -> Requests {
-  var requests = Requests {}, first_lines = Map<Text, Int>()
+pub fn read_requests(text: Str) -> List<Batch> {
+  var batches = List<Batch>(), names = List<Text>(), weeks = List<Week>(), lines = List<Int>()
+  var mistake: Invalid? = none
   each_row(text, "juror", "week", (line, juror, week) => {
     if juror.is_empty() { fail Problem.blank_juror }
-    first_line = first_lines.get_or_insert(juror, line)
-    if first_line != line { fail Problem.repeated_juror(first_line) }
+    if names.size == rows_per_batch {
+      batches.push(Batch.of(names.take(), weeks.take(), lines.take()))
+    }
 
-    number = week.to_int() else fail Problem.bad_week
+    // A row with a bad week is kept, since a repeated juror is the mistake to report first.
+    number = week.to_int() else 0
+    names.push(juror)
+    weeks.push(max(number, 1) - 1)
+    lines.push(line)
     if number < 1 { fail Problem.bad_week }
-    requests.jurors.push(juror)
-    requests.weeks.push(number - 1)
-  })
+  }) catch invalid {
+    mistake = invalid
+  }
 
-  requests
+  batches.push(Batch.of(names, weeks, lines))
+  if repeats.find_first(batches) is some(repeat) {
+    fail Invalid { line: repeat.line, problem: :repeated_juror(repeat.first_line) }
+  }
+
+  if mistake is some(invalid) { fail invalid }
+  batches
 }
 
 // Passes `visit` each row's line number, and its trimmed cells in the two named columns.

@@ -3,6 +3,7 @@ import cli
 import io
 import system
 import ./bench
+import ./calendar { Week }
 import ./input
 import ./report
 import ./schedule { Method }
@@ -31,8 +32,10 @@ type Failure = methods_differ(Text) | bad_input(Text) | write_failed(Text)
 
 fn place(weeks_file: cli.File, requests_file: cli.File, method: Method) {
   capacities = read_file(weeks_file, input.read_capacities)
-  requests = read_file(requests_file, input.read_requests)
-  print(report.text(capacities, requests, schedule.make(method, capacities, requests.weeks)))
+  batches = read_file(requests_file, input.read_requests)
+  weeks =
+    batches.flat_map(batch => List.filled_by(batch.asked.size, row => Week(batch.asked.at(row))))
+  print(report.text(capacities, batches, schedule.make(method, capacities, weeks)))
 }
 
 fn run_bench(options: BenchOptions) {

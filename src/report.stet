@@ -1,19 +1,21 @@
 // Lays out a schedule for people to read.
 import unicode
+import ./batch { Batch }
 import ./calendar { Seats, Week }
-import ./input { Requests }
 import ./schedule { Schedule }
 
-pub fn text(capacities: [Seats], requests: Requests, schedule: Schedule) -> Text {
+pub fn text(capacities: [Seats], batches: [Batch], schedule: Schedule) -> Text {
   // The juror comes last in each row, so that one long name doesn't widen all the others.
   var placed = List<List<Text>>(), unplaced = List<List<Text>>()
-  for turn, juror in requests.jurors {
-    asked = week_number(requests.weeks[turn])
-    if schedule.placements[turn] is some(week) {
-      placed.push([asked, week_number(week), juror])
-    } else {
-      unplaced.push([asked, juror])
-    }
+  for batch in batches {
+    batch.jurors.each((row, juror) => {
+      (asked, name) = (week_number(batch.asked.at(row)), batch.jurors.name(juror))
+      if schedule.placements[placed.size + unplaced.size] is some(week) {
+        placed.push([asked, week_number(week), name])
+      } else {
+        unplaced.push([asked, name])
+      }
+    })
   }
 
   var weeks = List<List<Text>>()

@@ -1,0 +1,23 @@
+// A run of requests from the file, small enough for one core to work on in its cache.
+import ./calendar { Week }
+import ./jurors { Jurors }
+import ./packed { Packed }
+
+pub data Batch {
+  jurors: Jurors,
+  asked: Packed,  // For each row, the week that was asked for.
+  first_line: Int,
+  extra_lines: Packed,  // For each row, the lines since `first_line` on which no row starts.
+}
+
+pub fn Batch.of(names: [Text], weeks: [Week], lines: [Int]) -> Batch {
+  first_line = lines.first() else 0
+  Batch {
+    jurors: Jurors.of(names),
+    asked: Packed.of(weeks.map(week => Int(week))),
+    first_line,
+    extra_lines: Packed.of(List.filled_by(lines.size, row => lines[row] - first_line - row)),
+  }
+}
+
+pub fn Batch.line(self, row: Size) -> Int { @first_line + row + @extra_lines.at(row) }

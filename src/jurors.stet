@@ -1,0 +1,166 @@
+// The jurors of a batch of requests, stored so that they're small, and quick to check for repeats.
+//
+// Each juror has a key and a tail. If a juror is a number of up to nine digits, alone or before a
+// space, the key is that number and the tail is what follows it. Otherwise the key is a hash, and
+// the tail is the whole juror. So equal jurors have equal keys, and others seldom do.
+//
+// The keys are sorted into buckets by their low byte, so that one bucket at a time can be searched
+// for repeats within the processor's cache. That low byte is kept in the order of the rows, and
+// says which bucket to take each row's key from.
+import hint
+import ./digits
+
+// Texts are copied this many bytes at a time, so each buffer needs that many to spare at its end.
+pub const padding = 32
+
+pub const bucket_count = 256
+pub const keys_per_bucket = 1 << 22
+
+const hash_flag: u32 = 1 << 30  // This is above every number of nine digits.
+const long_tail = 255
+
+pub type Jurors {
+  buckets: List<u8>,
+  bucket_starts: [Size; bucket_count + 1],  // These are offsets in `upper_keys`.
+  upper_keys: List<u8>,                     // The other three bytes of each key.
+  tail_sizes: List<u8>,                     // `long_tail` stands for the next of `long_tail_sizes`.
+  long_tail_sizes: List<Size>,
+  tails: List<u8>,
+}
+
+// One juror, as `Jurors.each` passes it.
+pub type Juror { pub readonly key: u32, tail_start: Size, tail_size: Size }
+
+pub fn Jurors.of(names: [Text]) -> Jurors {
+  var text = List<u8>(), starts: List<Int> = [0]
+  for name in names {
+    text.extend(name)
+    starts.push(text.size)
+  }
+
+  text.grow_by(padding, 0)
+  Jurors.from_spans(text, names.size, row => (starts[row], starts[row + 1]))
+}
+
+// `span` says where each row's juror starts and ends in `text`, which has `padding` after them.
+pub inline fn Jurors.from_spans<E>(
+  text: [u8],
+  size: Size,
+  span: fn(Int) -> (Int, Int) fails E,
+) -> Jurors fails E {
+  var tail_sizes = List.filled(size, u8(0)), long_tail_sizes = List<Size>()
+  var keys = List.filled(size, u32(0)), tails = List.filled(size + padding, u8(0)), used = 0
+  for row in 0..size {
+    (start, end) = span(row)
+    (key, digit_count) = split_key(text, start, end)
+    keys[row] = key
+
+    tail_size = end - start - digit_count
+    if tail_size <= padding and used + 2 * padding <= tails.size {
+      tails[used..used + padding].copy_from(text[end - tail_size..end - tail_size + padding])
+      tail_sizes[row] = u8(tail_size)
+    } else {
+      hint.cold_path()
+      if used + tail_size + 2 * padding > tails.size {
+        tails.grow_to(2 * (used + tail_size + padding), 0)
+      }
+
+      tails[used..used + tail_size].copy_from(text[end - tail_size..end])
+      tail_sizes[row] = u8(min(tail_size, long_tail))
+      if tail_size >= long_tail { long_tail_sizes.push(tail_size) }
+    }
+
+    used += tail_size
+  }
+
+  (bucket_starts, upper_keys) = sort_into_buckets(keys)
+  Jurors {
+    buckets: keys.map(key => u8.wrap(key)),
+    bucket_starts,
+    upper_keys,
+    tail_sizes,
+    long_tail_sizes,
+    tails: copy tails[..used + padding],
+  }
+}
+
+// Returns the juror's key, and how many of its first bytes the key stands for.
+inline fn split_key(text: [u8], start: Size, end: Size) -> (u32, Int) {
+  window = text[start..start + 16]
+  word = window.load_le64(0)
+  var count = min(digits.count_leading(word), end - start)
+  if count > 0 and window[0] != '0' {
+    var number = digits.parse(word, count)
+    if count == 8 and end - start > 8 and window[8].is_digit() {
+      (number, count) = (number *% 10 +% u32(window[8] - '0'), 9)
+    }
+
+    if (start + count == end) | (window[count] == ' ') { return (number, count) }
+  }
+
+  (hash(text, start, end), 0)
+}
+
+fn hash(text: [u8], start: Size, end: Size) -> u32 {
+  multiplier: u64 = 0x9e37_79b9_7f4a_7c15
+  var state = u64(end - start)
+  for at in start..end by 8 {
+    mixed = state ^ (text.load_le64(at) <<% (8 * max(at + 8 - end, 0)))
+    state = (mixed *% multiplier) ^ mixed.mul_high(multiplier)
+  }
+
+  u32((state *% multiplier) >> 34) | hash_flag
+}
+
+fn sort_into_buckets(keys: [u32]) -> ([Size; bucket_count + 1], List<u8>) {
+  var next = [Size(0); bucket_count], starts = [Size(0); bucket_count + 1]
+  for key in keys { next[key % bucket_count] += 3 }
+  for bucket in 0..bucket_count {
+    starts[bucket + 1] = starts[bucket] + next[bucket]
+    next[bucket] = starts[bucket]
+  }
+
+  var upper_keys = List.filled(3 * keys.size + 1, u8(0))
+  for key in keys {
+    at = next[key % bucket_count]
+    next[key % bucket_count] = at + 3
+    upper_keys[at + 2] = u8(key >> 24)
+    upper_keys.store_le16(at, u16.wrap(key >> 8))
+  }
+
+  (starts, upper_keys)
+}
+
+pub fn Jurors.size(self) -> Size { @buckets.size }
+
+// Passes each row's number and juror, in order.
+pub inline fn Jurors.each(self, visit: fn(Size, Juror)) {
+  var next = @bucket_starts, tail_start: Size = 0, long_tails_seen = 0
+  for row, bucket in @buckets {
+    key = (@upper_keys.load_le32(next[bucket]) <<% 8) | u32(bucket)
+    next[bucket] += 3
+
+    var tail_size: Size = @tail_sizes[row]
+    if tail_size == long_tail {
+      hint.cold_path()
+      tail_size = @long_tail_sizes[long_tails_seen]
+      long_tails_seen += 1
+    }
+
+    visit(row, Juror { key, tail_start, tail_size })
+    tail_start += tail_size
+  }
+}
+
+// Passes each key in the bucket, as a number below `keys_per_bucket`.
+pub inline fn Jurors.each_in_bucket(self, bucket: Int, visit: fn(u32)) {
+  for at in @bucket_starts[bucket]..@bucket_starts[bucket + 1] by 3 {
+    visit(@upper_keys.load_le32(at) % keys_per_bucket)
+  }
+}
+
+pub fn Jurors.name(self, juror: Juror) -> Text {
+  tail = @tails[juror.tail_start..juror.tail_start + juror.tail_size].utf8()
+    else panic("a juror is UTF-8")
+  if juror.key < hash_flag { "{juror.key}{tail}" } else { tail }
+}

@@ -1,0 +1,32 @@
+fn names_of(jurors: Jurors) -> List<Text> {
+  var names = List<Text>()
+  jurors.each((_, juror) => names.push(jurors.name(juror)))
+  names
+}
+
+test "any names come back in order" (names: List<Text>) {
+  expect names_of(Jurors.of(names)) == names
+}
+
+test "numbers of each length come back, whatever is around them" {
+  var names = List<Text>()
+  for size in 1..=11 {
+    for number in ["12345678901", "99999999999", "00000000010", "10000000000"] {
+      for tail in ["", " Ana", "-7", "é"] { names.push("{number.first_bytes(size)}{tail}") }
+    }
+  }
+
+  expect names_of(Jurors.of(names)) == names
+}
+
+test "tails of each length come back" {
+  names = List.filled_by(300, size => "7 {"x".repeat(size)}")
+  expect names_of(Jurors.of(names)) == names
+}
+
+test "a juror's key doesn't depend on the next juror" {
+  name = each("1", "12345678", "123456789", "1234567890", "Ana", "Ana Diaz", "Ana Diaz-Chen")
+  var keys = List<u32>()
+  Jurors.of([name, "5", name, " x", name]).each((_, juror) => keys.push(juror.key))
+  expect keys[0] == keys[2] and keys[0] == keys[4]
+}
