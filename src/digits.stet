@@ -28,6 +28,14 @@ pub inline fn zero_padded(number: EightDigits) -> u64 {
   u64(four_digits[high]) | (u64(four_digits[low]) << 32) | ascii_zeros
 }
 
+// Returns the number's digits, with spaces before them.
+pub inline fn space_padded(number: EightDigits) -> u64 {
+  word = zero_padded(number)
+
+  // Subtracting 1 fills each byte that's before the first digit, and one bit makes '0' a space.
+  word ^ ((((word ^ ascii_zeros) | (1 << 56)) - 1) & 0x1010_1010_1010_1010)
+}
+
 // Returns how many zeros a word from `zero_padded` has before its number. The number 0 keeps one.
 pub inline fn padding_size(word: u64) -> Int {
   ((word ^ ascii_zeros) | (1 << 56)).trailing_zeros() / 8

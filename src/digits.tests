@@ -2,6 +2,7 @@ test "a number is written and read as the prelude would" (number: EightDigits) {
   text = "{number}"
   word = zero_padded(number)
   expect word.le_bytes().utf8() == number.zero_pad(8)
+  expect space_padded(number).le_bytes().utf8() == text.pad_start(8)
   expect padding_size(word) == 8 - text.size
   expect parse("{text},1234567".bytes.load_le64(0), text.size) == u32(number)
 }

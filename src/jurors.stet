@@ -164,3 +164,32 @@ pub fn Jurors.name(self, juror: Juror) -> Text {
     else panic("a juror is UTF-8")
   if juror.key < hash_flag { "{juror.key}{tail}" } else { tail }
 }
+
+// Returns the tails one after another, followed by two more bytes.
+pub fn Jurors.all_tails(self) -> [u8] { @tails[..@tails.size - padding + 2] }
+
+// Returns a bound on the size of all the names together.
+pub fn Jurors.most_bytes(self) -> Int { 9 * @size() + @tails.size }
+
+// Writes the juror's name and returns where it ends. It may overwrite `padding` more bytes.
+pub inline fn Jurors.write(self, juror: Juror, edit out: [u8], start: Size) -> Size {
+  var at = start
+  if juror.key < 100_000_000 {
+    word = digits.zero_padded(juror.key)
+    out.store_le64(at, word >> (8 * digits.padding_size(word)))
+    at += 8 - digits.padding_size(word)
+  } else if juror.key < hash_flag {
+    out[at] = u8('0' + juror.key / 100_000_000)
+    out.store_le64(at + 1, digits.zero_padded(juror.key % 100_000_000))
+    at += 9
+  }
+
+  (from, size) = (juror.tail_start, juror.tail_size)
+  if size <= padding {
+    out[at..at + padding].copy_from(@tails[from..from + padding])
+  } else {
+    out[at..at + size].copy_from(@tails[from..from + size])
+  }
+
+  at + size
+}

@@ -1,11 +1,11 @@
-// The command line. This is the only module that reads files or prints.
+// The command line, and the messages and exit codes for what can go wrong.
 import cli
 import io
 import system
 import ./bench
-import ./calendar { Week }
 import ./input
 import ./report
+import ./roll { Roll }
 import ./schedule { Method }
 
 // Places deferred jurors, each in the earliest week with room, from the week they asked for.
@@ -32,10 +32,9 @@ type Failure = methods_differ(Text) | bad_input(Text) | write_failed(Text)
 
 fn place(weeks_file: cli.File, requests_file: cli.File, method: Method) {
   capacities = read_file(weeks_file, input.read_capacities)
-  batches = read_file(requests_file, input.read_requests)
-  weeks =
-    batches.flat_map(batch => List.filled_by(batch.asked.size, row => Week(batch.asked.at(row))))
-  print(report.text(capacities, batches, schedule.make(method, capacities, weeks)))
+  var roll = Roll.new(method, capacities)
+  for batch in take read_file(requests_file, input.read_requests) { roll.add(batch) }
+  print(() => report.print(roll))
 }
 
 fn run_bench(options: BenchOptions) {
@@ -45,7 +44,7 @@ fn run_bench(options: BenchOptions) {
     fail Failure.methods_differ("the tree and the scan differ on {e.week_count} weeks at {e.load}%")
   }
 
-  print(results)
+  print(() => report.write(results))
 }
 
 fn read_file<T: Owned>(file: cli.File, parse: fn(Str) -> T fails input.Invalid) -> T {
@@ -53,8 +52,8 @@ fn read_file<T: Owned>(file: cli.File, parse: fn(Str) -> T fails input.Invalid) 
   parse(text) catch invalid { fail Failure.bad_input("{file.text()}: {invalid}") }
 }
 
-fn print(text: Str) {
-  io.with_stdout(add => add(text)) catch e {
+fn print(write: fn() fails io.Error) {
+  write() catch e {
     fail Failure.write_failed("the output is incomplete: {e.text()}")
   }
 }

@@ -17,3 +17,11 @@ awk 'BEGIN {
   for (w = 1; w <= 400000; w++) print w, (w % 2 ? "0 0 0" : "2 2 0")
 }' > expected
 awk '{ $1 = $1; print }' report | cmp - expected
+
+# A report that can't be written is an error, whichever core was writing it.
+if [ -w /dev/full ]; then
+  status=0
+  "$PROGRAM" place weeks.csv requests.csv > /dev/full 2> error || status=$?
+  test "$status" = 3
+  grep -q '^deferrals: the output is incomplete: .*the disk is full' error
+fi
