@@ -1,10 +1,11 @@
-// Reads the two CSV files. They number the weeks from 1, and the rest of the program from 0.
+// What the two CSV files share, and the reader of the weeks. The files number the weeks from 1, and
+// the rest of the program from 0.
 import csv
-import ./batch { Batch }
-import ./calendar { Seats, Week }
-import ./repeats
+import ./calendar { Seats }
+import ./source
 
-const rows_per_batch = 20_000
+// A file up to the end of its header, and the positions of the two columns that are wanted.
+pub data Header { text: Text, first: Size, second: Size }
 
 pub data Invalid { line: Int, problem: Problem }
 
@@ -36,7 +37,9 @@ Invalid is Shown {
 
 pub fn read_capacities(text: Str) -> List<Seats> {
   var capacities = List<Seats>()
-  each_row(text, "week", "capacity", (_, week, capacity) => {
+  header_size = source.first_row_end(text) else text.size
+  header = Header.parse(text[..header_size], "week", "capacity")
+  header.each_row(text[header_size..], (_, week, capacity) => {
     expected = capacities.size + 1
     if week.to_int() != expected { fail Problem.unexpected_week(expected) }
     number = capacity.to_int() else fail Problem.bad_capacity
@@ -46,49 +49,29 @@ pub fn read_capacities(text: Str) -> List<Seats> {
   capacities
 }
 
-pub fn read_requests(text: Str) -> List<Batch> {
-  var batches = List<Batch>(), names = List<Text>(), weeks = List<Week>(), lines = List<Int>()
-  var mistake: Invalid? = none
-  each_row(text, "juror", "week", (line, juror, week) => {
-    if juror.is_empty() { fail Problem.blank_juror }
-    if names.size == rows_per_batch {
-      batches.push(Batch.of(names.take(), weeks.take(), lines.take()))
-    }
-
-    // A row with a bad week is kept, since a repeated juror is the mistake to report first.
-    number = week.to_int() else 0
-    names.push(juror)
-    weeks.push(max(number, 1) - 1)
-    lines.push(line)
-    if number < 1 { fail Problem.bad_week }
-  }) catch invalid {
-    mistake = invalid
-  }
-
-  batches.push(Batch.of(names, weeks, lines))
-  if repeats.find_first(batches) is some(repeat) {
-    fail Invalid { line: repeat.line, problem: :repeated_juror(repeat.first_line) }
-  }
-
-  if mistake is some(invalid) { fail invalid }
-  batches
+pub fn Header.parse(text: Str, first_name: Str, second_name: Str) -> Header {
+  var reader = csv.named_reader(text, ',') catch e { fail not_csv(e) }
+  reader.rename_columns(name => name.trim().lower_ascii()) catch e { fail not_csv(e) }
+  Header { text, first: column(reader, first_name), second: column(reader, second_name) }
 }
 
-// Passes `visit` each row's line number, and its trimmed cells in the two named columns.
-fn each_row(text: Str, first_name: Str, second_name: Str, visit: fn(Int, Str, Str) fails Problem) {
+// Passes `visit` each row's line number, and its trimmed cells in the two named columns. The lines
+// are numbered as if `rows` came straight after the header.
+pub fn Header.each_row(self, rows: Str, visit: fn(Int, Str, Str) fails Problem) {
+  text = @text + rows
   {
     var reader = csv.named_reader(text, ',')
-    reader.rename_columns(name => name.trim().lower_ascii())
-    (first, second) = (column(reader, first_name), column(reader, second_name))
     while reader.next() {
-      visit(reader.line, reader.row[first].trim(), reader.row[second].trim()) catch problem {
+      visit(reader.line, reader.row[@first].trim(), reader.row[@second].trim()) catch problem {
         fail Invalid { line: reader.line, problem }
       }
     }
   } catch csv.ParseError(e) {
-    fail Invalid { line: e.line, problem: :not_csv(e.kind) }
+    fail not_csv(e)
   }
 }
+
+fn not_csv(e: csv.ParseError) -> Invalid { Invalid { line: e.line, problem: :not_csv(e.kind) } }
 
 fn column(reader: csv.Reader, name: Str) -> Size {
   reader.names.find_where(heading => heading == name)

@@ -5,7 +5,7 @@ import system
 import ./bench
 import ./input
 import ./report
-import ./roll { Roll }
+import ./requests
 import ./schedule { Method }
 
 // Places deferred jurors, each in the earliest week with room, from the week they asked for.
@@ -31,9 +31,8 @@ PlaceOptions is cli.Cli { method as "--method" }
 type Failure = methods_differ(Text) | bad_input(Text) | write_failed(Text)
 
 fn place(weeks_file: cli.File, requests_file: cli.File, method: Method) {
-  capacities = read_file(weeks_file, input.read_capacities)
-  var roll = Roll.new(method, capacities)
-  for batch in take read_file(requests_file, input.read_requests) { roll.add(batch) }
+  capacities = read_file(weeks_file, path => input.read_capacities(io.read_text(path)))
+  roll = read_file(requests_file, path => requests.place_file(path, method, capacities))
   print(() => report.print(roll))
 }
 
@@ -47,9 +46,17 @@ fn run_bench(options: BenchOptions) {
   print(() => report.write(results))
 }
 
-fn read_file<T: Owned>(file: cli.File, parse: fn(Str) -> T fails input.Invalid) -> T {
-  text = io.read_text(file.path()) catch e { fail Failure.bad_input(e.unquoted()) }
-  parse(text) catch invalid { fail Failure.bad_input("{file.text()}: {invalid}") }
+fn read_file<T: Owned>(
+  file: cli.File,
+  read: fn(Path) -> T fails io.Error | input.Invalid | requests.NotUtf8,
+) -> T {
+  read(file.path()) catch e {
+    fail Failure.bad_input(match e {
+      io.Error(error) => error.unquoted()
+      requests.NotUtf8(_) => io.error(file.path(), :not_utf8).unquoted()
+      input.Invalid(invalid) => "{file.text()}: {invalid}"
+    })
+  }
 }
 
 fn print(write: fn() fails io.Error) {
@@ -67,7 +74,7 @@ fn main() -> u8 {
   command = cli.read<Command>("deferrals") catch e { return cli.report(e) }
   {
     match command {
-      :place(weeks, requests, options) => place(weeks, requests, options.method)
+      :place(weeks_file, requests_file, options) => place(weeks_file, requests_file, options.method)
       :bench(options) => run_bench(options)
     }
   } catch failure {

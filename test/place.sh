@@ -25,3 +25,14 @@ if [ -w /dev/full ]; then
   test "$status" = 3
   grep -q '^deferrals: the output is incomplete: .*the disk is full' error
 fi
+
+# A pipe can't be read in pieces at once, and has to give the same report.
+cat requests.csv | "$PROGRAM" place weeks.csv /dev/stdin | cmp - report
+
+# A repeat is found across pieces, and its lines count a cell that runs over many of them.
+awk 'BEGIN { printf "\""; for (n = 0; n < 300000; n++) print "J7,1"; print "\",1\nJ7,2" }' >> requests.csv
+status=0
+"$PROGRAM" place weeks.csv requests.csv > report 2> error || status=$?
+test "$status" = 2
+test ! -s report
+grep -qx 'deferrals: requests.csv: line 800003: this juror already has a request, on line 8' error

@@ -1,0 +1,134 @@
+// Reads the file of requests a piece at a time on all cores, and places each piece's jurors in
+// turn.
+//
+// A piece is some whole lines, and is parsed as if a row starts there. That's wrong if a quoted
+// cell runs on from the piece before, which shows as an odd number of quotes so far. Such pieces
+// are joined and parsed again.
+import cores
+import io
+import ./batch { Batch }
+import ./calendar { Seats, Week }
+import ./input { Header, Invalid, Problem }
+import ./repeats
+import ./roll { Roll }
+import ./schedule { Method }
+import ./source { Source }
+
+// A piece and the work on it fit in one core's cache.
+const piece_size = 256 * 1024
+
+pub data NotUtf8 {}
+
+// Its line numbers are those that it would have if it came straight after the header.
+data Piece {
+  from: Size,
+  until: Size,
+  batch: Batch,
+  mistake: Invalid?,  // If there's one, `batch` has only the rows up to it.
+  line_count: Int,
+  has_odd_quotes: Bool,
+}
+
+data Progress {
+  roll: Roll,
+  mistake: Invalid? = none,
+  line_count: Int = 0,  // The lines between the header and the next piece.
+  is_in_quotes: Bool = false,
+  unfinished_from: Size? = none,  // Where the pieces start that are waiting to be joined.
+}
+
+pub fn place_file(path: Path, method: Method, capacities: [Seats]) -> Roll {
+  // `io.read` copes with a pipe, or a file that's being changed, and reports why one can't be read.
+  progress = (read_large_file(path, method, capacities) catch _ { none })
+    else read_pieces(:bytes(io.read(path)), piece_size, method, capacities)
+  finish(progress)
+}
+
+// Returns none unless it's a large, regular file that stays the same while it's read.
+fn read_large_file(path: Path, method: Method, capacities: [Seats]) -> Progress? {
+  stat = try io.stat(path)
+  if stat.kind is not :file or stat.size <= piece_size { return none }
+  progress = read_pieces(:file(io.open(path), stat.size), piece_size, method, capacities)
+  if io.stat(path) == stat { progress } else { none }
+}
+
+fn read_pieces(source: Source, least_size: Size, method: Method, capacities: [Seats]) -> Progress {
+  roll = Roll.new(method, capacities)
+  header = Header.parse(as_text(source.header()), "juror", "week") catch Invalid(invalid) {
+    _ = as_text(source.read(0, source.size()))
+    return Progress { roll, mistake: invalid }
+  }
+
+  // The header may be parsed again with each piece, so it mustn't be the larger part of the work.
+  (start, size) = (header.text.size, max(least_size, header.text.size))
+  cores.fold(
+    List.filled_by((source.size() - start).ceil_div(size), number => start + number * size),
+    :in_order,
+    Progress { roll },
+    from => read_piece(source, header, from, min(from + size, source.size())),
+    (edit progress, take piece) => progress.add(source, header, piece),
+  )
+}
+
+fn Progress.add(edit self, source: Source, header: Header, take guess: Piece) {
+  // The pieces after a mistake are still read, since a file that isn't UTF-8 is refused as that.
+  if @mistake is not none { return }
+
+  @is_in_quotes = @is_in_quotes != guess.has_odd_quotes
+  if @is_in_quotes and guess.until < source.size() {
+    @unfinished_from = @unfinished_from else guess.from
+    return
+  }
+
+  var piece = guess
+  if @unfinished_from.take() is some(from) { piece = read_piece(source, header, from, piece.until) }
+  @mistake = piece.mistake.map(invalid => Invalid { ..invalid, line: invalid.line + @line_count })
+  piece.batch.first_line += @line_count
+  @line_count += piece.line_count
+  @roll.add(take piece.batch)
+}
+
+// Fails with the file's first mistake. No row after `progress.mistake` was kept, so a repeat is
+// earlier.
+fn finish(take progress: Progress) -> Roll {
+  if repeats.find_first(progress.roll.batches) is some(repeat) {
+    fail Invalid { line: repeat.line, problem: :repeated_juror(repeat.first_line) }
+  }
+
+  if progress.mistake is some(invalid) { fail invalid }
+  take progress.roll
+}
+
+fn read_piece(source: Source, header: Header, from: Size, until: Size) -> Piece {
+  lines = source.lines(from, until)
+  text = as_text(lines.text())
+  (batch, mistake) = parse_any_rows(header, text)
+  Piece {
+    from,
+    until,
+    batch,
+    mistake,
+    line_count: text.count("\n"),
+    has_odd_quotes: text.count("\"") % 2 == 1,
+  }
+}
+
+fn parse_any_rows(header: Header, text: Str) -> (Batch, Invalid?) {
+  var names = List<Text>(), weeks = List<Week>(), lines = List<Int>(), mistake: Invalid? = none
+  header.each_row(text, (line, juror, week) => {
+    if juror.is_empty() { fail Problem.blank_juror }
+
+    // A row with a bad week is kept, since a repeated juror is the mistake to report first.
+    number = week.to_int() else 0
+    names.push(juror)
+    weeks.push(max(number, 1) - 1)
+    lines.push(line)
+    if number < 1 { fail Problem.bad_week }
+  }) catch invalid {
+    mistake = invalid
+  }
+
+  (Batch.of(names, weeks, lines), mistake)
+}
+
+fn as_text(bytes: [u8]) -> Str { bytes.utf8() else fail NotUtf8 {} }

@@ -1,0 +1,82 @@
+// Reads whole lines from any part of a file, so that each core can fetch its own piece.
+import io
+import ./jurors { padding }
+
+// This much is read past a piece's end, in the hope that it finishes the last line.
+const lookahead = 512
+
+pub type Source = file(io.File, size: Size) | bytes(List<u8>)
+
+// The lines are `bytes[start..end]`, and at least `padding` more bytes follow them.
+pub data Lines { bytes: List<u8>, start: Size, end: Size }
+
+pub fn Source.size(self) -> Size {
+  match self {
+    :file(_, size) => size
+    :bytes(bytes) => bytes.size
+  }
+}
+
+// Returns fewer than `size` bytes only at the end.
+pub fn Source.read(self, at: Size, size: Size) -> List<u8> {
+  count = min(size, @size() - at)
+  match self {
+    :file(file, _) => file.read_exact(at, count) else fail file.error(:changed)
+    :bytes(bytes) => copy bytes[at..at + count]
+  }
+}
+
+// Returns the lines whose first byte is in `from..until`. The file's first line is never one of
+// them.
+pub fn Source.lines(self, from: Size, until: Size) -> Lines {
+  require 1 <= from < until <= @size()
+
+  // A line starts in the range if the line before it ends in the range that's one byte earlier.
+  (offset, range_size) = (from - 1, until - from)
+  var bytes = @read(offset, range_size + lookahead)
+  first_break = bytes[..range_size].find('\n') else return Lines.of([])
+
+  var end: Size = range_size
+  loop {
+    end += bytes[end..].find_or_end('\n')
+    if end < bytes.size or offset + end == @size() { break }
+    bytes.extend(@read(offset + end, end))
+  }
+
+  end = min(end + 1, bytes.size)
+  bytes.grow_to(end + padding, 0)
+  Lines { bytes, start: first_break + 1, end }
+}
+
+pub fn Lines.of(text: [u8]) -> Lines {
+  var bytes = copy text
+  bytes.grow_by(padding, 0)
+  Lines { bytes, start: 0, end: text.size }
+}
+
+pub fn Lines.text(self) -> [u8] { @bytes[@start..@end] }
+
+// Returns the file up to the end of its first row of CSV, with any blank lines before that.
+pub fn Source.header(self) -> List<u8> {
+  var size: Size = lookahead
+  loop {
+    bytes = @read(0, size)
+    if first_row_end(bytes) is some(end) { return copy bytes[..end] }
+    if bytes.size == @size() { return bytes }
+    size *= 2
+  }
+}
+
+pub fn first_row_end(text: [u8]) -> Size? {
+  var has_begun = false, is_in_quotes = false
+  for at in (if text.starts_with("\u{feff}") { 3 } else { 0 })..text.size {
+    match text[at] {
+      '\n' => if has_begun and not is_in_quotes { return at + 1 }
+      '\r' => {}
+      '"' => (has_begun, is_in_quotes) = (true, not is_in_quotes)
+      else => has_begun = true
+    }
+  }
+
+  none
+}
