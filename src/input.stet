@@ -2,10 +2,11 @@
 // the rest of the program from 0.
 import csv
 import ./calendar { Seats }
-import ./source
+import ./cells { Cells }
+import ./source { Lines }
 
 // A file up to the end of its header, and the positions of the two columns that are wanted.
-pub data Header { text: Text, first: Size, second: Size }
+pub data Header { text: Text, line_count: Int, column_count: Size, first: Size, second: Size }
 
 pub data Invalid { line: Int, problem: Problem }
 
@@ -36,9 +37,13 @@ Invalid is Shown {
 }
 
 pub fn read_capacities(text: Str) -> List<Seats> {
-  var capacities = List<Seats>()
   header_size = source.first_row_end(text) else text.size
   header = Header.parse(text[..header_size], "week", "capacity")
+  if read_ordinary_capacities(header, Lines.of(text[header_size..])) is some(capacities) {
+    return capacities
+  }
+
+  var capacities = List<Seats>()
   header.each_row(text[header_size..], (_, week, capacity) => {
     expected = capacities.size + 1
     if week.to_int() != expected { fail Problem.unexpected_week(expected) }
@@ -49,10 +54,28 @@ pub fn read_capacities(text: Str) -> List<Seats> {
   capacities
 }
 
+// Returns none if the rows aren't ordinary, or have a mistake.
+fn read_ordinary_capacities(header: Header, lines: Lines) -> List<Seats>? {
+  cells = try Cells.find(lines, header.column_count)
+  var capacities = List.filled(cells.row_count, Seats(0))
+  for row in 0..cells.row_count {
+    if cells.number(lines.bytes, row, header.first) != row + 1 { return none }
+    capacities[row] = try Seats.of(cells.number(lines.bytes, row, header.second))
+  }
+
+  capacities
+}
+
 pub fn Header.parse(text: Str, first_name: Str, second_name: Str) -> Header {
   var reader = csv.named_reader(text, ',') catch e { fail not_csv(e) }
   reader.rename_columns(name => name.trim().lower_ascii()) catch e { fail not_csv(e) }
-  Header { text, first: column(reader, first_name), second: column(reader, second_name) }
+  Header {
+    text,
+    line_count: text.count("\n"),
+    column_count: reader.names.size,
+    first: column(reader, first_name),
+    second: column(reader, second_name),
+  }
 }
 
 // Passes `visit` each row's line number, and its trimmed cells in the two named columns. The lines

@@ -1,3 +1,6 @@
+import ./made_up
+import ./plain
+
 test "capacities are read in the order of the weeks" {
   expect read_capacities("week,capacity\n1,40\n2,0\n3,9223372036854775807\n")
     == [40, 0, Int.max_value()]
@@ -17,5 +20,21 @@ test "a capacity is a whole number that isn't negative" {
   expect read_capacities("week,capacity\n1,{capacity}\n") fails Invalid {
     line: 2,
     problem: :bad_capacity,
+  }
+}
+
+test "made-up calendars are read as the plain version reads them" (seed: u32) {
+  for number in 0..10 {
+    text = made_up.weeks_file(10 * Int(seed) + number)
+    expected = plain.read_capacities(text) catch plain_mistake {
+      _ = read_capacities(text) catch mistake {
+        expect mistake == plain_mistake
+        continue
+      }
+
+      panic("a mistake was missed: {plain_mistake}")
+    }
+
+    expect read_capacities(text) == expected
   }
 }

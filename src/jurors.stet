@@ -168,6 +168,9 @@ pub fn Jurors.name(self, juror: Juror) -> Text {
 // Returns the tails one after another, followed by two more bytes.
 pub fn Jurors.all_tails(self) -> [u8] { @tails[..@tails.size - padding + 2] }
 
+// Whether the tails are UTF-8 when they're put together.
+pub fn Jurors.is_utf8(self) -> Bool { @tails[..@tails.size - padding].utf8() is not none }
+
 // Returns a bound on the size of all the names together.
 pub fn Jurors.most_bytes(self) -> Int { 9 * @size() + @tails.size }
 

@@ -5,19 +5,24 @@
 // cell runs on from the piece before, which shows as an odd number of quotes so far. Such pieces
 // are joined and parsed again.
 import cores
+import hint
 import io
 import ./batch { Batch }
 import ./calendar { Seats, Week }
+import ./cells { Cells }
 import ./input { Header, Invalid, Problem }
+import ./jurors { Jurors }
+import ./packed { Packed }
 import ./repeats
 import ./roll { Roll }
 import ./schedule { Method }
-import ./source { Source }
+import ./source { Lines, Source }
 
 // A piece and the work on it fit in one core's cache.
 const piece_size = 256 * 1024
 
 pub data NotUtf8 {}
+data BadJuror {}
 
 // Its line numbers are those that it would have if it came straight after the header.
 data Piece {
@@ -101,6 +106,17 @@ fn finish(take progress: Progress) -> Roll {
 
 fn read_piece(source: Source, header: Header, from: Size, until: Size) -> Piece {
   lines = source.lines(from, until)
+  if parse_ordinary_rows(header, lines) is some(batch) {
+    return Piece {
+      from,
+      until,
+      line_count: batch.asked.size,
+      batch,
+      mistake: none,
+      has_odd_quotes: false,
+    }
+  }
+
   text = as_text(lines.text())
   (batch, mistake) = parse_any_rows(header, text)
   Piece {
@@ -111,6 +127,50 @@ fn read_piece(source: Source, header: Header, from: Size, until: Size) -> Piece 
     line_count: text.count("\n"),
     has_odd_quotes: text.count("\"") % 2 == 1,
   }
+}
+
+// Returns none if the rows aren't ordinary, have a mistake or aren't UTF-8.
+simd fn parse_ordinary_rows(header: Header, lines: Lines) -> Batch? {
+  cells = try Cells.find(lines, header.column_count)
+  text = lines.bytes[..]
+  var weeks = List.filled(cells.row_count, 0)
+  for row in 0..cells.row_count {
+    number = cells.number(text, row, header.second)
+    if number < 1 { return none }
+    weeks[row] = number - 1
+  }
+
+  jurors = Jurors.from_spans(text, cells.row_count, row => {
+    (start, end) = cells.span(text, row, header.first)
+    if start < end and text[start] is '!'..='~' and text[end - 1] > ' ' { return (start, end) }
+    hint.cold_path()
+    trim_juror(text, start, end)
+  }) catch BadJuror(_) {
+    return none
+  }
+
+  // The numbers are ASCII, so with no other column only the jurors' tails are left to check.
+  if not (if header.column_count == 2 {
+    jurors.is_utf8()
+  } else {
+    lines.text().utf8() is not none
+  }) {
+    return none
+  }
+
+  Batch {
+    jurors,
+    asked: Packed.of(weeks),
+    first_line: header.line_count + 1,
+    extra_lines: Packed.filled_by(cells.row_count, 0, _ => 0),
+  }
+}
+
+// Also fails for a juror that starts inside a character, which could hide one that ends inside it.
+fn trim_juror(text: [u8], start: Int, end: Int) -> (Int, Int) {
+  rest = text[start..end].trim_start()
+  if rest.is_empty() or rest[0] is 0x80..=0xbf { fail BadJuror {} }
+  (end - rest.size, end - rest.size + rest.trim_end().size)
 }
 
 fn parse_any_rows(header: Header, text: Str) -> (Batch, Invalid?) {

@@ -87,3 +87,14 @@ test "made-up files are read as the plain version reads them, in pieces of any s
     expect requests_in(text, size) == expected
   }
 }
+
+test "a character can't be split between two jurors, or be bad in another cell" {
+  text = each(
+    concat(["juror,week\n1 A", [0xc3], ",1\n", [0xa9], "B,1\n"]),
+    concat(["juror,week\n1 A", [0xc3], ",1\n ", [0xa9], "B,1\n"]),
+    concat(["juror,week\nAna,1", [0xff], "\n"]),
+    concat(["juror,week,note\nAna,1,", [0xff], "\n"]),
+  )
+
+  expect requests_in(text) fails NotUtf8 {}
+}

@@ -1,13 +1,15 @@
 // Reads whole lines from any part of a file, so that each core can fetch its own piece.
 import io
-import ./jurors { padding }
+
+// Lines are parsed this many bytes at a time.
+pub const block_size = 64
 
 // This much is read past a piece's end, in the hope that it finishes the last line.
 const lookahead = 512
 
 pub type Source = file(io.File, size: Size) | bytes(List<u8>)
 
-// The lines are `bytes[start..end]`, and at least `padding` more bytes follow them.
+// The lines are `bytes[start..end]`, and at least `block_size` more bytes follow them.
 pub data Lines { bytes: List<u8>, start: Size, end: Size }
 
 pub fn Source.size(self) -> Size {
@@ -44,13 +46,13 @@ pub fn Source.lines(self, from: Size, until: Size) -> Lines {
   }
 
   end = min(end + 1, bytes.size)
-  bytes.grow_to(end + padding, 0)
+  bytes.grow_to(end + block_size, 0)
   Lines { bytes, start: first_break + 1, end }
 }
 
 pub fn Lines.of(text: [u8]) -> Lines {
   var bytes = copy text
-  bytes.grow_by(padding, 0)
+  bytes.grow_by(block_size, 0)
   Lines { bytes, start: 0, end: text.size }
 }
 

@@ -9,7 +9,7 @@ test "pieces of any size have each line once, and whole" (
   var seen = source.header()
   for from in seen.size..text.size by size {
     lines = source.lines(from, min(from + size, text.size))
-    expect lines.end + padding <= lines.bytes.size
+    expect lines.end + block_size <= lines.bytes.size
     seen.extend(lines.text())
     expect seen.ends_with("\n") or seen.size == text.size
   }
