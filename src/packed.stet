@@ -6,7 +6,7 @@ pub type Packed {
   pub readonly size: Size,
   pub readonly largest: Int,  // No number is larger than this, and none is negative.
   width: Width,
-  mask: u64,
+  mask: Int where it >= 0,
   bytes: List<u8>,  // This has 8 to spare, so that any number can be read as a whole word.
 }
 
@@ -18,11 +18,13 @@ pub inline fn Packed.filled_by(size: Size, largest: Int, number: fn(Int) -> Int)
   width = Width(u64(largest).bit_width().ceil_div(8))
   var bytes = List.filled(size * width + 8, u8(0))
   if width > 0 {
-    for index in 0..size { bytes.store_le64(index * width, u64(number(index))) }
+    for index in 0..size { bytes.store_le64(index * width, u64.wrap(number(index))) }
   }
 
-  mask = if width == 0 { 0 } else { u64.max_value() >> (64 - 8 * width) }
+  mask = if width == 8 { Int.max_value() } else { (1 << (8 * width)) - 1 }
   Packed { size, largest, width, mask, bytes }
 }
 
-pub inline fn Packed.at(self, index: Size) -> Int { Int(@bytes.load_le64(index * @width) & @mask) }
+pub inline fn Packed.at(self, index: Size) -> Int {
+  Int(@bytes.load_le64(index * @width) & u64(@mask))
+}

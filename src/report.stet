@@ -22,9 +22,11 @@ data Layout { week_count: Size, asked: Width, given: Width, unplaced_asked: Widt
 data Rows { placed: List<u8>, unplaced: List<u8> }
 
 pub fn print(roll: Roll) {
-  placed_count = roll.placed_count()
+  spare = roll.spare()
+  filled = List.filled_by(spare.size, week => roll.capacities[week] - spare[week])
+  placed_count = filled.sum()
   unplaced_count = roll.batches.sum(batch => batch.asked.size) - placed_count
-  layout = Layout.of(roll, unplaced_count > 0)
+  layout = Layout.of(roll, filled, unplaced_count > 0)
 
   write(
     title(
@@ -52,7 +54,7 @@ pub fn print(roll: Roll) {
     )
   )
   for rows in unplaced_rows { write(rows) }
-  print_weeks(roll.capacities, roll.spare)
+  print_weeks(roll.capacities, filled, spare)
 }
 
 pub fn write(bytes: [u8]) { io.with_stdout(add => add(bytes)) }
@@ -61,14 +63,10 @@ fn title(name: Str, row_count: Int, headings: Str) -> Text {
   if row_count == 0 { "{name}: 0\n" } else { "{name}: {row_count}\n{headings}\n" }
 }
 
-fn Layout.of(roll: Roll, has_unplaced: Bool) -> Layout {
-  var last_given = roll.spare.size
-  while last_given > 0 and roll.spare[last_given - 1] == roll.capacities[last_given - 1] {
-    last_given -= 1
-  }
-
+fn Layout.of(roll: Roll, filled: [Int], has_unplaced: Bool) -> Layout {
+  last_given = (filled.find_last_where(count => count > 0) else -1) + 1
   Layout {
-    week_count: roll.spare.size,
+    week_count: roll.capacities.size,
     asked: asked_width(roll, last_given, true),
     given: columns.width_of("Given", last_given),
     unplaced_asked: if has_unplaced { asked_width(roll, Int.max_value(), false) } else { 1 },
@@ -86,7 +84,7 @@ fn asked_width(roll: Roll, bound: Int, is_for_placed: Bool) -> Width {
       if min(batch.asked.largest + 1, bound) <= widest { break }
       asked = batch.asked.at(row)
       if asked >= widest
-          and (asked + roll.waits[number].at(row) < roll.spare.size) == is_for_placed {
+          and (asked + roll.waits[number].at(row) < roll.capacities.size) == is_for_placed {
         width = columns.width_of("Asked", asked + 1)
         widest = 10.checked_pow(width).map(power => power - 1) else Int.max_value()
       }
@@ -159,12 +157,9 @@ fn clean_in_place(edit out: [u8], start: Size, end: Size) -> Size {
   if name.is_empty() { start - gap } else { start + name.size }
 }
 
-fn print_weeks(capacities: [Seats], spare: [Seats]) {
-  var most_filled = 0
-  for week, capacity in capacities { most_filled = max(most_filled, capacity - spare[week]) }
-
+fn print_weeks(capacities: [Seats], filled: [Int], spare: [Seats]) {
   headings = ["Week", "Capacity", "Filled", "Spare"]
-  largest = [capacities.size, capacities.max() else 0, most_filled, spare.max() else 0]
+  largest = [capacities.size, capacities.max() else 0, filled.max() else 0, spare.max() else 0]
   widths = List.filled_by(4, column => columns.width_of(headings[column], largest[column]))
   heading_row = List.filled_by(4, column => headings[column].pad_start(widths[column])).join("  ")
   write("\n" + title("Weeks", capacities.size, heading_row))
@@ -176,12 +171,7 @@ fn print_weeks(capacities: [Seats], spare: [Seats]) {
     var out = List.filled(count * row_size + row_room, u8(0))
     for week in first..first + count {
       var at = (week - first) * row_size
-      for column, number in [
-        week + 1,
-        capacities[week],
-        capacities[week] - spare[week],
-        spare[week],
-      ] {
+      for column, number in [week + 1, capacities[week], filled[week], spare[week]] {
         columns.write(edit out, at, widths[column], number)
         at += widths[column] + gap
       }

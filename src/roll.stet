@@ -4,45 +4,63 @@ import ./calendar { Seats, Week }
 import ./packed { Packed }
 import ./scan
 import ./schedule { Method }
-import ./skip
-import ./week_tree { WeekTree }
+import ./skip { Seating }
+
+type Placer = tree(Seating) | scan(spare: List<Seats>)
 
 pub type Roll {
   pub readonly capacities: List<Seats>,
-  pub readonly spare: List<Seats>,
   pub readonly batches: List<Batch> = [],
 
   // For each row of each batch, how many weeks its juror waits. Most waits fit in a byte. An
   // unplaced juror's takes them past the end of the calendar.
   pub readonly waits: List<Packed> = [],
 
-  method: Method,
-  open_weeks: WeekTree,
+  placer: Placer,
 }
 
-pub fn Roll.new(method: Method, take capacities: List<Seats>) -> Roll {
-  Roll { spare: capacities, open_weeks: WeekTree.new(capacities), capacities, method }
+pub fn Roll.new(method: Method, capacities: [Seats]) -> Roll {
+  placer = match method {
+    :tree => Placer.tree(Seating.new(capacities))
+    :scan => Placer.scan(copy capacities)
+  }
+
+  Roll { capacities, placer }
 }
 
 // Places the batch's jurors, after those of the batches before it.
 pub fn Roll.add(edit self, take batch: Batch) {
-  asked = List.filled_by(batch.asked.size, row => Week(batch.asked.at(row)))
-  var placements = List<Week?>.filled(asked.size, none)
-  match @method {
-    :scan => scan.place_all(edit @spare, asked, edit placements)
-    :tree => skip.place_all(edit @spare, asked, edit placements, edit @open_weeks)
-  }
+  @waits.push(match edit @placer {
+    :tree(seating) => waits_by_tree(edit seating, batch.asked)
+    :scan(spare) => waits_by_scan(edit spare, batch.asked)
+  })
 
-  @waits.push(
-    Packed.of(
-      List.filled_by(asked.size, row => max((placements[row] else @spare.size) - asked[row], 0))
-    )
-  )
   @batches.push(batch)
 }
 
-pub fn Roll.placed_count(self) -> Int {
-  var count = 0
-  for week, capacity in @capacities { count += capacity - @spare[week] }
-  count
+simd fn waits_by_tree(edit seating: Seating, asked: Packed) -> Packed {
+  var waits = List.filled(asked.size, 0)
+  for row, edit wait in waits {
+    from = min(asked.at(row), seating.week_count)
+    wait = seating.place(from) - from
+  }
+
+  Packed.of(waits)
+}
+
+fn waits_by_scan(edit spare: [Seats], asked: Packed) -> Packed {
+  weeks = List.filled_by(asked.size, row => Week(asked.at(row)))
+  var placements = List<Week?>.filled(weeks.size, none)
+  scan.place_all(edit spare, weeks, edit placements)
+  Packed.of(
+    List.filled_by(weeks.size, row => max((placements[row] else spare.size) - weeks[row], 0))
+  )
+}
+
+// Returns the seats that are left in each week.
+pub fn Roll.spare(self) -> List<Seats> {
+  match @placer {
+    :tree(seating) => List.filled_by(seating.week_count, week => seating.spare(week))
+    :scan(spare) => spare
+  }
 }

@@ -1,8 +1,7 @@
 // Turns capacities and requests into a schedule. The claims on `make` are the court's rules.
 import ./calendar { Seats, Week, fill, has_room, is_earliest }
 import ./scan
-import ./skip
-import ./week_tree { WeekTree }
+import ./skip { Seating }
 
 pub type Method = tree | scan
 
@@ -45,8 +44,8 @@ pub fn make(method: Method, capacities: [Seats], requests: [Week]) -> Schedule {
   match method {
     :scan => scan.place_all(edit spare, requests, edit placements)
     :tree => {
-      var open_weeks = WeekTree.new(spare)
-      skip.place_all(edit spare, requests, edit placements, edit open_weeks)
+      var seating = Seating.new(spare)
+      skip.place_all(edit spare, requests, edit placements, edit seating)
     }
   }
 

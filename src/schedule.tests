@@ -52,3 +52,10 @@ test "the tree agrees with the scan on long calendars" (week_count: WeekCount, s
   requests = List.filled_by(100, _ => Week(rng.below(week_count + 1)))
   expect make(:tree, capacities, requests) == make(:scan, capacities, requests)
 }
+
+// The tree counts seats, and unplaced jurors, 255 at a time.
+test "a large week fills exactly, and so does the one after it" {
+  capacity = each(254, 255, 256, 510, 511)
+  requests = List.filled(1400, Week(0))
+  expect make(:tree, [capacity, 0, 256], requests) == make(:scan, [capacity, 0, 256], requests)
+}

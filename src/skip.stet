@@ -1,37 +1,110 @@
 // The fast version, which asks a tree for the next week with room.
+import hint
 import ./calendar { Seats, Week }
 import ./scan
 import ./week_tree { WeekTree }
 
-// Places each juror in turn, takes their seat from `spare`, and closes each week that fills.
+// The seats that are left. Past the last week is one more that never fills, for the unplaced
+// jurors, so that they need no branch of their own.
+pub type Seating {
+  pub readonly week_count: Size,
+  open_weeks: WeekTree,
+
+  // A week's seats are given out from a byte, so that a long calendar fits in the cache. The byte
+  // is refilled from the reserve, and is 0 only when the week is full.
+  ready: List<u8>,
+  reserve: List<Seats>,
+  has_reserve: Bool,  // If it's false, the reserve is all 0 and needn't be fetched from memory.
+
+  // For each word of the tree's bottom level, the last answer that the tree gave from beyond it.
+  // That week may have filled since, but none between them is open.
+  shortcuts: List<Size>,
+}
+  where open_weeks.week_count == week_count + 1
+    and ready.size == week_count + 1
+    and shortcuts.size == week_count / 64 + 1
+
+pub fn Seating.new(capacities: [Seats]) -> Seating {
+  var reserve = copy capacities
+  reserve.push(255)
+  open_weeks = WeekTree.new(reserve)
+  ready = reserve.map(seats => u8(min(seats, 255)))
+  for week, edit seats in reserve { seats -= ready[week] }
+
+  shortcuts =
+    List.filled_by(capacities.size / 64 + 1, word => Size(min(64 * word + 64, capacities.size)))
+  Seating {
+    week_count: capacities.size,
+    open_weeks,
+    ready,
+    has_reserve: reserve.any(seats => seats > 0),
+    reserve,
+    shortcuts,
+  }
+}
+
+pub fn Seating.spare(self, week: Week) -> Seats { @ready[week] + @reserve[week] }
+
+// Takes a seat in the earliest week with room from `from` on. Returns `week_count` if there's
+// none.
+pub inline fn Seating.place(edit self, from: Size) -> Size {
+  require from <= @week_count
+
+  nearby = @open_weeks.rest_of_word(from)
+  (near, far) = (from + nearby.trailing_zeros(), @shortcuts[from / 64])
+  week = if nearby != 0 { near } else { far }
+  if @ready[week] <= 1 {
+    hint.cold_path()
+    return @place_by_tree(from)
+  }
+
+  @ready[week] -= 1
+  week
+}
+
+fn Seating.place_by_tree(edit self, from: Size) -> Size {
+  week = @open_weeks.first_open(from) else panic("the week past the end is open")
+  if week / 64 > from / 64 { @shortcuts[from / 64] = week }
+
+  if @ready[week] > 1 {
+    @ready[week] -= 1
+  } else if week == @week_count {
+    @ready[week] = 255
+  } else {
+    refill = if @has_reserve { min(@reserve[week], 255) } else { 0 }
+    @ready[week] = u8(refill)
+    if refill == 0 { @open_weeks.close(week) } else { @reserve[week] -= refill }
+  }
+
+  week
+}
+
+// Places each juror in turn, and takes their seat from `spare`. `seating` has to start with the
+// same seats.
 pub fn place_all(
   edit spare: [Seats],
   requests: [Week],
   edit placements: [Week?],
-  edit open_weeks: WeekTree,
+  edit seating: Seating,
 ) {
   require placements.size == requests.size
-  proved require open_weeks.matches(spare)
+  proved require seating.matches(spare)
 
-  claim same as scan.place_all except [open_weeks]
+  tested claim same as scan.place_all except [seating]
   claim never allocates
   claim never frees
   claim never panics
   claim terminates
 
   for turn, asked in requests {
-    invariant open_weeks.matches(spare)
-
-    // After each turn, both lists are what the plain scan has after the same turn.
-    invariant spare == scan.place_all.after(turn).spare
-    invariant placements == scan.place_all.after(turn).placements
-
-    placed = open_weeks.first_open(asked)
-    if placed is some(week) {
-      spare[week] -= 1
-      if spare[week] == 0 { open_weeks.close(week) }
-    }
-
-    placements[turn] = placed
+    week = seating.place(min(asked, seating.week_count))
+    placements[turn] = if week < spare.size { week } else { none }
   }
+
+  for week, edit seats in spare { seats = seating.spare(week) }
+}
+
+pub spec fn Seating.matches(self, spare: [Seats]) -> Bool {
+  @week_count == spare.size
+    and every week, seats in spare { seats == @ready[week] + @reserve[week] }
 }

@@ -73,6 +73,13 @@ pub fn WeekTree.new(spare: [Seats]) -> WeekTree {
   WeekTree { words, first_leaf, week_count: spare.size, depth: proof_only(depth) }
 }
 
+// Returns a bit for each week from `from` to the end of its word, which is set if the week is open.
+pub inline fn WeekTree.rest_of_word(self, from: Week) -> u64 {
+  require from < @week_count
+
+  @words[@first_leaf / 64 + from / 64] >> (from % 64)
+}
+
 // Returns the earliest open week that's `from` or later.
 pub inline fn WeekTree.first_open(self, from: Week) -> Week? {
   claim if result is some(week) { from <= week < @week_count and @is_open(week) }
