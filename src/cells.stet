@@ -1,16 +1,20 @@
 // Finds the cells in ordinary lines of CSV, 64 bytes at a time, without copying them.
 //
-// Lines are ordinary if they're valid, each is one whole row, and no cell has a quote or a CR in
-// its text. Any others are left to the CSV library, which also words what's wrong with them.
+// Lines are ordinary if they're valid, each is one whole row, they all end alike, and no cell has a
+// quote or a CR in its text. Any others are left to the CSV library, which also words what's wrong
+// with them.
 import hint
 import masks
 import ./digits
 import ./source { Lines, block_size }
 
+// Numbers are converted this many at a time, in vectors.
+const group_size = 64
+
 pub type Cells {
   pub readonly row_count: Size,
   column_count: Size,
-  has_cr: Bool,
+  ending_size: Int where 1 <= it <= 2,  // Lines end in LF, or in CR LF.
   starts: List<u32>,  // Where each cell starts, row by row, and then where the lines end.
 }
 
@@ -21,7 +25,7 @@ pub simd fn Cells.find(lines: Lines, column_count: Size) -> Cells? {
 
   var starts = List.filled((lines.end - lines.start) / 8 + 2 * block_size, u32(0))
   starts[0] = u32(lines.start)
-  var count: Size = 1, line_count = 0, any_crs: u64 = 0, misplaced: u64 = 0
+  var count: Size = 1, line_count = 0, cr_count = 0, misplaced: u64 = 0
 
   // These carry the state of one block's last byte into the next block.
   var was_quoted: u64 = 0, last_separator: u64 = 1, last_closing: u64 = 0, last_cr: u64 = 0
@@ -46,7 +50,7 @@ pub simd fn Cells.find(lines: Lines, column_count: Size) -> Cells? {
     misplaced |= ((closing <<% 1) | last_closing) & ~(separators | crs)
     if crs | last_cr != 0 {
       misplaced |= ((crs <<% 1) | last_cr) & ~breaks
-      (any_crs, last_cr) = (any_crs | crs, crs >> 63)
+      (cr_count, last_cr) = (cr_count + crs.count_ones(), crs >> 63)
     }
 
     (was_quoted, last_separator, last_closing) =
@@ -75,12 +79,22 @@ pub simd fn Cells.find(lines: Lines, column_count: Size) -> Cells? {
   }
 
   // If every row ends at a line break, and those are all the breaks, no row has too few cells.
-  if misplaced != 0 or count - 1 != line_count * column_count { return none }
+  if misplaced != 0
+      or (cr_count != 0 and cr_count != line_count)
+      or count - 1 != line_count * column_count {
+    return none
+  }
+
   for row in 1..=line_count {
     if text[starts[row * column_count] - 1] != '\n' { return none }
   }
 
-  Cells { row_count: line_count, column_count, has_cr: any_crs != 0, starts }
+  Cells {
+    row_count: line_count,
+    column_count,
+    ending_size: if cr_count == 0 { 1 } else { 2 },
+    starts,
+  }
 }
 
 // Sets each bit that has an odd number of set bits at or below it.
@@ -90,21 +104,51 @@ inline fn running_parity(bits: u64) -> u64 {
   parity
 }
 
+// Returns where the cell starts and ends in the lines' `bytes`, with any quotes.
+inline fn Cells.outer_span(self, row: Int, column: Size) -> (Int, Int) {
+  bounds = @starts[row * @column_count + column..][..2]
+  (bounds[0], Int(bounds[1]) - if column == @column_count - 1 { @ending_size } else { 1 })
+}
+
 // Returns where the cell's text starts and ends in `text`, which is the lines' `bytes`.
 pub inline fn Cells.span(self, text: [u8], row: Int, column: Size) -> (Int, Int) {
-  cell = row * @column_count + column
-  start = Int(@starts[cell])
-  var end = Int(@starts[cell + 1]) - 1
-  if @has_cr and end > start { end -= Int(text[end - 1] == '\r') }
+  (start, end) = @outer_span(row, column)
   quote_size = Int(text[start] == '"')
   (start + quote_size, end - quote_size)
 }
 
-// Returns the cell's number, or -1 if it doesn't hold one.
-pub inline fn Cells.number(self, text: [u8], row: Int, column: Size) -> Int {
-  (start, end) = @span(text, row, column)
-  word = text.load_le64(start)
-  if 1 <= end - start <= digits.count_leading(word) { return digits.parse(word, end - start) }
-  hint.cold_path()
-  text[start..end].trim().to_int() else -1
+// Returns the number in each row's cell, or -1 where it doesn't hold one.
+pub simd fn Cells.numbers(self, text: [u8], column: Size) -> List<Int> {
+  var numbers = List.filled(@row_count.round_up(group_size), 0)
+  var words = [u64(0); group_size], sizes = [u64(0); group_size]
+  for first in 0..@row_count by group_size {
+    for k in 0..min(group_size, @row_count - first) {
+      (start, end) = @outer_span(first + k, column)
+      (words[k], sizes[k]) = (text.load_le64(start), u64.wrap(end - start))
+    }
+
+    edit group = numbers[first..first + group_size]
+    var lowest = 0
+    for k in 0..group_size {
+      group[k] = short_number(words[k], sizes[k])
+      lowest = min(lowest, group[k])
+    }
+
+    if lowest >= 0 { continue }
+    for k in 0..min(group_size, @row_count - first) {
+      (start, end) = @span(text, first + k, column)
+      group[k] = text[start..end].trim().to_int() else -1
+    }
+  }
+
+  numbers.truncate(@row_count)
+  numbers
+}
+
+// Returns the number in a cell that starts with `word`, or -1 unless it's just a few digits.
+inline fn short_number(word: u64, size: u64) -> Int {
+  is_quoted = word & 0xff == '"'
+  (text, count) = if is_quoted { (word >> 8, size -% 2) } else { (word, size) }
+  values = digits.values(text, count)
+  if (count -% 1 < 8) & (digits.non_digits(values) == 0) { digits.combine(values) } else { -1 }
 }

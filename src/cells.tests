@@ -12,9 +12,10 @@ fn rows_found(text: Str, column_count: Size) -> List<List<Text>>? {
 }
 
 test "ordinary rows are found, wherever a block ends in them" {
+  ending = each("\n", "\r\n")
   for size in 0..=block_size {
     filler = "x".repeat(size)
-    expect rows_found("{filler},\"a, b\"\r\n\"\",\n,c\r\n", 2)
+    expect rows_found("{filler},\"a, b\"{ending}\"\",{ending},c{ending}", 2)
       == [[filler, "a, b"], ["", ""], ["", "c"]]
   }
 }
@@ -30,6 +31,7 @@ test "other rows are left to the library, wherever a block ends in them" {
     "\n",
     "a\nb,c,d\n",
     "a,b",
+    "a,b\r\n",
   )
   for size in 0..=block_size { expect rows_found("{"x".repeat(size)},y\n{row}", 2) is none }
 }

@@ -57,13 +57,12 @@ pub fn read_capacities(text: Str) -> List<Seats> {
 // Returns none if the rows aren't ordinary, or have a mistake.
 fn read_ordinary_capacities(header: Header, lines: Lines) -> List<Seats>? {
   cells = try Cells.find(lines, header.column_count)
-  var capacities = List.filled(cells.row_count, Seats(0))
-  for row in 0..cells.row_count {
-    if cells.number(lines.bytes, row, header.first) != row + 1 { return none }
-    capacities[row] = try Seats.of(cells.number(lines.bytes, row, header.second))
+  for row, week in cells.numbers(lines.bytes, header.first) {
+    if week != row + 1 { return none }
   }
 
-  capacities
+  capacities = cells.numbers(lines.bytes, header.second)
+  if capacities.all(seats => seats >= 0) { capacities.map(seats => Seats(seats)) } else { none }
 }
 
 pub fn Header.parse(text: Str, first_name: Str, second_name: Str) -> Header {

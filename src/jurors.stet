@@ -19,6 +19,9 @@ pub const keys_per_bucket = 1 << 22
 const hash_flag: u32 = 1 << 30  // This is above every number of nine digits.
 const long_tail = 255
 
+// Numbers are converted this many at a time, in vectors.
+const group_size = 64
+
 pub type Jurors {
   buckets: List<u8>,
   bucket_starts: [Size; bucket_count + 1],  // These are offsets in `upper_keys`.
@@ -31,7 +34,7 @@ pub type Jurors {
 // One juror, as `Jurors.each` passes it.
 pub type Juror { pub readonly key: u32, tail_start: Size, tail_size: Size }
 
-pub fn Jurors.of(names: [Text]) -> Jurors {
+pub simd fn Jurors.of(names: [Text]) -> Jurors {
   var text = List<u8>(), starts: List<Int> = [0]
   for name in names {
     text.extend(name)
@@ -49,30 +52,48 @@ pub inline fn Jurors.from_spans<E>(
   span: fn(Int) -> (Int, Int) fails E,
 ) -> Jurors fails E {
   var tail_sizes = List.filled(size, u8(0)), long_tail_sizes = List<Size>()
-  var keys = List.filled(size, u32(0)), tails = List.filled(size + padding, u8(0)), used = 0
-  for row in 0..size {
-    (start, end) = span(row)
-    (key, digit_count) = split_key(text, start, end)
-    keys[row] = key
-
-    tail_size = end - start - digit_count
-    if tail_size <= padding and used + 2 * padding <= tails.size {
-      tails[used..used + padding].copy_from(text[end - tail_size..end - tail_size + padding])
-      tail_sizes[row] = u8(tail_size)
-    } else {
-      hint.cold_path()
-      if used + tail_size + 2 * padding > tails.size {
-        tails.grow_to(2 * (used + tail_size + padding), 0)
-      }
-
-      tails[used..used + tail_size].copy_from(text[end - tail_size..end])
-      tail_sizes[row] = u8(min(tail_size, long_tail))
-      if tail_size >= long_tail { long_tail_sizes.push(tail_size) }
+  var keys = List.filled(size.round_up(group_size), u32(0))
+  var tails = List.filled(size + padding, u8(0)), used = 0
+  var heads = [u64(0); group_size], nexts = [u64(0); group_size], sizes = [u64(0); group_size]
+  var ends = [0; group_size], rest_sizes = [0; group_size]
+  for first in 0..size by group_size {
+    count = min(group_size, size - first)
+    for k in 0..count {
+      (start, end) = span(first + k)
+      window = text[start..start + 16]
+      (heads[k], nexts[k], sizes[k], ends[k]) =
+        (window.load_le64(0), window.load_le64(8), u64.wrap(end - start), end)
     }
 
-    used += tail_size
+    edit group_keys = keys[first..first + group_size]
+    for k in 0..group_size {
+      (number, digit_count) = leading_number(heads[k], nexts[k], sizes[k])
+      (group_keys[k], rest_sizes[k]) = (number, Int.wrap(sizes[k] -% digit_count))
+    }
+
+    edit group_tail_sizes = tail_sizes[first..first + count]
+    for k in 0..count {
+      (end, tail_size) = (ends[k], rest_sizes[k])
+      if group_keys[k] == 0 { group_keys[k] = hash(text, end - tail_size, end) }
+      if tail_size <= padding and used + 2 * padding <= tails.size {
+        tails[used..used + padding].copy_from(text[end - tail_size..end - tail_size + padding])
+        group_tail_sizes[k] = u8(tail_size)
+      } else {
+        hint.cold_path()
+        if used + tail_size + 2 * padding > tails.size {
+          tails.grow_to(2 * (used + tail_size + padding), 0)
+        }
+
+        tails[used..used + tail_size].copy_from(text[end - tail_size..end])
+        group_tail_sizes[k] = u8(min(tail_size, long_tail))
+        if tail_size >= long_tail { long_tail_sizes.push(tail_size) }
+      }
+
+      used += tail_size
+    }
   }
 
+  keys.truncate(size)
   (bucket_starts, upper_keys) = sort_into_buckets(keys)
   Jurors {
     buckets: keys.map(key => u8.wrap(key)),
@@ -84,21 +105,19 @@ pub inline fn Jurors.from_spans<E>(
   }
 }
 
-// Returns the juror's key, and how many of its first bytes the key stands for.
-inline fn split_key(text: [u8], start: Size, end: Size) -> (u32, Int) {
-  window = text[start..start + 16]
-  word = window.load_le64(0)
-  var count = min(digits.count_leading(word), end - start)
-  if count > 0 and window[0] != '0' {
-    var number = digits.parse(word, count)
-    if count == 8 and end - start > 8 and window[8].is_digit() {
-      (number, count) = (number *% 10 +% u32(window[8] - '0'), 9)
-    }
+// Returns the number that's a juror's key, and its count of digits, or two zeros if there's none.
+// `head` and `next` are the first 16 bytes from where the juror starts.
+inline fn leading_number(head: u64, next: u64, size: u64) -> (u32, u64) {
+  short_count = min(digits.count_leading(head), size)
+  short = digits.combine(digits.values(head, short_count))
+  ninth = (next & 0xff) ^ '0'
+  has_ninth = (short_count == 8) & (size > 8) & (ninth <= 9)
+  count = if has_ninth { u64(9) } else { short_count }
+  number = if has_ninth { u64(short) * 10 +% ninth } else { u64(short) }
 
-    if (start + count == end) | (window[count] == ' ') { return (number, count) }
-  }
-
-  (hash(text, start, end), 0)
+  following = ((if count < 8 { head } else { next }) >> Int((count * 8) % 64)) & 0xff
+  is_key = (count != 0) & (head & 0xff != '0') & ((count == size) | (following == ' '))
+  (u32.wrap(if is_key { number } else { 0 }), if is_key { count } else { 0 })
 }
 
 fn hash(text: [u8], start: Size, end: Size) -> u32 {

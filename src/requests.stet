@@ -133,12 +133,8 @@ fn read_piece(source: Source, header: Header, from: Size, until: Size) -> Piece 
 simd fn parse_ordinary_rows(header: Header, lines: Lines) -> Batch? {
   cells = try Cells.find(lines, header.column_count)
   text = lines.bytes[..]
-  var weeks = List.filled(cells.row_count, 0)
-  for row in 0..cells.row_count {
-    number = cells.number(text, row, header.second)
-    if number < 1 { return none }
-    weeks[row] = number - 1
-  }
+  weeks = cells.numbers(text, header.second)
+  if (try weeks.min()) < 1 { return none }
 
   jurors = Jurors.from_spans(text, cells.row_count, row => {
     (start, end) = cells.span(text, row, header.first)
@@ -160,7 +156,7 @@ simd fn parse_ordinary_rows(header: Header, lines: Lines) -> Batch? {
 
   Batch {
     jurors,
-    asked: Packed.of(weeks),
+    asked: Packed.filled_by(weeks.size, (try weeks.max()) - 1, row => weeks[row] - 1),
     first_line: header.line_count + 1,
     extra_lines: Packed.filled_by(cells.row_count, 0, _ => 0),
   }
