@@ -5,11 +5,8 @@
 // with them.
 import hint
 import masks
-import ./digits
+import ./digits { group_size }
 import ./source { Lines, block_size }
-
-// Numbers are converted this many at a time, in vectors.
-const group_size = 64
 
 pub type Cells {
   pub readonly row_count: Size,

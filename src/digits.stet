@@ -1,9 +1,13 @@
-// Converts up to eight decimal digits at a time, as the bytes of one little-endian word.
+// Converts up to eight decimal digits at a time, as the bytes of one little-endian word. There are
+// no branches, and the arithmetic wraps, because a vector also works on lanes whose results are
+// unused.
 
 const ascii_zeros: u64 = 0x3030_3030_3030_3030
-const four_digits: [u32; 10_000] = four_digit_table()
 
-pub type EightDigits = Int where 0 <= it < 100_000_000
+pub const limit = 100_000_000
+
+// Callers convert this many numbers in one loop, which becomes vector code.
+pub const group_size = 64
 
 // Returns the values of the word's first `count` digits, with zeros before them. The result means
 // nothing unless `count` is from 1 to 8.
@@ -18,12 +22,10 @@ pub inline fn non_digits(values: u64) -> u64 {
   ((values +% 0x7676_7676_7676_7676) | values) & 0x8080_8080_8080_8080
 }
 
-// Returns how many of the word's bytes, from the first, are digits. Vectors can't count zero bits,
-// so this adds up a 1 from each byte before the first other one.
+// Returns how many of the word's bytes, from the first, are digits.
 pub inline fn count_leading(word: u64) -> u64 {
   others = non_digits(word ^ ascii_zeros)
-  ones = (((others -% 1) & ~others) >> 7) & 0x0101_0101_0101_0101
-  ((((ones +% (ones >> 32)) & 0xffff_ffff) *% 0x0101_0101) >> 24) & 0xff
+  count_top_bits((others -% 1) & ~others)
 }
 
 // Returns the number that eight digits' values make.
@@ -33,30 +35,39 @@ pub inline fn combine(values: u64) -> u32 {
   u32((fours & 0xffff) * 10_000 + (fours >> 32))
 }
 
-// Returns the number's digits, with zeros before them.
-pub inline fn zero_padded(number: EightDigits) -> u64 {
-  (high, low) = (u32(number) / 10_000, u32(number) % 10_000)
-  u64(four_digits[high]) | (u64(four_digits[low]) << 32) | ascii_zeros
+// Returns the digits of a number below `limit`, with spaces before them.
+pub inline fn space_padded(number: u32) -> u64 {
+  spread = values_of(number)
+
+  // One bit is the difference between '0' and a space.
+  (spread | ascii_zeros) ^ (padding_mask(spread) & 0x1010_1010_1010_1010)
 }
 
-// Returns the number's digits, with spaces before them.
-pub inline fn space_padded(number: EightDigits) -> u64 {
-  word = zero_padded(number)
-
-  // Subtracting 1 fills each byte that's before the first digit, and one bit makes '0' a space.
-  word ^ ((((word ^ ascii_zeros) | (1 << 56)) - 1) & 0x1010_1010_1010_1010)
+// Returns the digits of a number below `limit`, from the word's first byte, and how many there are.
+pub inline fn unpadded(number: u32) -> (u64, u64) {
+  spread = values_of(number)
+  padding = count_top_bits(padding_mask(spread))
+  ((spread | ascii_zeros) >> Int(padding * 8 % 64), 8 -% padding)
 }
 
-// Returns how many zeros a word from `zero_padded` has before its number. The number 0 keeps one.
-pub inline fn padding_size(word: u64) -> Int {
-  ((word ^ ascii_zeros) | (1 << 56)).trailing_zeros() / 8
+// Sets the high half of each byte that's before the number's first digit. The number 0 has one.
+inline fn padding_mask(values: u64) -> u64 { (values | (1 << 56)) -% 1 }
+
+inline fn values_of(number: u32) -> u64 {
+  high = number / 10_000
+  u64(values_of_four(high)) | (u64(values_of_four(number -% high *% 10_000)) << 32)
 }
 
-fn four_digit_table() -> [u32; 10_000] {
-  var words = [u32(0); 10_000]
-  for n in 0..10_000 {
-    words[n] = u32((n / 1000) | ((n / 100 % 10) << 8) | ((n / 10 % 10) << 16) | ((n % 10) << 24))
-  }
+// Multiplying and shifting divides by 100, and then divides both halves by 10 at once.
+inline fn values_of_four(number: u32) -> u32 {
+  hundreds = (number *% 5243) >> 19
+  pairs = hundreds | ((number -% hundreds *% 100) <<% 16)
+  tens = ((pairs *% 103) >> 10) & 0x000f_000f
+  tens | ((pairs -% tens *% 10) <<% 8)
+}
 
-  words
+// Returns how many bytes have their top bit set. Vectors have no instruction for counting bits.
+inline fn count_top_bits(word: u64) -> u64 {
+  ones = (word >> 7) & 0x0101_0101_0101_0101
+  ((((ones +% (ones >> 32)) & 0xffff_ffff) *% 0x0101_0101) >> 24) & 0xff
 }

@@ -8,7 +8,7 @@
 // for repeats within the processor's cache. That low byte is kept in the order of the rows, and
 // says which bucket to take each row's key from.
 import hint
-import ./digits
+import ./digits { group_size }
 
 // Texts are copied this many bytes at a time, so each buffer needs that many to spare at its end.
 pub const padding = 32
@@ -18,9 +18,6 @@ pub const keys_per_bucket = 1 << 22
 
 const hash_flag: u32 = 1 << 30  // This is above every number of nine digits.
 const long_tail = 255
-
-// Numbers are converted this many at a time, in vectors.
-const group_size = 64
 
 pub type Jurors {
   buckets: List<u8>,
@@ -32,7 +29,14 @@ pub type Jurors {
 }
 
 // One juror, as `Jurors.each` passes it.
-pub type Juror { pub readonly key: u32, tail_start: Size, tail_size: Size }
+pub type Juror {
+  pub readonly key: u32,
+  head: u64,  // The number's first eight digits.
+  ninth: u8,
+  digit_count: Int where 0 <= it < 16,
+  tail_start: Size,
+  tail_size: Size,
+}
 
 pub simd fn Jurors.of(names: [Text]) -> Jurors {
   var text = List<u8>(), starts: List<Int> = [0]
@@ -154,21 +158,48 @@ pub fn Jurors.size(self) -> Size { @buckets.size }
 
 // Passes each row's number and juror, in order.
 pub inline fn Jurors.each(self, visit: fn(Size, Juror)) {
-  var next = @bucket_starts, tail_start: Size = 0, long_tails_seen = 0
-  for row, bucket in @buckets {
-    key = (@upper_keys.load_le32(next[bucket]) <<% 8) | u32(bucket)
-    next[bucket] += 3
+  keys = @keys_by_row()
+  var heads = [u64(0); group_size], ninths = [u32(0); group_size], counts = [u64(0); group_size]
+  var tail_start: Size = 0, long_tails_seen = 0
+  for first in 0..@size() by group_size {
+    group = keys[first..first + group_size]
+    for k in 0..group_size { (heads[k], ninths[k], counts[k]) = spell(group[k]) }
 
-    var tail_size: Size = @tail_sizes[row]
-    if tail_size == long_tail {
-      hint.cold_path()
-      tail_size = @long_tail_sizes[long_tails_seen]
-      long_tails_seen += 1
+    tail_sizes = @tail_sizes[first..]
+    for k in 0..min(group_size, tail_sizes.size) {
+      var tail_size: Size = tail_sizes[k]
+      if tail_size == long_tail {
+        hint.cold_path()
+        tail_size = @long_tail_sizes[long_tails_seen]
+        long_tails_seen += 1
+      }
+
+      (head, ninth, digit_count) = (heads[k], u8.wrap(ninths[k]), Int(counts[k] % 16))
+      visit(first + k, Juror { key: group[k], head, ninth, digit_count, tail_start, tail_size })
+      tail_start += tail_size
     }
-
-    visit(row, Juror { key, tail_start, tail_size })
-    tail_start += tail_size
   }
+}
+
+// Zeros fill the last group.
+fn Jurors.keys_by_row(self) -> List<u32> {
+  for at in 0..@upper_keys.size by 64 { @upper_keys.prefetch(at) }
+  var keys = List.filled(@size().round_up(group_size), u32(0)), next = @bucket_starts
+  for row, bucket in @buckets {
+    at = next[bucket]
+    keys[row] = (@upper_keys.load_le32(at) <<% 8) | u32(bucket)
+    next[bucket] = at + 3
+  }
+
+  keys
+}
+
+// Returns the first eight digits of a key's number, its ninth, and how many it has. A hash has
+// none.
+inline fn spell(key: u32) -> (u64, u32, u64) {
+  (has_ninth, tens) = (key >= digits.limit, key / 10)
+  (head, count) = digits.unpadded(if has_ninth { tens } else { key })
+  (head, key -% tens *% 10 +% '0', if key >= hash_flag { 0 } else if has_ninth { 9 } else { count })
 }
 
 // Passes each key in the bucket, as a number below `keys_per_bucket`.
@@ -193,25 +224,19 @@ pub fn Jurors.is_utf8(self) -> Bool { @tails[..@tails.size - padding].utf8() is 
 // Returns a bound on the size of all the names together.
 pub fn Jurors.most_bytes(self) -> Int { 9 * @size() + @tails.size }
 
-// Writes the juror's name and returns where it ends. It may overwrite `padding` more bytes.
+// Writes the juror's name and returns where it ends. It may overwrite `2 * padding` bytes from
+// `start`.
 pub inline fn Jurors.write(self, juror: Juror, edit out: [u8], start: Size) -> Size {
-  var at = start
-  if juror.key < 100_000_000 {
-    word = digits.zero_padded(juror.key)
-    out.store_le64(at, word >> (8 * digits.padding_size(word)))
-    at += 8 - digits.padding_size(word)
-  } else if juror.key < hash_flag {
-    out[at] = u8('0' + juror.key / 100_000_000)
-    out.store_le64(at + 1, digits.zero_padded(juror.key % 100_000_000))
-    at += 9
+  edit window = out[start..start + 2 * padding]
+  window.store_le64(0, juror.head)
+  window[8] = juror.ninth
+
+  (at, from, size) = (juror.digit_count, juror.tail_start, juror.tail_size)
+  window[at..at + padding].copy_from(@tails[from..from + padding])
+  if size > padding {
+    hint.cold_path()
+    out[start + at..start + at + size].copy_from(@tails[from..from + size])
   }
 
-  (from, size) = (juror.tail_start, juror.tail_size)
-  if size <= padding {
-    out[at..at + padding].copy_from(@tails[from..from + padding])
-  } else {
-    out[at..at + size].copy_from(@tails[from..from + size])
-  }
-
-  at + size
+  start + at + size
 }

@@ -1,7 +1,7 @@
 // Also checks that `write` agrees with `name`.
 fn names_of(jurors: Jurors) -> List<Text> {
   var names = List<Text>()
-  var out = List.filled(jurors.most_bytes() + padding, u8(0)), at: Size = 0
+  var out = List.filled(jurors.most_bytes() + 2 * padding, u8(0)), at: Size = 0
   jurors.each((_, juror) => {
     end = jurors.write(juror, edit out, at)
     expect out[at..end].utf8() == jurors.name(juror)

@@ -28,3 +28,8 @@ pub inline fn Packed.filled_by(size: Size, largest: Int, number: fn(Int) -> Int)
 pub inline fn Packed.at(self, index: Size) -> Int {
   Int(@bytes.load_le64(index * @width) & u64(@mask))
 }
+
+// Fills `numbers` with those from `first` on, or with as many as there are.
+pub inline fn Packed.unpack(self, first: Size, edit numbers: [Int]) {
+  for k in 0..min(numbers.size, @size - first) { numbers[k] = @at(first + k) }
+}

@@ -6,7 +6,7 @@ import parallel
 import ./batch { Batch }
 import ./calendar { Seats }
 import ./columns { Width, gap }
-import ./jurors { Juror, Jurors }
+import ./digits { group_size }
 import ./packed { Packed }
 import ./printable
 import ./roll { Roll }
@@ -67,15 +67,15 @@ fn Layout.of(roll: Roll, filled: [Int], has_unplaced: Bool) -> Layout {
   last_given = (filled.find_last_where(count => count > 0) else -1) + 1
   Layout {
     week_count: roll.capacities.size,
-    asked: asked_width(roll, last_given, true),
+    asked: find_asked_width(roll, last_given, true),
     given: columns.width_of("Given", last_given),
-    unplaced_asked: if has_unplaced { asked_width(roll, Int.max_value(), false) } else { 1 },
+    unplaced_asked: if has_unplaced { find_asked_width(roll, Int.max_value(), false) } else { 1 },
   }
 }
 
 // Returns the width of the Asked column in one of the two tables, whose numbers are at most
 // `bound`.
-fn asked_width(roll: Roll, bound: Int, is_for_placed: Bool) -> Width {
+fn find_asked_width(roll: Roll, bound: Int, is_for_placed: Bool) -> Width {
   var width = columns.width_of("Asked", 0), widest = 99_999
 
   // A batch is left as soon as it can't widen the column. Late ones have the most unplaced jurors.
@@ -94,7 +94,7 @@ fn asked_width(roll: Roll, bound: Int, is_for_placed: Bool) -> Width {
   width
 }
 
-fn lay_out_jurors(batch: Batch, waits: Packed, layout: Layout) -> Rows {
+simd fn lay_out_jurors(batch: Batch, waits: Packed, layout: Layout) -> Rows {
   may_need_cleaning = printable.may_need_cleaning(batch.jurors.all_tails())
 
   // Cleaning can turn a byte into three.
@@ -102,30 +102,42 @@ fn lay_out_jurors(batch: Batch, waits: Packed, layout: Layout) -> Rows {
   row_size = max(layout.asked + gap + layout.given, layout.unplaced_asked) + gap + 1
   var placed = List.filled(batch.asked.size * row_size + text_size + row_room, u8(0))
   var unplaced = List<u8>(), size: Size = 0
+
+  // A row takes the short way if it's given a week below `quick_limit`. Asked is never the wider.
+  (asked_width, given_width) = (min(layout.asked, 8), min(layout.given, 8))
+  quick_limit = if layout.given <= 8 and not may_need_cleaning { layout.week_count } else { 0 }
+  var asked = [0; group_size], given = [0; group_size]
+  var asked_words = [u64(0); group_size], given_words = [u64(0); group_size]
+  edit out = placed[..]
   batch.jurors.each((row, juror) => {
-    asked = batch.asked.at(row)
-    given = asked + waits.at(row)
-    if given < layout.week_count {
-      columns.write(edit placed, size, layout.asked, asked + 1)
-      columns.write(edit placed, size + layout.asked + gap, layout.given, given + 1)
-      size = end_row(
-        edit placed,
-        size + layout.asked + layout.given + 2 * gap,
-        batch.jurors,
-        juror,
-        may_need_cleaning,
-      )
+    k = row % group_size
+    if k == 0 {
+      batch.asked.unpack(row, edit asked)
+      waits.unpack(row, edit given)
+      for lane in 0..group_size {
+        given[lane] +%= asked[lane]
+        asked_words[lane] = columns.word(asked[lane] +% 1, asked_width)
+        given_words[lane] = columns.word(given[lane] +% 1, given_width)
+      }
+    }
+
+    if given[k] < quick_limit {
+      edit numbers = out[size..size + 32]
+      columns.write_word(edit numbers, 0, asked_width, asked_words[k])
+      columns.write_word(edit numbers, asked_width + gap, given_width, given_words[k])
+      size = batch.jurors.write(juror, edit out, size + asked_width + given_width + 2 * gap)
+      out[size] = '\n'
+      size += 1
     } else {
-      // The row is laid out in the room for the next placed one, and copied from there.
-      columns.write(edit placed, size, layout.unplaced_asked, asked + 1)
-      end = end_row(
-        edit placed,
-        size + layout.unplaced_asked + gap,
-        batch.jurors,
-        juror,
-        may_need_cleaning,
-      )
-      unplaced.extend(placed[size..end])
+      hint.cold_path()
+      is_placed = given[k] < layout.week_count
+      start = write_weeks(edit out, size, layout, asked[k], if is_placed { given[k] } else { none })
+      var end = batch.jurors.write(juror, edit out, start)
+      if may_need_cleaning { end = clean_in_place(edit out, start, end) }
+      out[end] = '\n'
+
+      // An unplaced juror's row is copied away, and the next row takes its room.
+      if is_placed { size = end + 1 } else { unplaced.extend(out[size..=end]) }
     }
   })
 
@@ -133,18 +145,13 @@ fn lay_out_jurors(batch: Batch, waits: Packed, layout: Layout) -> Rows {
   Rows { placed, unplaced }
 }
 
-// Writes the juror and the line's end, and returns where the next row starts.
-inline fn end_row(
-  edit out: [u8],
-  at: Size,
-  jurors: Jurors,
-  juror: Juror,
-  may_need_cleaning: Bool,
-) -> Size {
-  var end = jurors.write(juror, edit out, at)
-  if may_need_cleaning { end = clean_in_place(edit out, at, end) }
-  out[end] = '\n'
-  end + 1
+// Writes the columns of a placed or an unplaced juror's row, and returns where the name goes.
+fn write_weeks(edit out: [u8], at: Size, layout: Layout, asked: Int, given: Int?) -> Size {
+  width = if given is none { layout.unplaced_asked } else { layout.asked }
+  columns.write(edit out, at, width, asked + 1)
+  week = given else return at + width + gap
+  columns.write(edit out, at + width + gap, layout.given, week + 1)
+  at + width + layout.given + 2 * gap
 }
 
 // Returns where the name now ends. If nothing is left of it, the gap before it goes too.
