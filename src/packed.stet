@@ -1,35 +1,72 @@
-// A list of numbers that gives each only as many bytes as the largest one needs.
+// A list of numbers that gives each only as many bits as the largest one needs.
+//
+// The numbers are dealt in turn to eight lanes, and each lane is a stream of bits. The lanes' words
+// are interleaved, so one vector instruction shifts eight numbers in or out.
+import ./digits { group_size }
 
-type Width = Int where 0 <= it <= 8
+const lanes = 8
+
+type Width = Int where 0 <= it < 64
 
 pub type Packed {
   pub readonly size: Size,
-  pub readonly largest: Int,  // No number is larger than this, and none is negative.
+  pub readonly largest: Int,
   width: Width,
-  mask: Int where it >= 0,
-  bytes: List<u8>,  // This has 8 to spare, so that any number can be read as a whole word.
+  words: List<u64>,  // There's room for whole groups, and for one more word in each lane.
 }
 
-pub inline fn Packed.of(numbers: [Int]) -> Packed {
-  Packed.filled_by(numbers.size, numbers.max() else 0, index => numbers[index])
-}
-
-pub inline fn Packed.filled_by(size: Size, largest: Int, number: fn(Int) -> Int) -> Packed {
-  width = Width(u64(largest).bit_width().ceil_div(8))
-  var bytes = List.filled(size * width + 8, u8(0))
-  if width > 0 {
-    for index in 0..size { bytes.store_le64(index * width, u64.wrap(number(index))) }
+// No number may be negative.
+pub simd fn Packed.of(numbers: [Int]) -> Packed {
+  largest = numbers.max() else 0
+  var packed = Packed.with_room(numbers.size, largest)
+  var pending = [u64(0); lanes], last_row = [0; lanes]
+  whole_size = numbers.size / lanes * lanes
+  last_row[..numbers.size - whole_size].copy_from(numbers[whole_size..])
+  for first in 0..numbers.size by lanes {
+    row = if first < whole_size { numbers[first..first + lanes] } else { last_row[..] }
+    (at, shift) = packed.position(first)
+    edit words = packed.words[at..at + 2 * lanes]
+    for k in 0..lanes { pending[k] |= u64.wrap(row[k]) <<% shift }
+    for k in 0..lanes { words[k] = pending[k] }
+    if shift + packed.width >= 64 {
+      for k in 0..lanes { pending[k] = (u64.wrap(row[k]) >> 1) >> (63 - shift) }
+      for k in 0..lanes { words[lanes + k] = pending[k] }
+    }
   }
 
-  mask = if width == 8 { Int.max_value() } else { (1 << (8 * width)) - 1 }
-  Packed { size, largest, width, mask, bytes }
+  packed
 }
 
-pub inline fn Packed.at(self, index: Size) -> Int {
-  Int(@bytes.load_le64(index * @width) & u64(@mask))
+pub fn Packed.zeros(size: Size) -> Packed { Packed.with_room(size, 0) }
+
+fn Packed.with_room(size: Size, largest: Int) -> Packed {
+  width = Width(u64(largest).bit_width())
+  words_per_lane = size.round_up(group_size) / lanes * width / 64 + 2
+  Packed { size, largest, width, words: List.filled(words_per_lane * lanes, u64(0)) }
 }
 
-// Fills `numbers` with those from `first` on, or with as many as there are.
-pub inline fn Packed.unpack(self, first: Size, edit numbers: [Int]) {
-  for k in 0..min(numbers.size, @size - first) { numbers[k] = @at(first + k) }
+// Returns the first of the eight words that this number's row starts in, and the bit it starts at.
+inline fn Packed.position(self, index: Size) -> (Size, Width) {
+  bit = index / lanes * @width
+  (bit / 64 * lanes, bit % 64)
+}
+
+pub fn Packed.at(self, index: Size) -> Int {
+  require index < @size
+
+  (at, shift) = @position(index)
+  @extract(@words[at + index % lanes], @words[at + lanes + index % lanes], shift)
+}
+
+// Gets the numbers from `first`, which is where a group starts. Any past the end are 0.
+pub inline fn Packed.unpack(self, first: Size, edit group: [Int; group_size]) {
+  for row in 0..group_size by lanes {
+    (at, shift) = @position(first + row)
+    words = @words[at..at + 2 * lanes]
+    for k in 0..lanes { group[row + k] = @extract(words[k], words[lanes + k], shift) }
+  }
+}
+
+inline fn Packed.extract(self, low: u64, high: u64, shift: Width) -> Int {
+  Int.wrap(((low >> shift) | ((high <<% 1) <<% (63 - shift))) & ((u64(1) << @width) - 1))
 }

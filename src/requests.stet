@@ -19,7 +19,7 @@ import ./schedule { Method }
 import ./source { Lines, Source }
 
 // A piece and the work on it fit in one core's cache.
-const piece_size = 256 * 1024
+const piece_size = 512 * 1024
 
 pub data NotUtf8 {}
 data BadJuror {}
@@ -133,8 +133,10 @@ fn read_piece(source: Source, header: Header, from: Size, until: Size) -> Piece 
 simd fn parse_ordinary_rows(header: Header, lines: Lines) -> Batch? {
   cells = try Cells.find(lines, header.column_count)
   text = lines.bytes[..]
-  weeks = cells.numbers(text, header.second)
+  var weeks = cells.numbers(text, header.second)
   if (try weeks.min()) < 1 { return none }
+  for edit week in weeks { week -%= 1 }
+  asked = Packed.of(weeks)
 
   jurors = Jurors.from_spans(text, cells.row_count, row => {
     (start, end) = cells.span(text, row, header.first)
@@ -156,9 +158,9 @@ simd fn parse_ordinary_rows(header: Header, lines: Lines) -> Batch? {
 
   Batch {
     jurors,
-    asked: Packed.filled_by(weeks.size, (try weeks.max()) - 1, row => weeks[row] - 1),
+    asked,
     first_line: header.line_count + 1,
-    extra_lines: Packed.filled_by(cells.row_count, 0, _ => 0),
+    extra_lines: Packed.zeros(cells.row_count),
   }
 }
 

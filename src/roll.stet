@@ -1,6 +1,7 @@
 // The requests that have been placed so far, and the seats that are left.
 import ./batch { Batch }
 import ./calendar { Seats, Week }
+import ./digits { group_size }
 import ./packed { Packed }
 import ./scan
 import ./schedule { Method }
@@ -39,10 +40,15 @@ pub fn Roll.add(edit self, take batch: Batch) {
 }
 
 simd fn waits_by_tree(edit seating: Seating, asked: Packed) -> Packed {
-  var waits = List.filled(asked.size, 0)
-  for row, edit wait in waits {
-    from = min(asked.at(row), seating.week_count)
-    wait = seating.place(from) - from
+  var waits = List<Int>(), froms = [0; group_size], weeks = [0; group_size]
+  waits.reserve(asked.size)
+  for first in 0..asked.size by group_size {
+    count = min(group_size, asked.size - first)
+    asked.unpack(first, edit froms)
+    for edit from in froms { from = min(from, seating.week_count) }
+    seating.place_group(froms[..count], edit weeks[..count])
+    for k in 0..group_size { weeks[k] -%= froms[k] }
+    waits.extend(weeks[..count])
   }
 
   Packed.of(waits)

@@ -1,6 +1,6 @@
 // The fast version, which asks a tree for the next week with room.
-import hint
 import ./calendar { Seats, Week }
+import ./digits { group_size }
 import ./scan
 import ./week_tree { WeekTree }
 
@@ -45,21 +45,25 @@ pub fn Seating.new(capacities: [Seats]) -> Seating {
 
 pub fn Seating.spare(self, week: Week) -> Seats { @ready[week] + @reserve[week] }
 
-// Takes a seat in the earliest week with room from `from` on. Returns `week_count` if there's
-// none.
-pub inline fn Seating.place(edit self, from: Size) -> Size {
+// Gives each juror in turn the earliest week with room from theirs, or `week_count` if there's
+// none. It's quickest on a few dozen at a time.
+pub inline fn Seating.place_group(edit self, asked: [Int], edit given: [Int]) {
+  require given.size == asked.size
+
+  // Weeks only ever close, so a guess that still has room at its juror's turn is right.
+  for turn, edit week in given { week = @guess(asked[turn]) }
+  for turn, edit week in given {
+    if @ready[week] > 1 { @ready[week] -= 1 } else { week = @place_by_tree(asked[turn]) }
+  }
+}
+
+// Returns a week from `from` on, with no open one before it. It takes no branch.
+inline fn Seating.guess(self, from: Size) -> Size {
   require from <= @week_count
 
   nearby = @open_weeks.rest_of_word(from)
   (near, far) = (from + nearby.trailing_zeros(), @shortcuts[from / 64])
-  week = if nearby != 0 { near } else { far }
-  if @ready[week] <= 1 {
-    hint.cold_path()
-    return @place_by_tree(from)
-  }
-
-  @ready[week] -= 1
-  week
+  if nearby != 0 { near } else { far }
 }
 
 fn Seating.place_by_tree(edit self, from: Size) -> Size {
@@ -96,9 +100,14 @@ pub fn place_all(
   claim never panics
   claim terminates
 
-  for turn, asked in requests {
-    week = seating.place(min(asked, seating.week_count))
-    placements[turn] = if week < spare.size { week } else { none }
+  var asked = [0; group_size], given = [0; group_size]
+  for first in 0..requests.size by group_size {
+    count = min(group_size, requests.size - first)
+    for k in 0..count { asked[k] = min(requests[first + k], spare.size) }
+    seating.place_group(asked[..count], edit given[..count])
+    for k in 0..count {
+      placements[first + k] = if given[k] < spare.size { given[k] } else { none }
+    }
   }
 
   for week, edit seats in spare { seats = seating.spare(week) }
