@@ -11,16 +11,21 @@ fn rows_found(text: Str, column_count: Size) -> List<List<Text>>? {
   }))
 }
 
-test "ordinary rows are found, wherever a block ends in them" {
+fn filler_sizes() -> List<Int> {
+  List.filled_by(block_size + 1, size => size)
+    + List.filled_by(24, back => run_size * block_size - back)
+}
+
+test "ordinary rows are found, wherever a block or a run ends in them" {
   ending = each("\n", "\r\n")
-  for size in 0..=block_size {
+  for size in filler_sizes() {
     filler = "x".repeat(size)
     expect rows_found("{filler},\"a, b\"{ending}\"\",{ending},c{ending}", 2)
       == [[filler, "a, b"], ["", ""], ["", "c"]]
   }
 }
 
-test "other rows are left to the library, wherever a block ends in them" {
+test "other rows are left to the library, wherever a block or a run ends in them" {
   row = each(
     "a\",b\"\n",
     "\"a\"b,c\n",
@@ -33,11 +38,11 @@ test "other rows are left to the library, wherever a block ends in them" {
     "a,b",
     "a,b\r\n",
   )
-  for size in 0..=block_size { expect rows_found("{"x".repeat(size)},y\n{row}", 2) is none }
+  for size in filler_sizes() { expect rows_found("{"x".repeat(size)},y\n{row}", 2) is none }
 }
 
 test "a file of nothing but separators has room for them all" {
-  expect rows_found(",,\n".repeat(500), 3) == List.filled(500, ["", "", ""])
+  expect rows_found(",,\n".repeat(3000), 3) == List.filled(3000, ["", "", ""])
 }
 
 test "the rows that are found are the library's" (seed: u32) {

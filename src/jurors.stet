@@ -209,6 +209,10 @@ pub inline fn Jurors.each_in_bucket(self, bucket: Int, visit: fn(u32)) {
   }
 }
 
+pub inline fn Jurors.prefetch_bucket(self, bucket: Int) {
+  for line in 0..6 { @upper_keys.prefetch(@bucket_starts[bucket] + 64 * line) }
+}
+
 pub fn Jurors.name(self, juror: Juror) -> Text {
   tail = @tails[juror.tail_start..juror.tail_start + juror.tail_size].utf8()
     else panic("a juror is UTF-8")

@@ -1,4 +1,5 @@
 // Finds the first juror who is listed twice. Keys narrow the search, and then names decide it.
+import hint
 import parallel
 import ./batch { Batch }
 import ./jurors { bucket_count, keys_per_bucket }
@@ -30,13 +31,17 @@ pub fn find_first(batches: [Batch]) -> Repeat? {
 }
 
 // Returns the low 30 bits of each key that matches an earlier one in those bits.
-fn find_shared_keys(batches: [Batch], first_bucket: Int) -> List<u32> {
+simd fn find_shared_keys(batches: [Batch], first_bucket: Int) -> List<u32> {
   var shared_keys = List<u32>(), seen = List.filled(keys_per_bucket / 64, u64(0))
   for bucket in first_bucket..first_bucket + buckets_per_job {
     if bucket > first_bucket { seen.fill(0) }
-    for batch in batches {
+    for number, batch in batches {
+      if batches.get(number + 3) is some(later) { later.jurors.prefetch_bucket(bucket) }
       batch.jurors.each_in_bucket(bucket, upper => {
-        if mark(edit seen, upper) { shared_keys.push(upper * bucket_count + u32(bucket)) }
+        if mark(edit seen, upper) {
+          hint.cold_path()
+          shared_keys.push(upper * bucket_count + u32(bucket))
+        }
       })
     }
   }
