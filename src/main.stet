@@ -32,8 +32,8 @@ type Failure = methods_differ(Text) | bad_input(Text) | write_failed(Text)
 
 fn place(weeks_file: cli.File, requests_file: cli.File, method: Method) {
   capacities = read_file(weeks_file, path => input.read_capacities(io.read_text(path)))
-  roll = read_file(requests_file, path => requests.place_file(path, method, capacities))
-  print(() => report.print(roll))
+  var roll = read_file(requests_file, path => requests.place_file(path, method, capacities))
+  print(() => report.print(edit roll))
 }
 
 fn run_bench(options: BenchOptions) {

@@ -21,7 +21,7 @@ data Layout { week_count: Size, asked: Width, given: Width, unplaced_asked: Widt
 
 data Rows { placed: List<u8>, unplaced: List<u8> }
 
-pub fn print(roll: Roll) {
+pub fn print(edit roll: Roll) {
   spare = roll.spare()
   filled = List.filled_by(spare.size, week => roll.capacities[week] - spare[week])
   placed_count = filled.sum()
@@ -35,11 +35,14 @@ pub fn print(roll: Roll) {
       "{"Asked".pad_start(layout.asked)}  {"Given".pad_start(layout.given)}  Juror",
     )
   )
-  unplaced_rows = cores.fold(
-    List.filled_by(roll.batches.size, number => number),
+
+  // Each batch is freed once it's laid out, which makes room for the rows that have to wait.
+  (unplaced_rows, _) = cores.fold_stream(
+    roll.take_batches(),
+    (edit batches) => batches.pop_front(),
     :in_order,
     List<List<u8>>(),
-    number => lay_out_jurors(roll.batches[number], roll.waits[number], layout),
+    (take placed) => lay_out_jurors(placed.0, placed.1, layout),
     (edit unplaced_rows, take rows) => {
       write(rows.placed)
       unplaced_rows.push(take rows.unplaced)

@@ -21,6 +21,9 @@ import ./source { Lines, Source }
 // A piece and the work on it fit in one core's cache.
 const piece_size = 512 * 1024
 
+// From this size, huge pages save enough time to be worth the few megabytes that they waste.
+const huge_file_size = 32 * 1024 * 1024
+
 pub data NotUtf8 {}
 data BadJuror {}
 
@@ -53,6 +56,7 @@ pub fn place_file(path: Path, method: Method, capacities: [Seats]) -> Roll {
 fn read_large_file(path: Path, method: Method, capacities: [Seats]) -> Progress? {
   stat = try io.stat(path)
   if stat.kind is not :file or stat.size <= piece_size { return none }
+  if stat.size >= huge_file_size { cores.use_huge_pages() }
   progress = read_pieces(:file(io.open(path), stat.size), piece_size, method, capacities)
   if io.stat(path) == stat { progress } else { none }
 }

@@ -70,3 +70,13 @@ pub fn Roll.spare(self) -> List<Seats> {
     :scan(spare) => spare
   }
 }
+
+// Removes the batches, and returns each with its waits.
+pub fn Roll.take_batches(edit self) -> Deque<(Batch, Packed)> {
+  var placed = Deque<(Batch, Packed)>()
+  while @batches.pop() is some(batch) and @waits.pop() is some(waits) {
+    placed.push_front((batch, waits))
+  }
+
+  placed
+}
