@@ -9,6 +9,7 @@
 // says which bucket to take each row's key from.
 import hint
 import ./digits { group_size }
+import ./packed { Packed }
 
 // Texts are copied this many bytes at a time, so each buffer needs that many to spare at its end.
 pub const padding = 32
@@ -17,14 +18,12 @@ pub const bucket_count = 256
 pub const keys_per_bucket = 1 << 22
 
 const hash_flag: u32 = 1 << 30  // This is above every number of nine digits.
-const long_tail = 255
 
 pub type Jurors {
   buckets: List<u8>,
   bucket_starts: [Size; bucket_count + 1],  // These are offsets in `upper_keys`.
   upper_keys: List<u8>,                     // The other three bytes of each key.
-  tail_sizes: List<u8>,                     // `long_tail` stands for the next of `long_tail_sizes`.
-  long_tail_sizes: List<Size>,
+  tail_sizes: Packed,
   tails: List<u8>,
 }
 
@@ -55,11 +54,11 @@ pub inline fn Jurors.from_spans<E>(
   size: Size,
   span: fn(Int) -> (Int, Int) fails E,
 ) -> Jurors fails E {
-  var tail_sizes = List.filled(size, u8(0)), long_tail_sizes = List<Size>()
+  var tail_sizes = List.filled(size.round_up(group_size), 0)
   var keys = List.filled(size.round_up(group_size), u32(0))
   var tails = List.filled(size + padding, u8(0)), used = 0
   var heads = [u64(0); group_size], nexts = [u64(0); group_size], sizes = [u64(0); group_size]
-  var ends = [0; group_size], rest_sizes = [0; group_size]
+  var ends = [0; group_size]
   for first in 0..size by group_size {
     count = min(group_size, size - first)
     for k in 0..count {
@@ -70,18 +69,17 @@ pub inline fn Jurors.from_spans<E>(
     }
 
     edit group_keys = keys[first..first + group_size]
+    edit group_tail_sizes = tail_sizes[first..first + group_size]
     for k in 0..group_size {
       (number, digit_count) = leading_number(heads[k], nexts[k], sizes[k])
-      (group_keys[k], rest_sizes[k]) = (number, Int.wrap(sizes[k] -% digit_count))
+      (group_keys[k], group_tail_sizes[k]) = (number, Int.wrap(sizes[k] -% digit_count))
     }
 
-    edit group_tail_sizes = tail_sizes[first..first + count]
     for k in 0..count {
-      (end, tail_size) = (ends[k], rest_sizes[k])
+      (end, tail_size) = (ends[k], group_tail_sizes[k])
       if group_keys[k] == 0 { group_keys[k] = hash(text, end - tail_size, end) }
       if tail_size <= padding and used + 2 * padding <= tails.size {
         tails[used..used + padding].copy_from(text[end - tail_size..end - tail_size + padding])
-        group_tail_sizes[k] = u8(tail_size)
       } else {
         hint.cold_path()
         if used + tail_size + 2 * padding > tails.size {
@@ -89,8 +87,6 @@ pub inline fn Jurors.from_spans<E>(
         }
 
         tails[used..used + tail_size].copy_from(text[end - tail_size..end])
-        group_tail_sizes[k] = u8(min(tail_size, long_tail))
-        if tail_size >= long_tail { long_tail_sizes.push(tail_size) }
       }
 
       used += tail_size
@@ -98,13 +94,13 @@ pub inline fn Jurors.from_spans<E>(
   }
 
   keys.truncate(size)
+  tail_sizes.truncate(size)
   (bucket_starts, upper_keys) = sort_into_buckets(keys)
   Jurors {
     buckets: keys.map(key => u8.wrap(key)),
     bucket_starts,
     upper_keys,
-    tail_sizes,
-    long_tail_sizes,
+    tail_sizes: Packed.of(tail_sizes),
     tails: copy tails[..used + padding],
   }
 }
@@ -160,20 +156,14 @@ pub fn Jurors.size(self) -> Size { @buckets.size }
 pub inline fn Jurors.each(self, visit: fn(Size, Juror)) {
   keys = @keys_by_row()
   var heads = [u64(0); group_size], ninths = [u32(0); group_size], counts = [u64(0); group_size]
-  var tail_start: Size = 0, long_tails_seen = 0
+  var tail_sizes = [0; group_size], tail_start: Size = 0
   for first in 0..@size() by group_size {
     group = keys[first..first + group_size]
     for k in 0..group_size { (heads[k], ninths[k], counts[k]) = spell(group[k]) }
 
-    tail_sizes = @tail_sizes[first..]
-    for k in 0..min(group_size, tail_sizes.size) {
-      var tail_size: Size = tail_sizes[k]
-      if tail_size == long_tail {
-        hint.cold_path()
-        tail_size = @long_tail_sizes[long_tails_seen]
-        long_tails_seen += 1
-      }
-
+    @tail_sizes.unpack(first, edit tail_sizes)
+    for k in 0..min(group_size, @size() - first) {
+      tail_size = Size(tail_sizes[k])
       (head, ninth, digit_count) = (heads[k], u8.wrap(ninths[k]), Int(counts[k] % 16))
       visit(first + k, Juror { key: group[k], head, ninth, digit_count, tail_start, tail_size })
       tail_start += tail_size
