@@ -20,6 +20,7 @@ pub inline fn write(edit out: [u8], at: Size, width: Width, number: Int) {
 }
 
 // These two are the steps of `write` for a narrow column, so that the first can be done in vectors.
+// The word for a number that doesn't fit means nothing.
 pub inline fn word(number: Int, width: NarrowWidth) -> u64 {
   digits.space_padded(u32.wrap(number)) >> (64 - 8 * width)
 }

@@ -17,6 +17,9 @@ pub const padding = 32
 pub const bucket_count = 256
 pub const keys_per_bucket = 1 << 22
 
+// A bucket of an ordinary batch takes about this many lines of the cache.
+const prefetched_lines = 6
+
 const hash_flag: u32 = 1 << 30  // This is above every number of nine digits.
 
 pub type Jurors {
@@ -32,7 +35,7 @@ pub type Juror {
   pub readonly key: u32,
   head: u64,  // The number's first eight digits.
   ninth: u8,
-  digit_count: Int where 0 <= it < 16,
+  digit_count: Int where 0 <= it <= 9,
   tail_start: Size,
   tail_size: Size,
 }
@@ -54,6 +57,7 @@ pub inline fn Jurors.from_spans<E>(
   size: Size,
   span: fn(Int) -> (Int, Int) fails E,
 ) -> Jurors fails E {
+  // Each group is fetched, has its numbers read in vectors, and then has its tails copied.
   var tail_sizes = List.filled(size.round_up(group_size), 0)
   var keys = List.filled(size.round_up(group_size), u32(0))
   var tails = List.filled(size + padding, u8(0)), used = 0
@@ -164,7 +168,7 @@ pub inline fn Jurors.each(self, visit: fn(Size, Juror)) {
     @tail_sizes.unpack(first, edit tail_sizes)
     for k in 0..min(group_size, @size() - first) {
       tail_size = Size(tail_sizes[k])
-      (head, ninth, digit_count) = (heads[k], u8.wrap(ninths[k]), Int(counts[k] % 16))
+      (head, ninth, digit_count) = (heads[k], u8.wrap(ninths[k]), Int(counts[k]))
       visit(first + k, Juror { key: group[k], head, ninth, digit_count, tail_start, tail_size })
       tail_start += tail_size
     }
@@ -200,7 +204,7 @@ pub inline fn Jurors.each_in_bucket(self, bucket: Int, visit: fn(u32)) {
 }
 
 pub inline fn Jurors.prefetch_bucket(self, bucket: Int) {
-  for line in 0..6 { @upper_keys.prefetch(@bucket_starts[bucket] + 64 * line) }
+  for line in 0..prefetched_lines { @upper_keys.prefetch(@bucket_starts[bucket] + 64 * line) }
 }
 
 pub fn Jurors.name(self, juror: Juror) -> Text {

@@ -15,8 +15,9 @@ pub type Packed {
   words: List<u64>,  // There's room for whole groups, and for one more word in each lane.
 }
 
-// No number may be negative.
 pub simd fn Packed.of(numbers: [Int]) -> Packed {
+  require (numbers.min() else 0) >= 0
+
   largest = numbers.max() else 0
   var packed = Packed.with_room(numbers.size, largest)
   var pending = [u64(0); lanes], last_row = [0; lanes]
@@ -68,5 +69,5 @@ pub inline fn Packed.unpack(self, first: Size, edit group: [Int; group_size]) {
 }
 
 inline fn Packed.extract(self, low: u64, high: u64, shift: Width) -> Int {
-  Int.wrap(((low >> shift) | ((high <<% 1) <<% (63 - shift))) & ((u64(1) << @width) - 1))
+  Int(((low >> shift) | ((high <<% 1) <<% (63 - shift))) & ((u64(1) << @width) - 1))
 }

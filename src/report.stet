@@ -28,36 +28,40 @@ pub fn print(edit roll: Roll) {
   unplaced_count = roll.batches.sum(batch => batch.asked.size) - placed_count
   layout = Layout.of(roll, filled, unplaced_count > 0)
 
-  write(
-    title(
-      "Placed jurors",
-      placed_count,
-      "{"Asked".pad_start(layout.asked)}  {"Given".pad_start(layout.given)}  Juror",
-    )
-  )
+  placed_headings = "{"Asked".pad_start(layout.asked)}  {"Given".pad_start(layout.given)}  Juror"
+  write(title("Placed jurors", placed_count, placed_headings))
+  unplaced_rows = print_placed(roll.take_batches(), layout)
 
-  // Each batch is freed once it's laid out, which makes room for the rows that have to wait.
-  (unplaced_rows, _) = cores.fold_stream(
-    roll.take_batches(),
-    (edit batches) => batches.pop_front(),
+  unplaced_headings = "{"Asked".pad_start(layout.unplaced_asked)}  Juror"
+  write("\n" + title("Unplaced jurors", unplaced_count, unplaced_headings))
+  for rows in unplaced_rows { write(rows) }
+
+  print_weeks(roll.capacities, filled, spare)
+}
+
+// Returns the unplaced jurors' rows, which come later. Each batch is freed once it's laid out,
+// which makes room for them.
+fn print_placed(take batches: Deque<(Batch, Packed)>, layout: Layout) -> List<List<u8>> {
+  // For a single batch, starting the other cores would take longer than the work.
+  if batches.size == 1 {
+    rows = lay_out_jurors(batches[0].0, batches[0].1, layout)
+    write(rows.placed)
+    return [rows.unplaced]
+  }
+
+  (all_unplaced, _) = cores.fold_stream(
+    batches,
+    (edit left) => left.pop_front(),
     :in_order,
     List<List<u8>>(),
-    (take placed) => lay_out_jurors(placed.0, placed.1, layout),
-    (edit unplaced_rows, take rows) => {
+    (take next) => lay_out_jurors(next.0, next.1, layout),
+    (edit unplaced, take rows) => {
       write(rows.placed)
-      unplaced_rows.push(take rows.unplaced)
+      unplaced.push(take rows.unplaced)
     },
   )
 
-  write(
-    "\n" + title(
-      "Unplaced jurors",
-      unplaced_count,
-      "{"Asked".pad_start(layout.unplaced_asked)}  Juror",
-    )
-  )
-  for rows in unplaced_rows { write(rows) }
-  print_weeks(roll.capacities, filled, spare)
+  all_unplaced
 }
 
 pub fn write(bytes: [u8]) { io.with_stdout(add => add(bytes)) }
@@ -115,12 +119,14 @@ simd fn lay_out_jurors(batch: Batch, waits: Packed, layout: Layout) -> Rows {
   batch.jurors.each((row, juror) => {
     k = row % group_size
     if k == 0 {
+      // Spell the whole group's weeks at once. The words of a row that goes the long way aren't
+      // used.
       batch.asked.unpack(row, edit asked)
       waits.unpack(row, edit given)
       for lane in 0..group_size {
-        given[lane] +%= asked[lane]
-        asked_words[lane] = columns.word(asked[lane] +% 1, asked_width)
-        given_words[lane] = columns.word(given[lane] +% 1, given_width)
+        given[lane] += asked[lane]
+        asked_words[lane] = columns.word(asked[lane] + 1, asked_width)
+        given_words[lane] = columns.word(given[lane] + 1, given_width)
       }
     }
 

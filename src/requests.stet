@@ -139,7 +139,7 @@ simd fn parse_ordinary_rows(header: Header, lines: Lines) -> Batch? {
   text = lines.bytes[..]
   var weeks = cells.numbers(text, header.second)
   if (try weeks.min()) < 1 { return none }
-  for edit week in weeks { week -%= 1 }
+  for edit week in weeks { week -= 1 }
   asked = Packed.of(weeks)
 
   jurors = Jurors.from_spans(text, cells.row_count, row => {
@@ -152,13 +152,13 @@ simd fn parse_ordinary_rows(header: Header, lines: Lines) -> Batch? {
   }
 
   // The numbers are ASCII, so with no other column only the jurors' tails are left to check.
-  if not (if header.column_count == 2 {
+  is_utf8 = if header.column_count == 2 {
     jurors.is_utf8()
   } else {
     lines.text().utf8() is not none
-  }) {
-    return none
   }
+
+  if not is_utf8 { return none }
 
   Batch {
     jurors,

@@ -47,7 +47,7 @@ simd fn waits_by_tree(edit seating: Seating, asked: Packed) -> Packed {
     asked.unpack(first, edit froms)
     for edit from in froms { from = min(from, seating.week_count) }
     seating.place_group(froms[..count], edit weeks[..count])
-    for k in 0..group_size { weeks[k] -%= froms[k] }
+    for k in 0..group_size { weeks[k] -= froms[k] }
     waits.extend(weeks[..count])
   }
 
