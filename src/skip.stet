@@ -23,8 +23,41 @@ pub type Seating {
   where open_weeks.week_count == week_count + 1
     and ready.size == week_count + 1
     and shortcuts.size == week_count / 64 + 1
+  claim @reserve.size == @ready.size and @ready[@week_count] > 0
+  claim every week, seats in @ready { @open_weeks.is_open(week) == (seats > 0) }
+  claim every week in 0..@week_count {
+    (@reserve[week] == 0 or (@has_reserve and @ready[week] > 0))
+      and @seats_left(week) <= Int.max_value()
+  }
+
+  claim every word, shortcut in @shortcuts {
+    min(64 * word + 64, @week_count) <= shortcut <= @week_count
+      and are_full(@ready, 64 * word + 64, shortcut)
+  }
+
+spec fn Seating.seats_left(self, week: Int) -> Int {
+  if 0 <= week < min(@ready.size, @reserve.size) { @ready[week] + @reserve[week] } else { 0 }
+}
+
+spec fn are_full(ready: [u8], from: Int, until: Int) -> Bool {
+  every week in from..until { 0 <= week < ready.size and ready[week] == 0 }
+}
+
+spec fn count_given(given: [Int], week: Int) -> Int { given.count(other => other == week) }
+
+// Whether this is the first week with room, from the one asked for, after the `earlier` ones are
+// given.
+spec fn Seating.is_earliest(self, earlier: [Int], asked: Int, given: Int) -> Bool {
+  0 <= asked <= given <= @week_count
+    and (given == @week_count or count_given(earlier, given) < @seats_left(given))
+    and every week in asked..given { count_given(earlier, week) == @seats_left(week) }
+}
 
 pub fn Seating.new(capacities: [Seats]) -> Seating {
+  claim result.matches(capacities)
+  claim never panics
+  claim terminates
+
   var reserve = copy capacities
   reserve.push(255)
   open_weeks = WeekTree.new(reserve)
@@ -49,11 +82,44 @@ pub fn Seating.spare(self, week: Week) -> Seats { @ready[week] + @reserve[week] 
 // none. It's quickest on a few dozen at a time.
 pub inline fn Seating.place_group(edit self, asked: [Int], edit given: [Int]) {
   require given.size == asked.size
+  require every from in asked { 0 <= from <= @week_count }
+
+  claim @week_count == old @week_count
+  claim every week in 0..@week_count {
+    @seats_left(week) == (old self).seats_left(week) - count_given(given, week)
+  }
+
+  claim every turn, from in asked { (old self).is_earliest(given[..turn], from, given[turn]) }
+  claim never allocates
+  claim never frees
+  claim never panics
+  claim terminates
 
   // Weeks only ever close, so a guess that still has room at its juror's turn is right.
-  for turn, edit week in given { week = @guess(asked[turn]) }
-  for turn, edit week in given {
-    if @ready[week] > 1 { @ready[week] -= 1 } else { week = @place_by_tree(asked[turn]) }
+  for turn, from in asked {
+    invariant every done in 0..turn {
+      asked[done] <= given[done] <= @week_count and are_full(@ready, asked[done], given[done])
+    }
+
+    given[turn] = @guess(from)
+  }
+
+  for turn, from in asked {
+    invariant @week_count == old @week_count
+    invariant every later in turn..asked.size {
+      asked[later] <= given[later] <= @week_count and are_full(@ready, asked[later], given[later])
+    }
+
+    invariant every week in 0..@week_count {
+      @seats_left(week) == (old self).seats_left(week) - count_given(given[..turn], week)
+    }
+
+    invariant every done in 0..turn {
+      (old self).is_earliest(given[..done], asked[done], given[done])
+    }
+
+    week = given[turn]
+    if @ready[week] > 1 { @ready[week] -= 1 } else { given[turn] = @place_by_tree(from) }
   }
 }
 
@@ -61,12 +127,28 @@ pub inline fn Seating.place_group(edit self, asked: [Int], edit given: [Int]) {
 inline fn Seating.guess(self, from: Size) -> Size {
   require from <= @week_count
 
+  claim from <= result <= @week_count and are_full(@ready, from, result)
+  claim never panics
+
   nearby = @open_weeks.rest_of_word(from)
   (near, far) = (from + nearby.trailing_zeros(), @shortcuts[from / 64])
   if nearby != 0 { near } else { far }
 }
 
 fn Seating.place_by_tree(edit self, from: Size) -> Size {
+  require from <= @week_count
+
+  claim @week_count == old @week_count
+  claim from <= result <= @week_count
+    and are_full(old @ready, from, result)
+    and (old @ready)[result] > 0
+  claim every week in 0..@week_count {
+    @seats_left(week) == (old self).seats_left(week) - Int(week == result)
+  }
+
+  claim never panics
+  claim terminates
+
   week = @open_weeks.first_open(from) else panic("the week past the end is open")
   if week / 64 > from / 64 { @shortcuts[from / 64] = week }
 
@@ -94,26 +176,39 @@ pub fn place_all(
   require placements.size == requests.size
   proved require seating.matches(spare)
 
-  tested claim same as scan.place_all except [seating]
+  claim same as scan.place_all except [seating]
   claim never allocates
   claim never frees
   claim never panics
   claim terminates
 
   var asked = [0; group_size], given = [0; group_size]
-  for first in 0..requests.size by group_size {
+  var first: Size = 0
+  while first < requests.size {
+    invariant seating.matches(scan.place_all.after(first).spare)
+    invariant placements == scan.place_all.after(first).placements
+
     count = min(group_size, requests.size - first)
     for k in 0..count { asked[k] = min(requests[first + k], spare.size) }
+    spec before = seating
     seating.place_group(asked[..count], edit given[..count])
     for k in 0..count {
+      invariant scan.place_all.after(first + k).spare.size == spare.size
+      invariant every week, seats in scan.place_all.after(first + k).spare {
+        seats == before.seats_left(week) - count_given(given[..k], week)
+      }
+
+      invariant placements == scan.place_all.after(first + k).placements
+
       placements[first + k] = if given[k] < spare.size { given[k] } else { none }
     }
+
+    first += count
   }
 
   for week, edit seats in spare { seats = seating.spare(week) }
 }
 
 pub spec fn Seating.matches(self, spare: [Seats]) -> Bool {
-  @week_count == spare.size
-    and every week, seats in spare { seats == @ready[week] + @reserve[week] }
+  @week_count == spare.size and every week, seats in spare { seats == @seats_left(week) }
 }

@@ -77,6 +77,18 @@ pub fn WeekTree.new(spare: [Seats]) -> WeekTree {
 pub inline fn WeekTree.rest_of_word(self, from: Week) -> u64 {
   require from < @week_count
 
+  claim if result != 0 { from + result.trailing_zeros() < @week_count }
+  claim every week in from..(if result == 0 {
+    from / 64 * 64 + 64
+  } else {
+    from + result.trailing_zeros()
+  }) {
+    not @is_open(week)
+  }
+
+  claim never panics
+
+  proof first_bit_from(@words, @first_leaf + from)
   @words[@first_leaf / 64 + from / 64] >> (from % 64)
 }
 
