@@ -3,7 +3,6 @@
 // Lines are ordinary if they're valid, each is one whole row, they all end alike, and no cell has a
 // quote or a CR in its text. Any others are left to the CSV library, which also words what's wrong
 // with them.
-import hint
 import masks
 import ./digits { group_size }
 import ./source { Lines, block_size }
@@ -77,7 +76,6 @@ inline fn Marks.advance(edit self, text: [u8], size: Int) -> Int {
   for number in 0..run_size {
     var at = number * block_size, wanted = u64.max_value()
     if size - at < block_size {
-      hint.cold_path()
       (at, wanted) = if size > at { (at, (u64(1) << (size - at)) - 1) } else { (0, 0) }
     }
 

@@ -1,5 +1,4 @@
 // Writes the columns of numbers in the report's tables.
-import hint
 import ./digits
 
 pub type Width = Int where 1 <= it <= 19
@@ -31,8 +30,6 @@ pub inline fn write_word(edit out: [u8], at: Size, width: NarrowWidth, text: u64
 }
 
 fn write_wide(edit cell: [u8], number: Int) {
-  hint.no_inline()
-
   cell.fill(' ')
   var rest = number
   for at in reverse 0..cell.size {

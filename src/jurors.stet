@@ -7,7 +7,6 @@
 // The keys are sorted into buckets by their low byte, so that one bucket at a time can be searched
 // for repeats within the processor's cache. That low byte is kept in the order of the rows, and
 // says which bucket to take each row's key from.
-import hint
 import ./digits { group_size }
 import ./packed { Packed }
 
@@ -85,7 +84,6 @@ pub inline fn Jurors.from_spans<E>(
       if tail_size <= padding and used + 2 * padding <= tails.size {
         tails[used..used + padding].copy_from(text[end - tail_size..end - tail_size + padding])
       } else {
-        hint.cold_path()
         if used + tail_size + 2 * padding > tails.size {
           tails.grow_to(2 * (used + tail_size + padding), 0)
         }
@@ -232,7 +230,6 @@ pub inline fn Jurors.write(self, juror: Juror, edit out: [u8], start: Size) -> S
   (at, from, size) = (juror.digit_count, juror.tail_start, juror.tail_size)
   window[at..at + padding].copy_from(@tails[from..from + padding])
   if size > padding {
-    hint.cold_path()
     out[start + at..start + at + size].copy_from(@tails[from..from + size])
   }
 

@@ -1,5 +1,4 @@
 // Finds the first juror who is listed twice. Keys narrow the search, and then names decide it.
-import hint
 import parallel
 import ./batch { Batch }
 import ./jurors { bucket_count, keys_per_bucket }
@@ -38,10 +37,8 @@ simd fn find_shared_keys(batches: [Batch], first_bucket: Int) -> List<u32> {
     for number, batch in batches {
       if batches.get(number + 3) is some(later) { later.jurors.prefetch_bucket(bucket) }
       batch.jurors.each_in_bucket(bucket, upper => {
-        if mark(edit seen, upper) {
-          hint.cold_path()
-          shared_keys.push(upper * bucket_count + u32(bucket))
-        }
+        // A `push` here would be compiled without a branch, which is slower when it's so rare.
+        if mark(edit seen, upper) { shared_keys.extend([upper * bucket_count + u32(bucket)]) }
       })
     }
   }

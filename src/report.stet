@@ -1,6 +1,5 @@
 // Lays out the report for people to read, a batch at a time on all cores, and prints it.
 import cores
-import hint
 import io
 import parallel
 import ./batch { Batch }
@@ -138,7 +137,6 @@ simd fn lay_out_jurors(batch: Batch, waits: Packed, layout: Layout) -> Rows {
       out[size] = '\n'
       size += 1
     } else {
-      hint.cold_path()
       is_placed = given[k] < layout.week_count
       start = write_weeks(edit out, size, layout, asked[k], if is_placed { given[k] } else { none })
       var end = batch.jurors.write(juror, edit out, start)
@@ -165,8 +163,6 @@ fn write_weeks(edit out: [u8], at: Size, layout: Layout, asked: Int, given: Int?
 
 // Returns where the name now ends. If nothing is left of it, the gap before it goes too.
 fn clean_in_place(edit out: [u8], start: Size, end: Size) -> Size {
-  hint.no_inline()
-
   if not printable.may_need_cleaning(out[start..end + 2]) { return end }
   name = printable.clean(out[start..end].utf8() else panic("a juror is UTF-8"))
   out[start..start + name.size].copy_from(name)

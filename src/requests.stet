@@ -5,7 +5,6 @@
 // cell runs on from the piece before, which shows as an odd number of quotes so far. Such pieces
 // are joined and parsed again.
 import cores
-import hint
 import io
 import ./batch { Batch }
 import ./calendar { Seats, Week }
@@ -145,7 +144,6 @@ simd fn parse_ordinary_rows(header: Header, lines: Lines) -> Batch? {
   jurors = Jurors.from_spans(text, cells.row_count, row => {
     (start, end) = cells.span(text, row, header.first)
     if start < end and text[start] is '!'..='~' and text[end - 1] > ' ' { return (start, end) }
-    hint.cold_path()
     trim_juror(text, start, end)
   }) catch BadJuror(_) {
     return none
