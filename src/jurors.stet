@@ -29,14 +29,18 @@ pub type Jurors {
   tails: List<u8>,
 }
 
-// One juror, as `Jurors.each` passes it.
-pub type Juror {
-  pub readonly key: u32,
-  head: u64,  // The number's first eight digits.
-  ninth: u8,
-  digit_count: Int where 0 <= it <= 9,
-  tail_start: Size,
-  tail_size: Size,
+type DigitCount = Int where 0 <= it <= 9
+
+// Up to `group_size` jurors from the row `first` on, unpacked so that they're ready to be written.
+pub type Group {
+  pub readonly first: Size = 0,
+  pub readonly size: Int where 0 <= it <= group_size = 0,
+  pub readonly keys: [u32; group_size] = [0; group_size],
+  pub readonly tail_sizes: [Int; group_size] = [0; group_size],
+  tail_starts: [Int; group_size] = [0; group_size],
+  heads: [u64; group_size] = [0; group_size],  // The first eight digits of each number.
+  ninths: [u32; group_size] = [0; group_size],
+  digit_counts: [DigitCount; group_size] = [0; group_size],
 }
 
 pub simd fn Jurors.of(names: [Text]) -> Jurors {
@@ -154,22 +158,25 @@ fn sort_into_buckets(keys: [u32]) -> ([Size; bucket_count + 1], List<u8>) {
 
 pub fn Jurors.size(self) -> Size { @buckets.size }
 
-// Passes each row's number and juror, in order.
-pub inline fn Jurors.each(self, visit: fn(Size, Juror)) {
+// Passes all the jurors, in order.
+pub inline fn Jurors.each_group(self, visit: fn(Group)) {
   keys = @keys_by_row()
-  var heads = [u64(0); group_size], ninths = [u32(0); group_size], counts = [u64(0); group_size]
-  var tail_sizes = [0; group_size], tail_start: Size = 0
+  var group = Group {}, tail_start = 0
   for first in 0..@size() by group_size {
-    group = keys[first..first + group_size]
-    for k in 0..group_size { (heads[k], ninths[k], counts[k]) = spell(group[k]) }
-
-    @tail_sizes.unpack(first, edit tail_sizes)
-    for k in 0..min(group_size, @size() - first) {
-      tail_size = Size(tail_sizes[k])
-      (head, ninth, digit_count) = (heads[k], u8.wrap(ninths[k]), Int(counts[k]))
-      visit(first + k, Juror { key: group[k], head, ninth, digit_count, tail_start, tail_size })
-      tail_start += tail_size
+    (group.first, group.size) = (first, min(group_size, @size() - first))
+    group.keys.copy_from(keys[first..first + group_size])
+    for k in 0..group_size {
+      (head, ninth, digit_count) = spell(group.keys[k])
+      (group.heads[k], group.ninths[k], group.digit_counts[k]) = (head, ninth, Int(digit_count))
     }
+
+    @tail_sizes.unpack(first, edit group.tail_sizes)
+    for k in 0..group_size {
+      group.tail_starts[k] = tail_start
+      tail_start += group.tail_sizes[k]
+    }
+
+    visit(group)
   }
 }
 
@@ -205,10 +212,13 @@ pub inline fn Jurors.prefetch_bucket(self, bucket: Int) {
   for line in 0..prefetched_lines { @upper_keys.prefetch(@bucket_starts[bucket] + 64 * line) }
 }
 
-pub fn Jurors.name(self, juror: Juror) -> Text {
-  tail = @tails[juror.tail_start..juror.tail_start + juror.tail_size].utf8()
-    else panic("a juror is UTF-8")
-  if juror.key < hash_flag { "{juror.key}{tail}" } else { tail }
+pub fn Jurors.name(self, group: Group, k: Int) -> Text {
+  tail = @tail(group, k).utf8() else panic("a juror is UTF-8")
+  if group.keys[k] < hash_flag { "{group.keys[k]}{tail}" } else { tail }
+}
+
+fn Jurors.tail(self, group: Group, k: Int) -> [u8] {
+  @tails[group.tail_starts[k]..][..group.tail_sizes[k]]
 }
 
 // Returns the tails one after another, followed by two more bytes.
@@ -220,18 +230,19 @@ pub fn Jurors.is_utf8(self) -> Bool { @tails[..@tails.size - padding].utf8() is 
 // Returns a bound on the size of all the names together.
 pub fn Jurors.most_bytes(self) -> Int { 9 * @size() + @tails.size }
 
-// Writes the juror's name and returns where it ends. It may overwrite `2 * padding` bytes from
-// `start`.
-pub inline fn Jurors.write(self, juror: Juror, edit out: [u8], start: Size) -> Size {
-  edit window = out[start..start + 2 * padding]
-  window.store_le64(0, juror.head)
-  window[8] = juror.ninth
+// Writes the juror's name and returns its size. It may overwrite the first `2 * padding` bytes.
+pub inline fn Jurors.write(self, group: Group, k: Int, edit out: [u8]) -> Int {
+  size = @write_short(group, k, edit out)
+  if group.tail_sizes[k] > padding { out[group.digit_counts[k]..size].copy_from(@tail(group, k)) }
+  size
+}
 
-  (at, from, size) = (juror.digit_count, juror.tail_start, juror.tail_size)
-  window[at..at + padding].copy_from(@tails[from..from + padding])
-  if size > padding {
-    out[start + at..start + at + size].copy_from(@tails[from..from + size])
-  }
+// Does the same for a juror whose tail is no longer than `padding`.
+pub inline fn Jurors.write_short(self, group: Group, k: Int, edit out: [u8]) -> Int {
+  out.store_le64(0, group.heads[k])
+  out[8] = u8.wrap(group.ninths[k])
 
-  start + at + size
+  (at, from) = (group.digit_counts[k], group.tail_starts[k])
+  out[at..at + padding].copy_from(@tails[from..from + padding])
+  at + group.tail_sizes[k]
 }

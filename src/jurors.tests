@@ -2,11 +2,13 @@
 fn names_of(jurors: Jurors) -> List<Text> {
   var names = List<Text>()
   var out = List.filled(jurors.most_bytes() + 2 * padding, u8(0)), at: Size = 0
-  jurors.each((_, juror) => {
-    end = jurors.write(juror, edit out, at)
-    expect out[at..end].utf8() == jurors.name(juror)
-    names.push(jurors.name(juror))
-    at = end
+  jurors.each_group(group => {
+    for k in 0..group.size {
+      end = at + jurors.write(group, k, edit out[at..])
+      expect out[at..end].utf8() == jurors.name(group, k)
+      names.push(jurors.name(group, k))
+      at = end
+    }
   })
 
   names
@@ -35,6 +37,6 @@ test "tails of each length come back" {
 test "a juror's key doesn't depend on the next juror" {
   name = each("1", "12345678", "123456789", "1234567890", "Ana", "Ana Diaz", "Ana Diaz-Chen")
   var keys = List<u32>()
-  Jurors.of([name, "5", name, " x", name]).each((_, juror) => keys.push(juror.key))
+  Jurors.of([name, "5", name, " x", name]).each_group(group => keys.extend(group.keys))
   expect keys[0] == keys[2] and keys[0] == keys[4]
 }

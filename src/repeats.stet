@@ -50,8 +50,8 @@ fn compare_names(batches: [Batch], is_suspect: pure fn(u32) -> Bool) -> Repeat? 
   var first_lines = Map<Text, Int>()
 
   // Taking a few batches at a time saves reading on long after a repeat.
-  for group in batches.chunks(32) {
-    for suspects in take parallel.map(group, batch => list_suspects(batch, is_suspect)) {
+  for several in batches.chunks(32) {
+    for suspects in take parallel.map(several, batch => list_suspects(batch, is_suspect)) {
       for (name, line) in take suspects {
         first_line = first_lines.get_or_insert(name, line)
         if first_line != line { return Repeat { line, first_line } }
@@ -64,8 +64,12 @@ fn compare_names(batches: [Batch], is_suspect: pure fn(u32) -> Bool) -> Repeat? 
 
 inline fn list_suspects(batch: Batch, is_suspect: pure fn(u32) -> Bool) -> List<(Text, Int)> {
   var suspects = List<(Text, Int)>()
-  batch.jurors.each((row, juror) => {
-    if is_suspect(juror.key) { suspects.push((batch.jurors.name(juror), batch.line(row))) }
+  batch.jurors.each_group(group => {
+    for k in 0..group.size {
+      if is_suspect(group.keys[k]) {
+        suspects.push((batch.jurors.name(group, k), batch.line(group.first + k)))
+      }
+    }
   })
 
   suspects

@@ -1,11 +1,13 @@
 // Lays out the report for people to read, a batch at a time on all cores, and prints it.
 import cores
 import io
+import masks
 import parallel
 import ./batch { Batch }
 import ./calendar { Seats }
 import ./columns { Width, gap }
 import ./digits { group_size }
+import ./jurors { padding }
 import ./packed { Packed }
 import ./printable
 import ./roll { Roll }
@@ -109,42 +111,49 @@ simd fn lay_out_jurors(batch: Batch, waits: Packed, layout: Layout) -> Rows {
   var placed = List.filled(batch.asked.size * row_size + text_size + row_room, u8(0))
   var unplaced = List<u8>(), size: Size = 0
 
-  // A row takes the short way if it's given a week below `quick_limit`. Asked is never the wider.
+  // A row takes the short way if it's given a week below `quick_limit`, and its tail is short.
+  // Asked is never wider than Given.
   (asked_width, given_width) = (min(layout.asked, 8), min(layout.given, 8))
   quick_limit = if layout.given <= 8 and not may_need_cleaning { layout.week_count } else { 0 }
   var asked = [0; group_size], given = [0; group_size]
   var asked_words = [u64(0); group_size], given_words = [u64(0); group_size]
   edit out = placed[..]
-  batch.jurors.each((row, juror) => {
-    k = row % group_size
-    if k == 0 {
-      // Spell the whole group's weeks at once. The words of a row that goes the long way aren't
-      // used.
-      batch.asked.unpack(row, edit asked)
-      waits.unpack(row, edit given)
-      for lane in 0..group_size {
-        given[lane] += asked[lane]
-        asked_words[lane] = columns.word(asked[lane] + 1, asked_width)
-        given_words[lane] = columns.word(given[lane] + 1, given_width)
-      }
+  batch.jurors.each_group(group => {
+    // The whole group's weeks are spelled at once. A row that goes the long way doesn't use these.
+    batch.asked.unpack(group.first, edit asked)
+    waits.unpack(group.first, edit given)
+    for k in 0..group_size {
+      given[k] += asked[k]
+      asked_words[k] = columns.word(asked[k] + 1, asked_width)
+      given_words[k] = columns.word(given[k] + 1, given_width)
     }
 
-    if given[k] < quick_limit {
-      edit numbers = out[size..size + 32]
-      columns.write_word(edit numbers, 0, asked_width, asked_words[k])
-      columns.write_word(edit numbers, asked_width + gap, given_width, given_words[k])
-      size = batch.jurors.write(juror, edit out, size + asked_width + given_width + 2 * gap)
-      out[size] = '\n'
-      size += 1
-    } else {
-      is_placed = given[k] < layout.week_count
-      start = write_weeks(edit out, size, layout, asked[k], if is_placed { given[k] } else { none })
-      var end = batch.jurors.write(juror, edit out, start)
+    var long_way =
+      masks.bitmask_x64(k => (given[k] >= quick_limit) | (group.tail_sizes[k] > padding))
+    var next: Size = 0
+    loop {
+      stop = min(masks.first_set_bit(long_way), group.size)
+      for k in next..stop {
+        edit row = out[size..size + row_room]
+        columns.write_word(edit row, 0, asked_width, asked_words[k])
+        columns.write_word(edit row, asked_width + gap, given_width, given_words[k])
+        start = asked_width + given_width + 2 * gap
+        end = start + batch.jurors.write_short(group, k, edit row[start..])
+        row[end] = '\n'
+        size += end + 1
+      }
+
+      if stop == group.size { break }
+      is_placed = given[stop] < layout.week_count
+      start =
+        write_weeks(edit out, size, layout, asked[stop], if is_placed { given[stop] } else { none })
+      var end = start + batch.jurors.write(group, stop, edit out[start..])
       if may_need_cleaning { end = clean_in_place(edit out, start, end) }
       out[end] = '\n'
 
       // An unplaced juror's row is copied away, and the next row takes its room.
       if is_placed { size = end + 1 } else { unplaced.extend(out[size..=end]) }
+      (next, long_way) = (stop + 1, masks.clear_first_set_bit(long_way))
     }
   })
 

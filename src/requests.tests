@@ -5,9 +5,11 @@ import ./plain { Requests }
 fn requests_in(text: [u8], size: Size = piece_size) -> Requests {
   var requests = Requests {}
   for batch in finish(read_pieces(:bytes(copy text), size, :tree, [])).batches {
-    batch.jurors.each((row, juror) => {
-      requests.jurors.push(batch.jurors.name(juror))
-      requests.weeks.push(batch.asked.at(row))
+    batch.jurors.each_group(group => {
+      for k in 0..group.size {
+        requests.jurors.push(batch.jurors.name(group, k))
+        requests.weeks.push(batch.asked.at(group.first + k))
+      }
     })
   }
 
