@@ -18,8 +18,13 @@ This prints the placed jurors, the unplaced ones and each week's fill, as in
 - The second has the columns `juror` and `week`, in the order that the requests were made. A juror
   is any name or number, and may appear only once.
 
-Five million jurors over 200,000 weeks take about 3 seconds and 1.2 GB, nearly all of it for
-reading and printing.
+Ten million jurors over 104,000 weeks (a 200 MB file) take about 0.12 seconds and 145 MB on four
+cores, with the 300 MB report going to a file. On one core they take 0.35 seconds. Set `STET_CORES`
+to use fewer. Two things cost more:
+
+- Requests that come through a pipe are held in memory whole.
+- A part of the file with blank lines, mixed line endings, or a quote or a line break inside a cell
+  is read by a slower parser. A file that's like that throughout takes about seven times as long.
 
 ## Timing the two versions
 
@@ -28,15 +33,15 @@ reading and printing.
 
 This makes up calendars of each length and load (jurors per 100 seats), checks that both versions
 give the same placement, and times them. The tree's time includes building it. The default run
-takes about 6 seconds, and these are some of its rows, with the time per juror:
+takes about 5 seconds, and these are some of its rows, with the time per juror:
 
      Weeks  Load   Jurors      Scan    Tree  The tree is
-        52   50%      476    4.2 ns  5.2 ns  1.25x slower
-    13,312   50%  122,466    5.2 ns  5.9 ns  1.14x slower
-        52  100%      952    8.3 ns  4.4 ns  1.88x faster
-    13,312  100%  244,931   16.0 ns  5.8 ns  2.76x faster
-        52  120%    1,143   11.6 ns  4.8 ns  2.39x faster
-    13,312  120%  293,918  536.0 ns  5.9 ns  76.36x faster
+        52   50%      476    1.2 ns  3.2 ns  2.69x slower
+    13,312   50%  122,466    1.8 ns  2.7 ns  1.52x slower
+        52  100%      952    5.8 ns  3.8 ns  1.50x faster
+    13,312  100%  244,931   10.4 ns  3.7 ns  2.91x faster
+        52  120%    1,143    7.9 ns  4.3 ns  1.85x faster
+    13,312  120%  293,918  339.1 ns  3.6 ns  88.53x faster
 
 The scan wins when there are few full weeks to skip. Above 100% load its total time grows with the
 square of the length, so 100,000 weeks at 120% take over a minute to bench. The bench needs about
@@ -61,8 +66,13 @@ For any list of capacities and any list of requests, with either version (src/sc
 Once the calendar, the tree and the list for the answers are built, placing jurors neither allocates
 nor frees memory (src/scan.stet and src/skip.stet).
 
+`place` doesn't make one whole schedule. It passes the requests to the same proved code a batch at a
+time, and each call is proved to follow the rules for the seats that are left.
+
 ## What's only tested
 
-Reading the files, numbering the weeks from 1, matching placements to names in the report, the
-bench and the speed. The whole report is compared with a simple model's on generated files, and
-with a known answer for 500,000 jurors.
+Reading the files, finding repeated jurors, passing the batches on in order and storing their
+answers, numbering the weeks from 1, matching placements to names in the report, the bench and the
+speed. The whole report, or the refusal, is compared with a plain version's (src/plain.tests) on
+generated files. It's also compared with a simple model's, and with known answers for 500,000 and
+for 10 million jurors.
