@@ -24,7 +24,7 @@ to use fewer. Two things cost more:
 
 - Requests that come through a pipe are held in memory whole.
 - A part of the file with blank lines, mixed line endings, or a quote or a line break inside a cell
-  is read by a slower parser. A file that's like that throughout takes about seven times as long.
+  is read by a slower parser. A file that's like that throughout takes about eight times as long.
 
 ## Timing the two versions
 
@@ -44,8 +44,8 @@ takes about 5 seconds, and these are some of its rows, with the time per juror:
     13,312  120%  293,918  339.1 ns  3.6 ns  88.53x faster
 
 The scan wins when there are few full weeks to skip. Above 100% load its total time grows with the
-square of the length, so 100,000 weeks at 120% take over a minute to bench. The bench needs about
-500 bytes of memory for each week at 100% load.
+square of the length, so 100,000 weeks at 120% take about 45 seconds to bench. The bench needs
+about 500 bytes of memory for each week at 100% load.
 
 ## Exit codes
 
