@@ -2,6 +2,8 @@
 //
 // The numbers are dealt in turn to eight lanes, and each lane is a stream of bits. The lanes' words
 // are interleaved, so one vector instruction shifts eight numbers in or out.
+part proofs/packed
+
 import ./digits { group_size }
 
 const lanes = 8
@@ -11,63 +13,166 @@ type Width = Int where 0 <= it < 64
 pub type Packed {
   pub readonly size: Size,
   pub readonly largest: Int,
+  pub readonly numbers: ProofOnly<List<Int>>,
   width: Width,
   words: List<u64>,  // There's room for whole groups, and for one more word in each lane.
 }
+  claim @numbers.size == @size and @size <= Size.max_items()
+  claim every number in @numbers { 0 <= number <= @largest }
+  claim @words.size == word_count(@size, @width)
+  claim every index, number in @numbers {
+    field(@words, index % lanes, row_start(index / lanes, @width), @width) == number
+  }
 
 pub simd fn Packed.of(numbers: [Int]) -> Packed {
   require (numbers.min() else 0) >= 0
 
+  claim result.numbers == numbers
+  claim never panics
+  claim terminates
+
   largest = numbers.max() else 0
-  var packed = Packed.with_room(numbers.size, largest)
+  width = Width(u64(largest).bit_width())
+  var words = List.filled(word_count(numbers.size, width), u64(0))
   var pending = [u64(0); lanes], last_row = [0; lanes]
-  whole_size = numbers.size / lanes * lanes
-  last_row[..numbers.size - whole_size].copy_from(numbers[whole_size..])
-  for first in 0..numbers.size by lanes {
-    row = if first < whole_size { numbers[first..first + lanes] } else { last_row[..] }
-    (at, shift) = packed.position(first)
-    edit words = packed.words[at..at + 2 * lanes]
-    for k in 0..lanes { pending[k] |= u64.wrap(row[k]) <<% shift }
-    for k in 0..lanes { words[k] = pending[k] }
-    if shift + packed.width >= 64 {
-      for k in 0..lanes { pending[k] = (u64.wrap(row[k]) >> 1) >> (63 - shift) }
-      for k in 0..lanes { words[lanes + k] = pending[k] }
+  whole_rows = numbers.size / lanes
+  last_row[..numbers.size % lanes].copy_from(numbers[whole_rows * lanes..])
+  for row in 0..numbers.size.ceil_div(lanes) {
+    invariant words.size == word_count(numbers.size, width)
+    invariant is_pending(words, pending, row_start(row, width))
+    invariant every index in 0..min(row * lanes, numbers.size) {
+      field(words, index % lanes, row_start(index / lanes, width), width) == numbers[index]
+    }
+
+    next = if row < whole_rows { numbers[row * lanes..][..lanes] } else { last_row[..] }
+    proof row_has_room(row, numbers.size, width)
+    prove every k in 0..lanes { 0 <= next[k] <= largest }
+    prove every k in 0..lanes { u64.wrap(next[k]) >> width == 0 } by {
+      fits_width(u64.wrap(next[k]), u64(largest))
+    }
+
+    prove every index in 0..row * lanes {
+      0 <= row_start(index / lanes, width) <= row_start(row, width) - width
+    } by {
+      rows_are_in_order(index / lanes, row, width)
+    }
+
+    proof rows_are_in_order(row, row + 1, width)
+    append_row(edit words, edit pending, next, row * width, width)
+  }
+
+  Packed { size: numbers.size, largest, numbers: proof_only(numbers), width, words }
+}
+
+// Adds a number to each lane at `bit`. `pending` has the words that the lanes have reached.
+inline fn append_row(
+  edit words: [u64],
+  edit pending: [u64; lanes],
+  row: [Int],
+  bit: Size,
+  width: Width,
+) {
+  proved require row.size == lanes and bit / 64 * lanes + 2 * lanes <= words.size
+  proved require every k in 0..lanes { row[k] >= 0 and u64.wrap(row[k]) >> width == 0 }
+  proved require is_pending(words, pending, bit)
+
+  claim is_pending(words, pending, bit + width)
+  claim every k in 0..lanes { field(words, k, bit, width) == row[k] }
+  claim every k in 0..lanes {
+    every earlier in 0..=bit - width {
+      field(words, k, earlier, width) == field(old words, k, earlier, width)
     }
   }
 
-  packed
+  (at, shift) = position(bit)
+  edit next = words[at..at + 2 * lanes]
+  for k in 0..lanes { pending[k] |= u64.wrap(row[k]) <<% shift }
+  for k in 0..lanes { next[k] = pending[k] }
+  if shift + width >= 64 {
+    for k in 0..lanes { pending[k] = (u64.wrap(row[k]) >> 1) >> (63 - shift) }
+    for k in 0..lanes { next[lanes + k] = pending[k] }
+  }
+
+  prove every k in 0..lanes {
+    is_appended(old words, words, k, bit, width, u64.wrap(row[k]))
+  }
+
+  prove every k in 0..lanes {
+    field(words, k, bit, width) == row[k]
+      and word_at(words, k, bit + width) >> ((bit + width) % 64) == 0
+  } by {
+    appending_stores(old words, words, k, bit, width, u64.wrap(row[k]))
+  }
+
+  prove every k in 0..lanes {
+    every earlier in 0..=bit - width {
+      field(words, k, earlier, width) == field(old words, k, earlier, width)
+    }
+  } by {
+    appending_keeps(old words, words, k, bit, width, u64.wrap(row[k]), earlier)
+  }
 }
 
-pub fn Packed.zeros(size: Size) -> Packed { Packed.with_room(size, 0) }
+pub fn Packed.zeros(size: Size) -> Packed {
+  require size <= Size.max_items()
 
-fn Packed.with_room(size: Size, largest: Int) -> Packed {
-  width = Width(u64(largest).bit_width())
-  words_per_lane = size.round_up(group_size) / lanes * width / 64 + 2
-  Packed { size, largest, width, words: List.filled(words_per_lane * lanes, u64(0)) }
+  claim result.size == size and every number in result.numbers { number == 0 }
+
+  Packed {
+    size,
+    largest: 0,
+    numbers: proof_only(range_list(0, size).map(_ => 0)),
+    width: 0,
+    words: List.filled(word_count(size, 0), u64(0)),
+  }
 }
 
-// Returns the first of the eight words that this number's row starts in, and the bit it starts at.
-inline fn Packed.position(self, index: Size) -> (Size, Width) {
-  bit = index / lanes * @width
-  (bit / 64 * lanes, bit % 64)
+fn word_count(size: Size, width: Width) -> Int {
+  (size.ceil_div(group_size) * (group_size / lanes) * width / 64 + 2) * lanes
 }
+
+// Returns the first of the eight words that have this bit of each lane, and its place in them.
+inline fn position(bit: Size) -> (Size, Width) { (bit / 64 * lanes, bit % 64) }
 
 pub fn Packed.at(self, index: Size) -> Int {
   require index < @size
 
-  (at, shift) = @position(index)
-  @extract(@words[at + index % lanes], @words[at + lanes + index % lanes], shift)
+  claim result == @numbers[index]
+  claim never panics
+
+  proof row_has_room(index / lanes, @size, @width)
+  (at, shift) = position(index / lanes * @width)
+  Int(extract(@words[at + index % lanes], @words[at + lanes + index % lanes], shift, @width))
 }
 
 // Gets the numbers from `first`, which is where a group starts. Any past the end are 0.
 pub inline fn Packed.unpack(self, first: Size, edit group: [Int; group_size]) {
-  for row in 0..group_size by lanes {
-    (at, shift) = @position(first + row)
+  require first < @size and first % group_size == 0
+
+  claim every k in 0..min(group_size, @size - first) { group[k] == @numbers[first + k] }
+  claim every number in group { number >= 0 }
+  claim never panics
+
+  for row in 0..group_size / lanes {
+    invariant every k in 0..row * lanes {
+      group[k] >= 0 and (first + k >= @size or group[k] == @numbers[first + k])
+    }
+
+    proof row_has_room(first / lanes + row, @size, @width)
+    (at, shift) = position((first / lanes + row) * @width)
     words = @words[at..at + 2 * lanes]
-    for k in 0..lanes { group[row + k] = @extract(words[k], words[lanes + k], shift) }
+    for k in 0..lanes {
+      invariant every done in 0..row * lanes + k {
+        group[done] >= 0 and (first + done >= @size or group[done] == @numbers[first + done])
+      }
+
+      prove (first + row * lanes + k) / lanes == first / lanes + row
+        and (first + row * lanes + k) % lanes == k
+      group[row * lanes + k] = Int(extract(words[k], words[lanes + k], shift, @width))
+    }
   }
 }
 
-inline fn Packed.extract(self, low: u64, high: u64, shift: Width) -> Int {
-  Int(((low >> shift) | ((high <<% 1) <<% (63 - shift))) & ((u64(1) << @width) - 1))
+inline fn extract(low: u64, high: u64, shift: Width, width: Width) -> u64 {
+  ((low >> shift) | ((high <<% 1) <<% (63 - shift))) & ((u64(1) << width) - 1)
 }
