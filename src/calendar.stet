@@ -2,6 +2,7 @@
 //
 // A juror's turn is their position in the list of requests. `placements` has the week that each
 // turn was given, or none if that juror is unplaced.
+part proofs/calendar
 
 // A position in the calendar, counted from 0. A request may be for one that's past the end.
 pub type Week = Int where it >= 0
@@ -24,4 +25,34 @@ pub spec fn is_earliest(capacities: [Seats], earlier: [Week?], asked: Week, plac
     and every week in asked..(placed else capacities.size) {
       not has_room(capacities, earlier, week)
     }
+}
+
+// Whether each juror in turn got their earliest week, and `spare` has the seats that they left.
+pub spec fn is_schedule(
+  capacities: [Seats],
+  requests: [Week],
+  placements: [Week?],
+  spare: [Seats],
+) -> Bool {
+  placements.size == requests.size
+    and spare.size == capacities.size
+    and (every turn, asked in requests {
+      is_earliest(capacities, placements[..turn], asked, placements[turn])
+    })
+    and every week, seats in spare { seats == capacities[week] - fill(placements, week) }
+}
+
+// The week that a juror gets by waiting this long, or none if that's past the end.
+pub spec fn week_after(week_count: Int, asked: Int, wait: Int) -> Week? {
+  if 0 <= asked + wait < week_count { Week(asked + wait) } else { none }
+}
+
+pub spec fn weeks_after(week_count: Size, requests: [Int], waits: [Int]) -> [Week?] {
+  claim result.size == requests.size
+  claim every turn, asked in requests {
+    result[turn] == week_after(week_count, asked, waits.get(turn) else 0)
+  }
+
+  range_list(0, requests.size)
+    .map(turn => week_after(week_count, requests.get(turn) else 0, waits.get(turn) else 0))
 }

@@ -32,8 +32,8 @@ type Failure = methods_differ(Text) | bad_input(Text) | write_failed(Text)
 
 fn place(weeks_file: cli.File, requests_file: cli.File, method: Method) {
   capacities = read_file(weeks_file, path => input.read_capacities(io.read_text(path)))
-  var roll = read_file(requests_file, path => requests.place_file(path, method, capacities))
-  print(() => report.print(edit roll))
+  roll = read_file(requests_file, path => requests.place_file(path, method, capacities))
+  report.print(roll) catch e { fail incomplete(e) }
 }
 
 fn run_bench(options: BenchOptions) {
@@ -43,7 +43,7 @@ fn run_bench(options: BenchOptions) {
     fail Failure.methods_differ("the tree and the scan differ on {e.week_count} weeks at {e.load}%")
   }
 
-  print(() => report.write(results))
+  report.write(results) catch e { fail incomplete(e) }
 }
 
 fn read_file<T: Owned>(
@@ -59,10 +59,8 @@ fn read_file<T: Owned>(
   }
 }
 
-fn print(write: fn() fails io.Error) {
-  write() catch e {
-    fail Failure.write_failed("the output is incomplete: {e.text()}")
-  }
+fn incomplete(error: io.Error) -> Failure {
+  :write_failed("the output is incomplete: {error.text()}")
 }
 
 // Prints the message on standard error, with any control characters escaped, and returns the code.

@@ -8,17 +8,18 @@ import ./digits { group_size }
 
 const lanes = 8
 
+pub type Natural = Int where it >= 0
 type Width = Int where 0 <= it < 64
 
 pub type Packed {
   pub readonly size: Size,
   pub readonly largest: Int,
-  pub readonly numbers: ProofOnly<List<Int>>,
+  pub readonly numbers: ProofOnly<List<Natural>>,
   width: Width,
   words: List<u64>,  // There's room for whole groups, and for one more word in each lane.
 }
   claim @numbers.size == @size and @size <= Size.max_items()
-  claim every number in @numbers { 0 <= number <= @largest }
+  claim every number in @numbers { number <= @largest }
   claim @words.size == word_count(@size, @width)
   claim every index, number in @numbers {
     field(@words, index % lanes, row_start(index / lanes, @width), @width) == number

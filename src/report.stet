@@ -22,22 +22,21 @@ data Layout { week_count: Size, asked: Width, given: Width, unplaced_asked: Widt
 
 data Rows { placed: List<u8>, unplaced: List<u8> }
 
-pub fn print(edit roll: Roll) {
-  spare = roll.spare()
-  filled = List.filled_by(spare.size, week => roll.capacities[week] - spare[week])
+pub fn print(take roll: Roll) {
+  (capacities, filled) = (copy roll.capacities, roll.filled())
   placed_count = filled.sum()
   unplaced_count = roll.batches.sum(batch => batch.asked.size) - placed_count
   layout = Layout.of(roll, filled, unplaced_count > 0)
 
   placed_headings = "{"Asked".pad_start(layout.asked)}  {"Given".pad_start(layout.given)}  Juror"
   write(title("Placed jurors", placed_count, placed_headings))
-  unplaced_rows = print_placed(roll.take_batches(), layout)
+  unplaced_rows = print_placed(roll.into_batches(), layout)
 
   unplaced_headings = "{"Asked".pad_start(layout.unplaced_asked)}  Juror"
   write("\n" + title("Unplaced jurors", unplaced_count, unplaced_headings))
   for rows in unplaced_rows { write(rows) }
 
-  print_weeks(roll.capacities, filled, spare)
+  print_weeks(capacities, filled)
 }
 
 // Returns the unplaced jurors' rows, which come later. Each batch is freed once it's laid out,
@@ -178,7 +177,8 @@ fn clean_in_place(edit out: [u8], start: Size, end: Size) -> Size {
   if name.is_empty() { start - gap } else { start + name.size }
 }
 
-fn print_weeks(capacities: [Seats], filled: [Int], spare: [Seats]) {
+fn print_weeks(capacities: [Seats], filled: [Int]) {
+  spare = List.filled_by(capacities.size, week => capacities[week] - filled[week])
   headings = ["Week", "Capacity", "Filled", "Spare"]
   largest = [capacities.size, capacities.max() else 0, filled.max() else 0, spare.max() else 0]
   widths = List.filled_by(4, column => columns.width_of(headings[column], largest[column]))

@@ -12,8 +12,7 @@ fn layout_for(week_count: Size, open: [Int], batches: [List<Int>]) -> Layout {
     )
   }
 
-  spare = roll.spare()
-  Layout.of(roll, List.filled_by(week_count, week => capacities[week] - spare[week]), true)
+  Layout.of(roll, roll.filled(), true)
 }
 
 test "each column is as wide as the widest number that's in its own table" {

@@ -45,6 +45,8 @@ data Progress {
 }
 
 pub fn place_file(path: Path, method: Method, capacities: [Seats]) -> Roll {
+  claim if succeeds { result.capacities == capacities }
+
   // `io.read` copes with a pipe, or a file that's being changed, and reports why one can't be read.
   progress = (read_large_file(path, method, capacities) catch _ { none })
     else read_pieces(:bytes(io.read(path)), piece_size, method, capacities)

@@ -1,7 +1,7 @@
-// The requests that have been placed so far, and the seats that are left.
+// The requests that have been placed so far, and the seats that are left. This is how `place`
+// places jurors, and the claims here are the court's rules.
 import ./batch { Batch }
-import ./calendar { Seats, Week }
-import ./digits { group_size }
+import ./calendar { Seats, Week, fill, has_room, is_earliest, is_schedule, weeks_after }
 import ./packed { Packed }
 import ./scan
 import ./schedule { Method }
@@ -19,8 +19,74 @@ pub type Roll {
 
   placer: Placer,
 }
+  claim @waits.size == @batches.size
+  claim every number, batch in @batches { @waits[number].size == batch.asked.size }
+  claim all_numbers(@waits).size == @requests().size
+  claim is_schedule(@capacities, @requests(), @placements(), @placer.all_spare())
+
+// The weeks that were asked for, through all the batches.
+pub spec fn Roll.requests(self) -> [Week] { @batches.flat_map(batch => batch.asked.numbers) }
+
+pub spec fn Roll.placements(self) -> [Week?] {
+  weeks_after(@capacities.size, @requests(), all_numbers(@waits))
+}
+
+spec fn all_numbers(lists: [Packed]) -> [Int] { lists.flat_map(list => list.numbers) }
+
+spec fn Placer.all_spare(self) -> [Seats] {
+  match self {
+    :tree(seating) => seating.all_spare()
+    :scan(spare) => spare
+  }
+}
+
+pub proof fn keeps_the_rules(roll: Roll) {
+  (capacities, requests, placements) = (roll.capacities, roll.requests(), roll.placements())
+
+  claim placements.size == requests.size
+
+  // No week is overfilled.
+  claim every week, capacity in capacities { fill(placements, week) <= capacity }
+
+  // Nobody serves before the week they asked for, or outside the calendar.
+  claim every turn, placed in placements {
+    if placed is some(week) { requests[turn] <= week < capacities.size }
+  }
+
+  // Each juror gets the earliest week that had room at their turn, if there was one.
+  claim every turn, placed in placements {
+    is_earliest(capacities, placements[..turn], requests[turn], placed)
+  }
+
+  // Nobody waits, or is turned away, while a seat that they could have had stays empty.
+  claim every turn, placed in placements {
+    every week in requests[turn]..(placed else capacities.size) {
+      not has_room(capacities, placements, week)
+    }
+  }
+}
+
+// Neither the method nor the way that the requests are cut into batches makes a difference.
+pub proof fn methods_agree(roll: Roll, other: Roll) {
+  require roll.capacities == other.capacities, roll.requests() == other.requests()
+
+  claim roll.placements() == other.placements()
+
+  calendar.one_schedule(
+    roll.capacities,
+    roll.requests(),
+    roll.placements(),
+    roll.placer.all_spare(),
+    other.placements(),
+    other.placer.all_spare(),
+  )
+}
 
 pub fn Roll.new(method: Method, capacities: [Seats]) -> Roll {
+  claim result.capacities == capacities and result.batches.is_empty()
+  claim never panics
+  claim terminates
+
   placer = match method {
     :tree => Placer.tree(Seating.new(capacities))
     :scan => Placer.scan(copy capacities)
@@ -31,51 +97,107 @@ pub fn Roll.new(method: Method, capacities: [Seats]) -> Roll {
 
 // Places the batch's jurors, after those of the batches before it.
 pub fn Roll.add(edit self, take batch: Batch) {
-  @waits.push(match edit @placer {
-    :tree(seating) => waits_by_tree(edit seating, batch.asked)
-    :scan(spare) => waits_by_scan(edit spare, batch.asked)
-  })
+  claim @capacities == old @capacities
+  claim identical(@batches, old @batches + [batch])
+  claim (old self).placements().is_prefix_of(@placements())
+  claim never panics
+  claim terminates
 
+  spec before = self
+  spec (requests, left) = (@requests(), @placer.all_spare())
+  waits = @placer.place(batch.asked)
+  proof calendar.waits_join(
+    @capacities.size,
+    requests,
+    all_numbers(@waits),
+    batch.asked.numbers,
+    waits.numbers,
+  )
+  proof calendar.schedules_join(
+    @capacities,
+    requests,
+    before.placements(),
+    left,
+    batch.asked.numbers,
+    weeks_after(@capacities.size, batch.asked.numbers, waits.numbers),
+    @placer.all_spare(),
+  )
+  @waits.push(waits)
   @batches.push(batch)
 }
 
-simd fn waits_by_tree(edit seating: Seating, asked: Packed) -> Packed {
-  var waits = List<Int>(), froms = [0; group_size], weeks = [0; group_size]
-  waits.reserve(asked.size)
-  for first in 0..asked.size by group_size {
-    count = min(group_size, asked.size - first)
-    asked.unpack(first, edit froms)
-    for edit from in froms { from = min(from, seating.week_count) }
-    seating.place_group(froms[..count], edit weeks[..count])
-    for k in 0..group_size { weeks[k] -= froms[k] }
-    waits.extend(weeks[..count])
+// Returns how long each juror waits.
+fn Placer.place(edit self, asked: Packed) -> Packed {
+  claim result.size == asked.size
+  claim is_schedule(
+    (old self).all_spare(),
+    asked.numbers,
+    weeks_after((old self).all_spare().size, asked.numbers, result.numbers),
+    @all_spare(),
+  )
+  claim never panics
+  claim terminates
+
+  var waits = List.filled(asked.size, 0)
+  match edit self {
+    :tree(seating) => skip.place_packed(edit seating, asked, edit waits)
+    :scan(spare) => place_by_scan(edit spare, asked, edit waits)
   }
 
   Packed.of(waits)
 }
 
-fn waits_by_scan(edit spare: [Seats], asked: Packed) -> Packed {
+fn place_by_scan(edit spare: [Seats], asked: Packed, edit waits: [Int]) {
+  require waits.size == asked.size
+
+  claim every wait in waits { wait >= 0 }
+  claim is_schedule(old spare, asked.numbers, weeks_after(spare.size, asked.numbers, waits), spare)
+  claim never panics
+  claim terminates
+
   weeks = List.filled_by(asked.size, row => Week(asked.at(row)))
   var placements = List<Week?>.filled(weeks.size, none)
   scan.place_all(edit spare, weeks, edit placements)
-  Packed.of(
-    List.filled_by(weeks.size, row => max((placements[row] else spare.size) - weeks[row], 0))
+  for row, edit wait in waits {
+    wait = max((placements[row] else spare.size) - weeks[row], 0)
+  }
+
+  prove weeks == asked.numbers
+  prove placements == weeks_after(spare.size, asked.numbers, waits)
+}
+
+// Returns the number of jurors who are placed in each week.
+pub fn Roll.filled(self) -> List<Int> {
+  claim result.size == @capacities.size
+  claim every week, count in result { count == fill(@placements(), week) }
+  claim never panics
+  claim terminates
+
+  List.filled_by(
+    @capacities.size,
+    week => @capacities[week] - match @placer {
+      :tree(seating) => seating.spare(week)
+      :scan(spare) => spare[week]
+    },
   )
 }
 
-// Returns the seats that are left in each week.
-pub fn Roll.spare(self) -> List<Seats> {
-  match @placer {
-    :tree(seating) => List.filled_by(seating.week_count, week => seating.spare(week))
-    :scan(spare) => spare
-  }
-}
+// Returns each batch with its waits.
+pub fn Roll.into_batches(take self) -> Deque<(Batch, Packed)> {
+  claim result.size == @batches.size
+  claim every number, batch in @batches { identical(result[number], (batch, @waits[number])) }
 
-// Removes the batches, and returns each with its waits.
-pub fn Roll.take_batches(edit self) -> Deque<(Batch, Packed)> {
+  spec (all_batches, all_waits) = (@batches, @waits)
+  var batches = take @batches, waits = take @waits
   var placed = Deque<(Batch, Packed)>()
-  while @batches.pop() is some(batch) and @waits.pop() is some(waits) {
-    placed.push_front((batch, waits))
+  while batches.pop() is some(batch) and waits.pop() is some(its_waits) {
+    invariant batches.is_prefix_of(all_batches) and waits.is_prefix_of(all_waits)
+    invariant waits.size == batches.size and batches.size + placed.size == all_batches.size
+    invariant every at in 0..placed.size {
+      identical(placed[at], (all_batches[batches.size + at], all_waits[batches.size + at]))
+    }
+
+    placed.push_front((batch, its_waits))
   }
 
   placed

@@ -1,6 +1,9 @@
 // The fast version, which asks a tree for the next week with room.
-import ./calendar { Seats, Week }
+part proofs/skip
+
+import ./calendar { Seats, Week, fill, is_earliest, is_schedule, weeks_after }
 import ./digits { group_size }
+import ./packed { Packed }
 import ./scan
 import ./week_tree { WeekTree }
 
@@ -207,6 +210,71 @@ pub fn place_all(
   }
 
   for week, edit seats in spare { seats = seating.spare(week) }
+}
+
+// Places each juror in turn, and gives the number of weeks that each waits. An unplaced juror's
+// wait takes them past the end of the calendar.
+pub simd fn place_packed(edit seating: Seating, requests: Packed, edit waits: [Int]) {
+  require waits.size == requests.size
+
+  claim seating.week_count == old seating.week_count
+  claim every wait in waits { wait >= 0 }
+
+  claim is_schedule(
+    (old seating).all_spare(),
+    requests.numbers,
+    weeks_after(seating.week_count, requests.numbers, waits),
+    seating.all_spare(),
+  )
+  claim never allocates
+  claim never frees
+  claim never panics
+  claim terminates
+
+  var asked = [0; group_size], given = [0; group_size]
+  var first: Size = 0
+  while first < requests.size {
+    invariant seating.week_count == old seating.week_count
+    invariant first == requests.size or (first < requests.size and first % group_size == 0)
+    invariant every turn in 0..first { waits[turn] >= 0 }
+
+    invariant is_schedule(
+      (old seating).all_spare(),
+      requests.numbers[..first],
+      weeks_after(seating.week_count, requests.numbers[..first], waits[..first]),
+      seating.all_spare(),
+    )
+
+    count = min(group_size, requests.size - first)
+    spec (before, done) = (seating, waits[..first])
+    spec next = requests.numbers[first..first + count]
+    requests.unpack(first, edit asked)
+    for edit from in asked { from = min(from, seating.week_count) }
+    seating.place_group(asked[..count], edit given[..count])
+    edit group = waits[first..first + count]
+    for k in 0..count { group[k] = given[k] - asked[k] }
+    spec more = waits[first..first + count]
+    proof group_is_schedule(before, next, asked[..count], given[..count], more, seating)
+    proof calendar.waits_join(seating.week_count, requests.numbers[..first], done, next, more)
+    proof calendar.schedules_join(
+      (old seating).all_spare(),
+      requests.numbers[..first],
+      weeks_after(seating.week_count, requests.numbers[..first], done),
+      before.all_spare(),
+      next,
+      weeks_after(seating.week_count, next, more),
+      seating.all_spare(),
+    )
+    prove requests.numbers[..first + count] == requests.numbers[..first] + next
+    prove waits[..first + count] == done + more
+    first += count
+  }
+}
+
+pub spec fn Seating.all_spare(self) -> [Seats] {
+  claim @matches(result)
+
+  range_list(0, @week_count).map(week => Seats(@seats_left(week)))
 }
 
 pub spec fn Seating.matches(self, spare: [Seats]) -> Bool {
