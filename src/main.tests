@@ -1,5 +1,6 @@
 // These tests run the real main on a simulated machine.
-import server/scenarios { CommandResult, run_command, start_command }
+import sim
+import server/scenarios { CommandResult, run_command, start_command, write_file }
 import ./made_up
 import ./plain
 
@@ -89,6 +90,36 @@ fn plain_result(weeks: Str, requests: Str) -> CommandResult {
   capacities = plain.read_capacities(weeks) catch e { return refusal("weeks: {e}") }
   rows = plain.read_requests(requests) catch e { return refusal("requests: {e}") }
   CommandResult { stdout: plain.report(capacities, rows) }
+}
+
+// Long notes spread a few jurors over three of the pieces that a large file is read in.
+fn large_requests(prefix: Str, count: Int) -> Text {
+  note = "x".repeat(100_000)
+  "juror,week,note\n" + List.filled_by(count, n => "{prefix}{n},{n % 3 + 1},{note}\n").join("")
+}
+
+test "each method carries the seats that are left from one piece to the next" with scenarios {
+  requests = large_requests("J", 12)
+  with_files(sample_weeks, requests, () => {
+    expect run_command("place weeks requests --method {each("tree", "scan")}")
+      == plain_result(sample_weeks, requests)
+  })
+}
+
+test "a large file that changes while it's read is placed as it was, or as it is" with scenarios {
+  (before, after) = (large_requests("J", 12), large_requests("K", each(7, 12, 13)))
+  operation = each(1..=30)
+  with_files(sample_weeks, before, () => {
+    (outcome, change) = sim.pause_at_file_operation(
+      operation,
+      1m,
+      () => run_command("place weeks requests"),
+      _ => write_file("requests", after),
+    )
+
+    if operation == 30 { expect change is none }  // So no operation was left out.
+    expect [before, after].any(requests => outcome == plain_result(sample_weeks, requests))
+  })
 }
 
 test "a bad file is named, and nothing is placed" with scenarios {

@@ -40,3 +40,6 @@ LC_ALL=C awk 'BEGIN {
 
 "$PROGRAM" place weeks.csv requests.csv > report
 cat placed_title placed unplaced_title unplaced fills | cmp - report
+
+# The scan has to carry the seats that are left through the same 400 batches.
+"$PROGRAM" place weeks.csv requests.csv --method scan | cmp - report
