@@ -3,7 +3,7 @@ import random
 import unicode
 import extra/timing
 import ./calendar { Seats, Week }
-import ./schedule
+import ./schedule { Method, Schedule }
 
 // These ranges keep the number of jurors within what a list can hold.
 pub type WeekCount = Int where 1 <= it <= 1_000_000_000
@@ -20,13 +20,19 @@ pub data Disagreement { week_count: Int, load: Int }
 
 data Workload { capacities: List<Seats>, request_lists: List<List<Week>> }
 
-// Returns a table with a row for each length at each load.
-pub fn run(lengths: [WeekCount], loads: [LoadPercent], seed: Int) -> Text {
+// Returns a table with a row for each length at each load. `make` is `schedule.make`, except in the
+// test that makes the two methods differ.
+pub fn run(
+  lengths: [WeekCount],
+  loads: [LoadPercent],
+  seed: Int,
+  make: fn(Method, [Seats], [Week]) -> Schedule,
+) -> Text {
   var rows: List<List<Text>> = [["Weeks", "Load", "Jurors", "Scan", "Tree", "The tree is"]]
   for load in loads {
     for week_count in lengths {
       workload = Workload.new(week_count, load, seed)
-      if not workload.methods_agree() { fail Disagreement { week_count, load } }
+      if not workload.methods_agree(make) { fail Disagreement { week_count, load } }
 
       (scan, tree) = workload.time()
       juror_count = workload.request_lists[0].size
@@ -59,9 +65,9 @@ fn Workload.new(week_count: WeekCount, load: LoadPercent, seed: Int) -> Workload
   Workload { capacities, request_lists }
 }
 
-fn Workload.methods_agree(self) -> Bool {
+fn Workload.methods_agree(self, make: fn(Method, [Seats], [Week]) -> Schedule) -> Bool {
   @request_lists.all(requests => {
-    schedule.make(:tree, @capacities, requests) == schedule.make(:scan, @capacities, requests)
+    make(:tree, @capacities, requests) == make(:scan, @capacities, requests)
   })
 }
 

@@ -3,10 +3,11 @@ import cli
 import io
 import system
 import ./bench
+import ./calendar { Seats, Week }
 import ./input
 import ./report
 import ./requests
-import ./schedule { Method }
+import ./schedule { Method, Schedule }
 
 // Places deferred jurors, each in the earliest week with room, from the week they asked for.
 type Command =
@@ -36,10 +37,10 @@ fn place(weeks_file: cli.File, requests_file: cli.File, method: Method) {
   report.print(roll) catch e { fail incomplete(e) }
 }
 
-fn run_bench(options: BenchOptions) {
+fn run_bench(options: BenchOptions, make: fn(Method, [Seats], [Week]) -> Schedule) {
   lengths = if options.weeks.is_empty() { bench.default_lengths } else { options.weeks }
   loads = if options.load.is_empty() { bench.default_loads } else { options.load }
-  results = bench.run(lengths, loads, options.seed) catch e {
+  results = bench.run(lengths, loads, options.seed, make) catch e {
     fail Failure.methods_differ("the tree and the scan differ on {e.week_count} weeks at {e.load}%")
   }
 
@@ -68,12 +69,14 @@ fn report_error(exit_code: u8, message: Str) -> u8 {
   io.report(exit_code, "deferrals: {system.unquoted_line(message)}")
 }
 
-fn main() -> u8 {
+fn main() -> u8 { run(schedule.make) }
+
+fn run(make: fn(Method, [Seats], [Week]) -> Schedule) -> u8 {
   command = cli.read<Command>("deferrals") catch e { return cli.report(e) }
   {
     match command {
       :place(weeks_file, requests_file, options) => place(weeks_file, requests_file, options.method)
-      :bench(options) => run_bench(options)
+      :bench(options) => run_bench(options, make)
     }
   } catch failure {
     return match failure {
