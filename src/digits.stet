@@ -1,6 +1,7 @@
 // Converts up to eight decimal digits at a time, as the bytes of one little-endian word. There are
 // no branches, and the arithmetic wraps, because a vector also works on lanes whose results are
 // unused.
+part proofs/digits
 
 const ascii_zeros: u64 = 0x3030_3030_3030_3030
 
@@ -8,6 +9,16 @@ pub const limit = 100_000_000
 
 // Callers convert this many numbers in one loop, which becomes vector code.
 pub const group_size = 64
+
+// Whether the word's first bytes are this text.
+pub spec fn word_starts_with(word: u64, text: [u8]) -> Bool {
+  text.size <= 8 and every at, byte in text { byte_of(word, at) == byte }
+}
+
+// The number's digits, after as many spaces as it takes to fill the width.
+pub spec fn aligned(number: Int, width: Int) -> [u8] {
+  repeated_byte(' ', width - signed_decimal(number).size) + signed_decimal(number)
+}
 
 // Returns the values of the word's first `count` digits, with zeros before them. The result means
 // nothing unless `count` is from 1 to 8.
@@ -24,12 +35,19 @@ pub inline fn non_digits(values: u64) -> u64 {
 
 // Returns how many of the word's bytes, from the first, are digits.
 pub inline fn count_leading(word: u64) -> u64 {
+  claim result <= 8
+  claim every at in 0..8 {
+    if at <= result { ('0' <= byte_of(word, at) <= '9') == (at < result) }
+  } by bits
+
   others = non_digits(word ^ ascii_zeros)
   count_top_bits((others -% 1) & ~others)
 }
 
 // Returns the number that eight digits' values make.
 pub inline fn combine(values: u64) -> u32 {
+  claim if are_digits(values) { result == number_of(values) }
+
   pairs = (values *% 10 +% (values >> 8)) & 0x00ff_00ff_00ff_00ff
   fours = (pairs *% 100 +% (pairs >> 16)) & 0x0000_ffff_0000_ffff
   u32((fours & 0xffff) * 10_000 + (fours >> 32))
@@ -37,7 +55,10 @@ pub inline fn combine(values: u64) -> u32 {
 
 // Returns the digits of a number below `limit`, with spaces before them.
 pub inline fn space_padded(number: u32) -> u64 {
+  claim if number < limit { word_starts_with(result, aligned(number, 8)) }
+
   spread = values_of(number)
+  proof if number < limit { padded_is_aligned(spread) }
 
   // One bit is the difference between '0' and a space.
   (spread | ascii_zeros) ^ (padding_mask(spread) & 0x1010_1010_1010_1010)
@@ -45,7 +66,12 @@ pub inline fn space_padded(number: u32) -> u64 {
 
 // Returns the digits of a number below `limit`, from the word's first byte, and how many there are.
 pub inline fn unpadded(number: u32) -> (u64, u64) {
+  claim if number < limit {
+    word_starts_with(result.0, signed_decimal(number)) and result.1 == signed_decimal(number).size
+  }
+
   spread = values_of(number)
+  proof if number < limit { unpadded_is_decimal(spread) }
   padding = count_top_bits(padding_mask(spread))
   ((spread | ascii_zeros) >> Int(padding * 8 % 64), 8 -% padding)
 }
@@ -54,12 +80,17 @@ pub inline fn unpadded(number: u32) -> (u64, u64) {
 inline fn padding_mask(values: u64) -> u64 { (values | (1 << 56)) -% 1 }
 
 inline fn values_of(number: u32) -> u64 {
+  claim if number < limit { are_digits(result) and number_of(result) == number }
+
   high = number / 10_000
+  proof halves_join(values_of_four(high), values_of_four(number -% high *% 10_000))
   u64(values_of_four(high)) | (u64(values_of_four(number -% high *% 10_000)) << 32)
 }
 
 // Multiplying and shifting divides by 100, and then divides both halves by 10 at once.
 inline fn values_of_four(number: u32) -> u32 {
+  claim if number < 10_000 { are_digits(result) and number_of_four(result, 0) == number } by bits
+
   hundreds = (number *% 5243) >> 19
   pairs = hundreds | ((number -% hundreds *% 100) <<% 16)
   tens = ((pairs *% 103) >> 10) & 0x000f_000f

@@ -1,0 +1,29 @@
+// Lemmas about the numbers that fit a column.
+part of columns
+
+pub proof fn fits_by_size(number: Int, width: Int) {
+  require number >= 0, width >= 1
+
+  claim fits(number, width) == (signed_decimal(number).size <= width)
+
+  if width > 1 and number >= 10 { fits_by_size(number / 10, width - 1) }
+}
+
+pub proof fn powers_grow(narrow: Int, wide: Int) {
+  claim if narrow <= wide { power_of_ten(narrow) <= power_of_ten(wide) }
+}
+
+proof fn narrow_word(number: Int, width: NarrowWidth, padded: u64) {
+  require fits(number, width)
+
+  claim number < digits.limit
+  claim if word_starts_with(padded, aligned(number, 8)) {
+    word_starts_with(padded >> (64 - 8 * width), aligned(number, width))
+  }
+
+  powers_grow(width, 8)
+  prove power_of_ten(8) == digits.limit by { unfold power_of_ten(8) 9 }
+  fits_by_size(number, width)
+  digits.bytes_shift_down(padded, 8 - width)
+  prove aligned(number, width) == aligned(number, 8)[8 - width..]
+}
