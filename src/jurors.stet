@@ -7,7 +7,9 @@
 // The keys are sorted into buckets by their low byte, so that one bucket at a time can be searched
 // for repeats within the processor's cache. That low byte is kept in the order of the rows, and
 // says which bucket to take each row's key from.
-import ./digits { group_size }
+part proofs/keys
+
+import ./digits { group_size, word_starts_with }
 import ./packed { Packed }
 
 // Texts are copied this many bytes at a time, so each buffer needs that many to spare at its end.
@@ -20,6 +22,7 @@ pub const keys_per_bucket = 1 << 22
 const prefetched_lines = 6
 
 const hash_flag: u32 = 1 << 30  // This is above every number of nine digits.
+const multiplier: u64 = 0x9e37_79b9_7f4a_7c15
 
 pub type Jurors {
   buckets: List<u8>,
@@ -114,6 +117,10 @@ pub inline fn Jurors.from_spans<E>(
 // Returns the number that's a juror's key, and its count of digits, or two zeros if there's none.
 // `head` and `next` are the first 16 bytes from where the juror starts.
 inline fn leading_number(head: u64, next: u64, size: u64) -> (u32, u64) {
+  claim every name: List<u8> {
+    if is_fetched(name, head, next, size) { is_number_of(name, result.0, result.1) }
+  }
+
   short_count = min(digits.count_leading(head), size)
   short = digits.combine(digits.values(head, short_count))
   ninth = (next & 0xff) ^ '0'
@@ -123,16 +130,54 @@ inline fn leading_number(head: u64, next: u64, size: u64) -> (u32, u64) {
 
   following = ((if count < 8 { head } else { next }) >> Int((count * 8) % 64)) & 0xff
   is_key = (count != 0) & (head & 0xff != '0') & ((count == size) | (following == ' '))
+  prove every name: List<u8> {
+    if is_fetched(name, head, next, size) {
+      is_number_of(name, u32.wrap(if is_key { number } else { 0 }), if is_key { count } else { 0 })
+    }
+  } by {
+    prove head & 0xff == byte_of(head, 0) and next & 0xff == byte_of(next, 0)
+    prove (ninth <= 9) == ('0' <= byte_of(next, 0) <= '9')
+      and (ninth > 9 or ninth == byte_of(next, 0) - '0') by bits
+    prove following
+      == if count < 8 { byte_of(head, Int(count)) } else { byte_of(next, Int(count) - 8) } by bits
+    prove every at in 0..Int(count) { '0' <= name[at] <= '9' }
+    prove count == 9 or count == size or not '0' <= name[Int(count)] <= '9'
+    prove count == size or following == name[Int(count)]
+    prove is_key == is_numbered(name) and (not is_key or count == digit_count(name))
+    if is_key {
+      digits.digits_are_read(head, name[..Int(short_count)])
+      prove name[..Int(count)][..Int(short_count)] == name[..Int(short_count)]
+      prove number == value_of_digits(name[..Int(count)], 10) and number < 10 * digits.limit
+      one_decimal(name[..Int(count)])
+    }
+  }
+
   (u32.wrap(if is_key { number } else { 0 }), if is_key { count } else { 0 })
 }
 
 fn hash(text: [u8], start: Size, end: Size) -> u32 {
-  multiplier: u64 = 0x9e37_79b9_7f4a_7c15
+  require start <= end <= text.size
+
+  claim result == hash_of(text[start..end])
+
   var state = u64(end - start)
-  for at in start..end by 8 {
-    mixed = state ^ (text.load_le64(at) <<% (8 * max(at + 8 - end, 0)))
-    state = (mixed *% multiplier) ^ mixed.mul_high(multiplier)
+  for number in 0..(end - start).ceil_div(8) {
+    invariant state == hash_state(text[start..end], number)
+
+    at = start + 8 * number
+    proof if at + 8 <= text.size { only_name_is_hashed(text, start, end, number) }
+    state = mix(state, text.load_le64(at) <<% (8 * max(at + 8 - end, 0)))
   }
+
+  as_key(state)
+}
+
+inline fn mix(state: u64, word: u64) -> u64 {
+  ((state ^ word) *% multiplier) ^ (state ^ word).mul_high(multiplier)
+}
+
+inline fn as_key(state: u64) -> u32 {
+  claim result >= hash_flag
 
   u32((state *% multiplier) >> 34) | hash_flag
 }
@@ -196,6 +241,9 @@ fn Jurors.keys_by_row(self) -> List<u32> {
 // Returns the first eight digits of a key's number, its ninth, and how many it has. A hash has
 // none.
 inline fn spell(key: u32) -> (u64, u32, u64) {
+  claim result.2 <= 9
+  claim if is_valid_key(key) { spells_key(key, result.0, result.1, result.2) }
+
   (has_ninth, tens) = (key >= digits.limit, key / 10)
   (head, count) = digits.unpadded(if has_ninth { tens } else { key })
   (head, key -% tens *% 10 +% '0', if key >= hash_flag { 0 } else if has_ninth { 9 } else { count })
