@@ -2,14 +2,15 @@
 fn names_of(jurors: Jurors) -> List<Text> {
   var names = List<Text>()
   var out = List.filled(jurors.most_bytes() + 2 * padding, u8(0)), at: Size = 0
-  jurors.each_group(group => {
+  var group = jurors.before_first_group()
+  while jurors.next_group(edit group) {
     for k in 0..group.size {
       end = at + jurors.write(group, k, edit out[at..])
-      expect out[at..end].utf8() == jurors.name(group, k)
-      names.push(jurors.name(group, k))
+      expect out[at..end] == jurors.name(group, k)
+      names.push(out[at..end].utf8() else panic("a juror is UTF-8"))
       at = end
     }
-  })
+  }
 
   names
 }
@@ -36,7 +37,6 @@ test "tails of each length come back" {
 
 test "a juror's key doesn't depend on the next juror" {
   name = each("1", "12345678", "123456789", "1234567890", "Ana", "Ana Diaz", "Ana Diaz-Chen")
-  var keys = List<u32>()
-  Jurors.of([name, "5", name, " x", name]).each_group(group => keys.extend(group.keys))
+  keys = Jurors.of([name, "5", name, " x", name]).keys_by_row()
   expect keys[0] == keys[2] and keys[0] == keys[4]
 }

@@ -47,7 +47,7 @@ simd fn find_shared_keys(batches: [Batch], first_bucket: Int) -> List<u32> {
 }
 
 fn compare_names(batches: [Batch], is_suspect: pure fn(u32) -> Bool) -> Repeat? {
-  var first_lines = Map<Text, Int>()
+  var first_lines = Map<List<u8>, Int>()
 
   // Taking a few batches at a time saves reading on long after a repeat.
   for several in batches.chunks(32) {
@@ -62,15 +62,17 @@ fn compare_names(batches: [Batch], is_suspect: pure fn(u32) -> Bool) -> Repeat? 
   none
 }
 
-inline fn list_suspects(batch: Batch, is_suspect: pure fn(u32) -> Bool) -> List<(Text, Int)> {
-  var suspects = List<(Text, Int)>()
-  batch.jurors.each_group(group => {
+inline fn list_suspects(batch: Batch, is_suspect: pure fn(u32) -> Bool) -> List<(List<u8>, Int)> {
+  var suspects = List<(List<u8>, Int)>(), group = batch.jurors.before_first_group()
+  while batch.jurors.next_group(edit group) {
+    invariant batch.jurors.has_group(group)
+
     for k in 0..group.size {
       if is_suspect(group.keys[k]) {
         suspects.push((batch.jurors.name(group, k), batch.line(group.first + k)))
       }
     }
-  })
+  }
 
   suspects
 }

@@ -117,7 +117,10 @@ simd fn lay_out_jurors(batch: Batch, waits: Packed, layout: Layout) -> Rows {
   var asked = [0; group_size], given = [0; group_size]
   var asked_words = [u64(0); group_size], given_words = [u64(0); group_size]
   edit out = placed[..]
-  batch.jurors.each_group(group => {
+  var group = batch.jurors.before_first_group()
+  while batch.jurors.next_group(edit group) {
+    invariant batch.jurors.has_group(group)
+
     // The whole group's weeks are spelled at once. A row that goes the long way doesn't use these.
     batch.asked.unpack(group.first, edit asked)
     waits.unpack(group.first, edit given)
@@ -154,7 +157,7 @@ simd fn lay_out_jurors(batch: Batch, waits: Packed, layout: Layout) -> Rows {
       if is_placed { size = end + 1 } else { unplaced.extend(out[size..=end]) }
       (next, long_way) = (stop + 1, masks.clear_first_set_bit(long_way))
     }
-  })
+  }
 
   placed.truncate(size)
   Rows { placed, unplaced }

@@ -5,12 +5,13 @@ import ./plain { Requests }
 fn requests_in(text: [u8], size: Size = piece_size) -> Requests {
   var requests = Requests {}
   for batch in finish(read_pieces(:bytes(copy text), size, :tree, [])).batches {
-    batch.jurors.each_group(group => {
+    var group = batch.jurors.before_first_group()
+    while batch.jurors.next_group(edit group) {
       for k in 0..group.size {
-        requests.jurors.push(batch.jurors.name(group, k))
+        requests.jurors.push(batch.jurors.name(group, k).into_text() else panic("a juror is UTF-8"))
         requests.weeks.push(batch.asked.at(group.first + k))
       }
-    })
+    }
   }
 
   requests

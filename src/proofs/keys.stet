@@ -94,6 +94,49 @@ spec fn word_of(a: u8, b: u8, c: u8, d: u8, e: u8, f: u8, g: u8, h: u8) -> u64 {
     | (u64(h) <<% 56)
 }
 
+// Whether this is the size of the name's tail, and its key, or else 0 if that has to be a hash.
+spec fn is_split(name: [u8], number: u32, tail_size: Int) -> Bool {
+  tail_size == tail_of(name).size
+    and if number == 0 {
+      key_of(name) == hash_of(name) and tail_of(name) == name
+    } else {
+      key_of(name) == number
+    }
+}
+
+proof fn number_splits_name(name: [u8], number: u32, count: u64) {
+  require is_number_of(name, number, count)
+
+  claim count <= name.size and is_split(name, number, name.size - count)
+
+  unfold key_of(name)
+}
+
+// Nothing is lost by storing a name as its key and its tail.
+proof fn name_splits(name: [u8]) {
+  claim is_valid_key(key_of(name)) and name == head_of(key_of(name)) + tail_of(name)
+
+  unfold key_of(name)
+  if is_numbered(name) {
+    head = name[..digit_count(name)]
+    one_decimal(head)
+    prove value_of_digits(head, 10) < 10 * digits.limit by {
+      cases head.size
+      unfold value_of_digits(head, 10) 10
+    }
+  }
+}
+
+proof fn loads_fetch(text: [u8], start: Int, end: Int) {
+  require 0 <= start <= end <= text.size, start + 16 <= text.size
+
+  spec window = text[start..start + 16]
+  claim is_fetched(text[start..end], window.load_le64(0), window.load_le64(8), u64(end - start))
+
+  prove every at in 0..8 { byte_of(window.load_le64(0), at) == window[at] } by { cases at }
+  prove every at in 0..8 { byte_of(window.load_le64(8), at) == window[8 + at] } by { cases at }
+}
+
 proof fn only_name_is_hashed(text: [u8], start: Int, end: Int, number: Int) {
   spec at = start + 8 * number
 
