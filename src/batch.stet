@@ -8,6 +8,22 @@ pub data Batch {
   asked: Packed,  // For each row, the week that was asked for.
   first_line: Int,
   extra_lines: Packed,  // For each row, the lines since `first_line` on which no row starts.
+} where jurors.size() == asked.size and extra_lines.size == asked.size
+
+// Each row's juror, and the line that it's on.
+pub spec fn Batch.listing(self) -> [(List<u8>, Int)] {
+  claim result.size == @jurors.names.size
+  claim every row, entry in result {
+    entry.0 == @jurors.names[row]
+      and entry.1 == @first_line + row + (@extra_lines.numbers.get(row) else 0)
+  }
+
+  range_list(0, @jurors.names.size).map(
+    row => (
+      @jurors.names.get(row) else [],
+      @first_line + row + (@extra_lines.numbers.get(row) else 0),
+    )
+  )
 }
 
 pub fn Batch.of(names: [Text], weeks: [Week], lines: [Int]) -> Batch {

@@ -41,6 +41,8 @@ pub type Jurors {
 
 pub spec fn Jurors.keys(self) -> [u32] { @names.map(name => key_of(name)) }
 
+pub type Bucket = Int where 0 <= it < bucket_count
+
 type DigitCount = Int where 0 <= it <= 9
 
 // Up to `group_size` jurors from the row `first` on, unpacked so that they're ready to be written.
@@ -476,14 +478,24 @@ inline fn spell(key: u32) -> (u64, u32, u64) {
   (head, key -% tens *% 10 +% '0', if key >= hash_flag { 0 } else if has_ninth { 9 } else { count })
 }
 
-// Passes each key in the bucket, as a number below `keys_per_bucket`.
-pub inline fn Jurors.each_in_bucket(self, bucket: Int, visit: fn(u32)) {
-  for at in @bucket_starts[bucket]..@bucket_starts[bucket + 1] by 3 {
-    visit(@upper_keys.load_le32(at) % keys_per_bucket)
-  }
+pub inline fn Jurors.bucket_size(self, bucket: Bucket) -> Int {
+  claim result == in_bucket(@keys(), bucket).size
+
+  (@bucket_starts[bucket + 1] - @bucket_starts[bucket]) / 3
 }
 
-pub inline fn Jurors.prefetch_bucket(self, bucket: Int) {
+// Returns one of the bucket's keys, as a number below `keys_per_bucket`.
+pub inline fn Jurors.upper_key(self, bucket: Bucket, number: Size) -> u32 {
+  claim if in_bucket(@keys(), bucket).get(number) is some(key) {
+    result == key / bucket_count % keys_per_bucket
+  }
+
+  at = @bucket_starts[bucket] + 3 * number
+  prove if in_bucket(@keys(), bucket).get(number) is some(key) { is_stored(@upper_keys, at, key) }
+  @upper_keys.load_le32(at) % keys_per_bucket
+}
+
+pub inline fn Jurors.prefetch_bucket(self, bucket: Bucket) {
   for line in 0..prefetched_lines { @upper_keys.prefetch(@bucket_starts[bucket] + 64 * line) }
 }
 

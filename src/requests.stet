@@ -46,6 +46,7 @@ data Progress {
 
 pub fn place_file(path: Path, method: Method, capacities: [Seats]) -> Roll {
   claim if succeeds { result.capacities == capacities }
+  claim if succeeds { repeats.are_distinct(repeats.listing(result.batches)) }
 
   // `io.read` copes with a pipe, or a file that's being changed, and reports why one can't be read.
   progress = (read_large_file(path, method, capacities) catch _ { none })

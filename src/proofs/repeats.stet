@@ -1,0 +1,156 @@
+// The terms and lemmas that the proof of the search for repeats uses.
+part of repeats
+
+spec fn is_set(words: [u64], bit: u32) -> Bool {
+  bit / 64 < words.size and has_bit(words[bit / 64], bit % 64)
+}
+
+spec fn low_bits(key: u32) -> u32 { key & (bucket_count * keys_per_bucket - 1) }
+
+spec fn Suspects.includes(self, key: u32) -> Bool { is_set(@words, key & @mask) }
+
+spec fn Suspects.among(self, entries: [Entry]) -> [Entry] {
+  entries.filter(entry => @includes(key_of(entry.0)))
+}
+
+spec fn times_used(batches: [Batch], key: u32) -> Int {
+  batches.sum(batch => batch.jurors.keys().count_of(key))
+}
+
+spec fn times_listed(entries: [Entry], name: [u8]) -> Int {
+  entries.count(entry => entry.0 == name)
+}
+
+// Whether a key that has come up `count` times so far is known to be seen, or to be shared.
+spec fn is_noted(key: u32, count: Int, seen: [u64], shared_keys: [u32]) -> Bool {
+  (count < 1 or is_set(seen, key / bucket_count % keys_per_bucket))
+    and (count < 2 or shared_keys.has(low_bits(key)))
+}
+
+spec fn has_every_repeat(suspects: Suspects?, entries: [Entry]) -> Bool {
+  every entry in entries {
+    times_listed(entries, entry.0) < 2
+      or (suspects is some(found) and found.includes(key_of(entry.0)))
+  }
+}
+
+spec fn first_line_of(entries: [Entry], name: [u8]) -> Int? {
+  claim (result is none) == (times_listed(entries, name) == 0)
+
+  last = entries.last() else return none
+  first_line_of(entries[..entries.size - 1], name)
+    else (if last.0 == name { some(last.1) } else { none })
+}
+
+// The line of the first repeat, and that juror's first line.
+spec fn first_repeat(entries: [Entry]) -> (Int, Int)? {
+  last = entries.last() else return none
+  if first_repeat(entries[..entries.size - 1]) is some(lines) { return lines }
+  first_line = first_line_of(entries[..entries.size - 1], last.0) else return none
+  (last.1, first_line)
+}
+
+spec fn reports(repeat: Repeat?, lines: (Int, Int)?) -> Bool {
+  found = repeat else return lines is none
+  lines is some((line, first_line)) and found.line == line and found.first_line == first_line
+}
+
+spec fn has_lines(first_lines: Map<List<u8>, Int>, entries: [Entry]) -> Bool {
+  first_repeat(entries) is none
+    and every name: List<u8> { first_lines.get(name) == first_line_of(entries, name) }
+}
+
+proof fn first_line_is_listed(entries: [Entry], name: [u8]) {
+  claim if first_line_of(entries, name) is some(line) {
+    any at in 0..entries.size { entries[at].0 == name and entries[at].1 == line }
+  } else {
+    every entry in entries { entry.0 != name }
+  }
+
+  if entries.size > 0 { first_line_is_listed(entries[..entries.size - 1], name) }
+}
+
+proof fn first_repeat_is_right(entries: [Entry]) {
+  claim (first_repeat(entries) is none) == are_distinct(entries)
+  claim if first_repeat(entries) is some((line, first_line)) {
+    is_first_repeat(entries, line, first_line)
+  }
+
+  if entries.last() is some(last) {
+    first_repeat_is_right(entries[..entries.size - 1])
+    first_line_is_listed(entries[..entries.size - 1], last.0)
+  }
+}
+
+proof fn later_entries_change_nothing(entries: [Entry], later: [Entry]) {
+  claim if first_repeat(entries) is not none {
+    first_repeat(entries + later) == first_repeat(entries)
+  }
+
+  if later.size > 0 {
+    later_entries_change_nothing(entries, later[..later.size - 1])
+  }
+}
+
+proof fn suspect_keeps_first_line(entries: [Entry], suspects: Suspects, name: [u8]) {
+  claim if suspects.includes(key_of(name)) {
+    first_line_of(suspects.among(entries), name) == first_line_of(entries, name)
+  }
+
+  if entries.size > 0 {
+    suspect_keeps_first_line(entries[..entries.size - 1], suspects, name)
+  }
+}
+
+proof fn only_suspects_matter(entries: [Entry], suspects: Suspects?) {
+  require has_every_repeat(suspects, entries)
+
+  claim first_repeat(entries)
+    == if suspects is some(found) { first_repeat(found.among(entries)) } else { none }
+
+  if entries.last() is some(last) {
+    earlier = entries[..entries.size - 1]
+    prove every entry in entries {
+      times_listed(entries, entry.0) == times_listed(earlier, entry.0) + Int(entry.0 == last.0)
+    }
+
+    only_suspects_matter(earlier, suspects)
+    if suspects is some(found) { suspect_keeps_first_line(earlier, found, last.0) }
+  }
+}
+
+proof fn names_share_keys(batches: [Batch], name: [u8]) {
+  claim times_listed(listing(batches), name) <= times_used(batches, key_of(name))
+
+  if batches.last() is some(last) {
+    names_share_keys(batches[..batches.size - 1], name)
+    entries_share_keys(last.listing(), last.jurors.keys(), name)
+  }
+}
+
+proof fn entries_share_keys(entries: [Entry], keys: [u32], name: [u8]) {
+  require keys.size == entries.size, every at, entry in entries { keys[at] == key_of(entry.0) }
+
+  claim times_listed(entries, name) <= keys.count_of(key_of(name))
+
+  if keys.size > 0 {
+    entries_share_keys(entries[..keys.size - 1], keys[..keys.size - 1], name)
+  }
+}
+
+proof fn bucket_has_every_copy(keys: [u32], key: u32) {
+  claim in_bucket(keys, key % bucket_count).count_of(key) == keys.count_of(key)
+
+  if keys.size > 0 { bucket_has_every_copy(keys[..keys.size - 1], key) }
+}
+
+proof fn batch_is_next(batches: [Batch], number: Int, suspects: Suspects) {
+  require 0 <= number < batches.size
+
+  spec so_far = suspects.among(listing(batches[..number + 1]))
+  claim so_far
+    == suspects.among(listing(batches[..number])) + suspects.among(batches[number].listing())
+  claim suspects.among(listing(batches)) == so_far + suspects.among(listing(batches[number + 1..]))
+
+  flat_map_join(batches[..number + 1], batches[number + 1..], batch => batch.listing())
+}
