@@ -1,8 +1,11 @@
 // Keeps a juror's name from breaking the table or controlling the terminal.
 import unicode
 
-// Returns the name as a table shows it. That's empty if it has only invisible marks.
-pub fn clean(name: Str) -> Text { unicode.format_table([[name]], []).trim_suffix("\n") }
+// Returns the name as a table shows it, or none if it isn't UTF-8. It's empty if it has only
+// invisible marks.
+pub fn clean(name: [u8]) -> Text? {
+  unicode.format_table([[try name.utf8()]], []).trim_suffix("\n")
+}
 
 // Returns false only if `clean` would leave this UTF-8 as it is. The last two bytes are just
 // padding.
