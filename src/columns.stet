@@ -10,13 +10,7 @@ pub type NarrowWidth = Int where 1 <= it <= 8
 pub const gap = 2
 const two_spaces: u16 = 0x2020
 
-pub spec fn fits(number: Int, width: Int) -> Bool { 0 <= number < power_of_ten(width) }
-
-pub spec fn power_of_ten(exponent: Int) -> Int {
-  claim result >= 1
-
-  if exponent <= 0 { 1 } else { 10 * power_of_ten(exponent - 1) }
-}
+pub spec fn fits(number: Int, width: Int) -> Bool { 0 <= number < 10.power(width) }
 
 // What a column shows for a number.
 pub spec fn cell(number: Int, width: Int) -> [u8] { aligned(number, width) + "  " }

@@ -6,7 +6,7 @@ import io
 import masks
 import parallel
 import ./batch { Batch }
-import ./calendar { Seats, Week, weeks_after }
+import ./calendar { Seats, Week, fill, weeks_after }
 import ./columns { NarrowWidth, Width, fits, gap }
 import ./digits { aligned, group_size, word_starts_with }
 import ./jurors { Group, Jurors, padding }
@@ -86,15 +86,34 @@ spec fn Layout.has_room_for_weeks(self, asked: Int, given: Int) -> Bool {
   }
 }
 
+// A batch that's waiting for a core to lay it out.
+type Job { batch: Batch, waits: Packed, layout: Layout }
+  claim @layout.has_room_for(@batch, @waits)
+
 pub fn print(take roll: Roll) {
+  claim before print_placed(jobs) {
+    jobs.size == roll.batches.size and every number, job in jobs {
+      identical(job.batch, roll.batches[number])
+        and weeks_after(job.layout.week_count, job.batch.asked.numbers, job.waits.numbers)
+          == roll.placements_in(number)
+    }
+  }
+
+  claim before print_weeks(its_capacities, its_filled) {
+    its_capacities == roll.capacities
+      and every week, count in its_filled { count == fill(roll.placements(), week) }
+  }
+
+  claim if succeeds { print_placed.calls.size == 1 and print_weeks.calls.size == 1 }
+
   (capacities, filled) = (copy roll.capacities, roll.filled())
   placed_count = filled.sum()
-  unplaced_count = roll.batches.sum(batch => batch.asked.size) - placed_count
-  layout = Layout.of(roll, filled, unplaced_count > 0)
+  unplaced_count = roll.size() - placed_count
+  layout = Layout.of(roll, filled)
 
   placed_headings = "{"Asked".pad_start(layout.asked)}  {"Given".pad_start(layout.given)}  Juror"
   write(title("Placed jurors", placed_count, placed_headings))
-  unplaced_rows = print_placed(roll.into_batches(), layout)
+  unplaced_rows = print_placed(make_jobs(roll, layout))
 
   unplaced_headings = "{"Asked".pad_start(layout.unplaced_asked)}  Juror"
   write("\n" + title("Unplaced jurors", unplaced_count, unplaced_headings))
@@ -103,22 +122,48 @@ pub fn print(take roll: Roll) {
   print_weeks(capacities, filled)
 }
 
+fn make_jobs(take roll: Roll, layout: Layout) -> Deque<Job> {
+  proved require layout.is_for(roll)
+
+  claim result.size == roll.batches.size
+  claim every number, job in result {
+    identical(job.batch, roll.batches[number])
+      and identical(job.waits, roll.waits[number])
+      and job.layout == layout
+  }
+
+  spec (all_batches, all_waits) = (roll.batches, roll.waits)
+  var jobs = Deque<Job>()
+  for number, (batch, waits) in take roll.into_batches() {
+    invariant jobs.size == number
+    invariant every done, job in jobs {
+      identical(job.batch, all_batches[done])
+        and identical(job.waits, all_waits[done])
+        and job.layout == layout
+    }
+
+    jobs.push_back(Job { batch, waits, layout })
+  }
+
+  jobs
+}
+
 // Returns the unplaced jurors' rows, which come later. Each batch is freed once it's laid out,
 // which makes room for them.
-fn print_placed(take batches: Deque<(Batch, Packed)>, layout: Layout) -> List<List<u8>> {
+fn print_placed(take jobs: Deque<Job>) -> List<List<u8>> {
   // For a single batch, starting the other cores would take longer than the work.
-  if batches.size == 1 {
-    rows = lay_out_jurors(batches[0].0, batches[0].1, layout)
+  if jobs.size == 1 {
+    rows = lay_out_jurors(jobs[0].batch, jobs[0].waits, jobs[0].layout)
     write(rows.placed)
     return [rows.unplaced]
   }
 
   (all_unplaced, _) = cores.fold_stream(
-    batches,
+    jobs,
     (edit left) => left.pop_front(),
     :in_order,
     List<List<u8>>(),
-    (take next) => lay_out_jurors(next.0, next.1, layout),
+    (take job) => lay_out_jurors(job.batch, job.waits, job.layout),
     (edit unplaced, take rows) => {
       write(rows.placed)
       unplaced.push(take rows.unplaced)
@@ -134,25 +179,66 @@ fn title(name: Str, row_count: Int, headings: Str) -> Text {
   if row_count == 0 { "{name}: 0\n" } else { "{name}: {row_count}\n{headings}\n" }
 }
 
-fn Layout.of(roll: Roll, filled: [Int], has_unplaced: Bool) -> Layout {
-  last_given = (filled.find_last_where(count => count > 0) else -1) + 1
+spec fn Layout.is_for(self, roll: Roll) -> Bool {
+  @week_count == roll.capacities.size
+    and every number, batch in roll.batches { @has_room_for(batch, roll.waits[number]) }
+}
+
+fn Layout.of(roll: Roll, filled: [Int]) -> Layout {
+  proved require filled.size == roll.capacities.size
+  proved require every week, count in filled { count == fill(roll.placements(), week) }
+
+  claim result.is_for(roll)
+
+  has_unplaced = filled.sum() < roll.size()
+  last_given = filled.find_last_where(count => count > 0) else -1
+  proof fills_add_up(roll.placements(), filled)
+  prove every number, batch in roll.batches {
+    every row, asked in batch.asked.numbers {
+      asked + roll.waits[number].numbers[row] <= last_given
+        or (has_unplaced and asked + roll.waits[number].numbers[row] >= filled.size)
+    }
+  } by {
+    row_is_placement(roll, number, row)
+  }
+
   Layout {
     week_count: roll.capacities.size,
     asked: find_asked_width(roll, last_given, true),
-    given: columns.width_of("Given", last_given),
+    given: columns.width_of("Given", last_given + 1),
     unplaced_asked: if has_unplaced { find_asked_width(roll, Int.max_value(), false) } else { 1 },
   }
 }
 
-// Returns the width of the Asked column in one of the two tables, whose numbers are at most
-// `bound`.
+// Returns the width of the Asked column in one of the two tables, where nobody asked for a week
+// after `bound`.
 fn find_asked_width(roll: Roll, bound: Int, is_for_placed: Bool) -> Width {
+  claim every number, batch in roll.batches {
+    every row in 0..batch.asked.size {
+      fits(shown_asked(roll, number, row, bound, is_for_placed), result)
+    }
+  }
+
   var width = columns.width_of("Asked", 0), widest = 99_999
+  proof columns.powers_grow(5, width)
 
   // A batch is left as soon as it can't widen the column. Late ones have the most unplaced jurors.
   for number, batch in reverse roll.batches {
+    invariant fits(widest, width)
+    invariant every done in number..roll.batches.size {
+      every row in 0..roll.batches[done].asked.size {
+        shown_asked(roll, done, row, bound, is_for_placed) <= widest
+      }
+    }
+
+    spec widest_before = widest
     for row in 0..batch.asked.size {
-      if min(batch.asked.largest + 1, bound) <= widest { break }
+      invariant fits(widest, width) and widest >= widest_before
+      invariant every done in 0..row {
+        shown_asked(roll, number, done, bound, is_for_placed) <= widest
+      }
+
+      if min(batch.asked.largest, bound) < widest { break }
       asked = batch.asked.at(row)
       if asked >= widest
           and (asked + roll.waits[number].at(row) < roll.capacities.size) == is_for_placed {

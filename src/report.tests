@@ -12,7 +12,7 @@ fn layout_for(week_count: Size, open: [Int], batches: [List<Int>]) -> Layout {
     )
   }
 
-  Layout.of(roll, roll.filled(), true)
+  Layout.of(roll, roll.filled())
 }
 
 test "each column is as wide as the widest number that's in its own table" {

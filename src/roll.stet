@@ -25,13 +25,21 @@ pub type Roll {
   claim is_schedule(@capacities, @requests(), @placements(), @placer.all_spare())
 
 // The weeks that were asked for, through all the batches.
-pub spec fn Roll.requests(self) -> [Week] { @batches.flat_map(batch => batch.asked.numbers) }
+pub spec fn Roll.requests(self) -> [Week] { all_asked(@batches) }
 
 pub spec fn Roll.placements(self) -> [Week?] {
   weeks_after(@capacities.size, @requests(), all_numbers(@waits))
 }
 
+// The part of `placements` that's for one batch.
+pub spec fn Roll.placements_in(self, number: Int) -> [Week?] {
+  if not 0 <= number < min(@batches.size, @waits.size) { return [] }
+  weeks_after(@capacities.size, @batches[number].asked.numbers, @waits[number].numbers)
+}
+
 spec fn all_numbers(lists: [Packed]) -> [Int] { lists.flat_map(list => list.numbers) }
+
+spec fn all_asked(batches: [Batch]) -> [Week] { batches.flat_map(batch => batch.asked.numbers) }
 
 spec fn Placer.all_spare(self) -> [Seats] {
   match self {
@@ -63,6 +71,41 @@ pub proof fn keeps_the_rules(roll: Roll) {
     every week in requests[turn]..(placed else capacities.size) {
       not has_room(capacities, placements, week)
     }
+  }
+}
+
+// The report takes each batch by itself, and so gets just these placements.
+pub proof fn batches_have_the_placements(roll: Roll) {
+  claim roll.placements()
+    == range_list(0, roll.batches.size).flat_map(number => roll.placements_in(number))
+
+  first_batches_have_theirs(roll, roll.batches.size)
+}
+
+proof fn first_batches_have_theirs(roll: Roll, count: Int) {
+  require 0 <= count <= roll.batches.size
+
+  claim all_numbers(roll.waits[..count]).size == all_asked(roll.batches[..count]).size
+  claim weeks_after(
+    roll.capacities.size,
+    all_asked(roll.batches[..count]),
+    all_numbers(roll.waits[..count]),
+  ) == range_list(0, count).flat_map(number => roll.placements_in(number))
+
+  if count > 0 {
+    last = count - 1
+    first_batches_have_theirs(roll, last)
+    prove all_asked(roll.batches[..count])
+      == all_asked(roll.batches[..last]) + roll.batches[last].asked.numbers
+    prove all_numbers(roll.waits[..count])
+      == all_numbers(roll.waits[..last]) + roll.waits[last].numbers
+    calendar.waits_join(
+      roll.capacities.size,
+      all_asked(roll.batches[..last]),
+      all_numbers(roll.waits[..last]),
+      roll.batches[last].asked.numbers,
+      roll.waits[last].numbers,
+    )
   }
 }
 
@@ -166,6 +209,13 @@ fn place_by_scan(edit spare: [Seats], asked: Packed, edit waits: [Int]) {
   prove placements == weeks_after(spare.size, asked.numbers, waits)
 }
 
+// Returns the number of jurors, placed or not.
+pub fn Roll.size(self) -> Int {
+  claim result == @requests().size
+
+  @batches.sum(batch => batch.asked.size)
+}
+
 // Returns the number of jurors who are placed in each week.
 pub fn Roll.filled(self) -> List<Int> {
   claim result.size == @capacities.size
@@ -183,22 +233,25 @@ pub fn Roll.filled(self) -> List<Int> {
 }
 
 // Returns each batch with its waits.
-pub fn Roll.into_batches(take self) -> Deque<(Batch, Packed)> {
+pub fn Roll.into_batches(take self) -> List<(Batch, Packed)> {
   claim result.size == @batches.size
   claim every number, batch in @batches { identical(result[number], (batch, @waits[number])) }
 
   spec (all_batches, all_waits) = (@batches, @waits)
-  var batches = take @batches, waits = take @waits
-  var placed = Deque<(Batch, Packed)>()
+  var batches = take @batches, waits = take @waits, placed = List<(Batch, Packed)>()
   while batches.pop() is some(batch) and waits.pop() is some(its_waits) {
     invariant batches.is_prefix_of(all_batches) and waits.is_prefix_of(all_waits)
     invariant waits.size == batches.size and batches.size + placed.size == all_batches.size
-    invariant every at in 0..placed.size {
-      identical(placed[at], (all_batches[batches.size + at], all_waits[batches.size + at]))
+    invariant every back, pair in placed {
+      identical(
+        pair,
+        (all_batches[all_batches.size - 1 - back], all_waits[all_batches.size - 1 - back]),
+      )
     }
 
-    placed.push_front((batch, its_waits))
+    placed.push((batch, its_waits))
   }
 
+  placed.reverse()
   placed
 }

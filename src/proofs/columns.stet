@@ -10,7 +10,7 @@ pub proof fn fits_by_size(number: Int, width: Int) {
 }
 
 pub proof fn powers_grow(narrow: Int, wide: Int) {
-  claim if narrow <= wide { power_of_ten(narrow) <= power_of_ten(wide) }
+  claim if narrow <= wide { 10.power(narrow) <= 10.power(wide) }
 }
 
 proof fn narrow_word(number: Int, width: NarrowWidth, padded: u64) {
@@ -22,7 +22,7 @@ proof fn narrow_word(number: Int, width: NarrowWidth, padded: u64) {
   }
 
   powers_grow(width, 8)
-  prove power_of_ten(8) == digits.limit by { unfold power_of_ten(8) 9 }
+  prove 10.power(8) == digits.limit
   fits_by_size(number, width)
   digits.bytes_shift_down(padded, 8 - width)
   prove aligned(number, width) == aligned(number, 8)[8 - width..]

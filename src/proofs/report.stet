@@ -72,3 +72,44 @@ proof fn one_more_line(
   unfold layout.shows(batch, waits, lines + [line], placed, unplaced + line)
   unfold layout.shows(batch, waits, lines + [line], placed + line, unplaced)
 }
+
+// The number that this row has in one table's Asked column, or 0 if it has none within the bound.
+spec fn shown_asked(roll: Roll, number: Int, row: Int, bound: Int, is_for_placed: Bool) -> Int {
+  require 0 <= number < roll.batches.size, 0 <= row < roll.batches[number].asked.size
+
+  asked = roll.batches[number].asked.numbers[row]
+  is_placed = asked + roll.waits[number].numbers[row] < roll.capacities.size
+  if is_placed == is_for_placed and asked <= bound { asked + 1 } else { 0 }
+}
+
+proof fn row_is_placement(whole: Roll, number: Int, row: Int) {
+  require 0 <= number < whole.batches.size, 0 <= row < whole.batches[number].asked.size
+
+  spec placed = calendar.week_after(
+    whole.capacities.size,
+    whole.batches[number].asked.numbers[row],
+    whole.waits[number].numbers[row],
+  )
+  claim whole.placements().has(placed)
+  claim if placed is some(week) { fill(whole.placements(), week) > 0 }
+
+  roll.batches_have_the_placements(whole)
+  prove whole.placements_in(number)[row] == placed
+  prove range_list(0, whole.batches.size)[number] == number
+}
+
+proof fn fills_add_up(placements: [Week?], filled: [Int]) {
+  require every week, count in filled { count == fill(placements, week) }
+
+  claim filled.sum() == placements.count(placed => placed is some(week) and week < filled.size)
+
+  if filled.size > 0 {
+    fills_add_up(placements, filled[..filled.size - 1])
+    one_more_week(placements, filled.size - 1)
+  }
+}
+
+proof fn one_more_week(placements: [Week?], last: Int) {
+  claim placements.count(placed => placed is some(week) and week < last + 1)
+    == placements.count(placed => placed is some(week) and week < last) + fill(placements, last)
+}
