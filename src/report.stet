@@ -7,7 +7,7 @@ import masks
 import parallel
 import ./batch { Batch }
 import ./calendar { Seats, Week, fill, weeks_after }
-import ./columns { NarrowWidth, Width, fits, gap }
+import ./columns { NarrowWidth, Width, cell, fits, gap }
 import ./digits { aligned, group_size, word_starts_with }
 import ./jurors { Group, Jurors, padding }
 import ./packed { Packed }
@@ -15,6 +15,7 @@ import ./printable
 import ./roll { Roll }
 
 const weeks_per_piece = 4096
+const week_headings: List<Text> = ["Week", "Capacity", "Filled", "Spare"]
 
 // This covers the longest row, apart from its juror's tail, and what's overwritten after it.
 const row_room = 128
@@ -173,7 +174,11 @@ fn print_placed(take jobs: Deque<Job>) -> List<List<u8>> {
   all_unplaced
 }
 
-pub fn write(bytes: [u8]) { io.with_stdout(add => add(bytes)) }
+pub fn write(bytes: [u8]) {
+  claim if succeeds { io.printed() == bytes }
+
+  io.with_stdout(add => add(bytes))
+}
 
 fn title(name: Str, row_count: Int, headings: Str) -> Text {
   if row_count == 0 { "{name}: 0\n" } else { "{name}: {row_count}\n{headings}\n" }
@@ -480,32 +485,139 @@ fn clean_in_place(edit out: [u8], start: Size, end: Size) -> Size {
   if name.is_empty() { start - gap } else { start + name.size }
 }
 
-fn print_weeks(capacities: [Seats], filled: [Int]) {
-  spare = List.filled_by(capacities.size, week => capacities[week] - filled[week])
-  headings = ["Week", "Capacity", "Filled", "Spare"]
-  largest = [capacities.size, capacities.max() else 0, filled.max() else 0, spare.max() else 0]
-  widths = List.filled_by(4, column => columns.width_of(headings[column], largest[column]))
-  heading_row = List.filled_by(4, column => headings[column].pad_start(widths[column])).join("  ")
-  write("\n" + title("Weeks", capacities.size, heading_row))
+type WeekWidths = [Width; 4]
 
-  row_size = heading_row.size + 1
+// A week's number, its capacity, its fill and its spare seats.
+spec fn week_numbers(capacities: [Seats], filled: [Int], week: Int) -> [Int] {
+  (capacity, count) = (capacities.get(week) else 0, filled.get(week) else 0)
+  [week + 1, capacity, count, capacity - count]
+}
+
+spec fn week_line(widths: WeekWidths, numbers: [Int]) -> [u8] {
+  require numbers.size == 4
+
+  cell(numbers[0], widths[0])
+    + cell(numbers[1], widths[1])
+    + cell(numbers[2], widths[2])
+    + aligned(numbers[3], widths[3])
+    + "\n"
+}
+
+spec fn week_lines(
+  capacities: [Seats],
+  filled: [Int],
+  widths: WeekWidths,
+  from: Int,
+  until: Int,
+) -> [u8] {
+  range_list(from, until)
+    .flat_map(week => week_line(widths, week_numbers(capacities, filled, week)))
+}
+
+fn print_weeks(capacities: [Seats], filled: [Int]) {
+  proved require are_fills(capacities, filled)
+
+  claim if succeeds {
+    any week_widths(_, _) returned widths {
+      io.printed()
+        == weeks_title(capacities.size, widths)
+          + week_lines(capacities, filled, widths, 0, capacities.size)
+    }
+  }
+
+  widths = week_widths(capacities, filled)
+  write(weeks_title(capacities.size, widths))
   pieces = parallel.filled_by(capacities.size.ceil_div(weeks_per_piece), piece => {
     first = piece * weeks_per_piece
-    count = min(weeks_per_piece, capacities.size - first)
-    var out = List.filled(count * row_size + row_room, u8(0))
-    for week in first..first + count {
-      var at = (week - first) * row_size
-      for column, number in [week + 1, capacities[week], filled[week], spare[week]] {
-        columns.write(edit out, at, widths[column], number)
-        at += widths[column] + gap
-      }
-
-      out[at - gap] = '\n'
-    }
-
-    out.truncate(count * row_size)
-    out
+    lay_out_weeks(capacities, filled, widths, first, min(first + weeks_per_piece, capacities.size))
   })
 
-  for piece in pieces { write(piece) }
+  for number, piece in pieces {
+    invariant io.printed()
+      == weeks_title(capacities.size, widths)
+        + week_lines(capacities, filled, widths, 0, min(number * weeks_per_piece, capacities.size))
+
+    proof week_lines_join(
+      capacities,
+      filled,
+      widths,
+      number * weeks_per_piece,
+      min((number + 1) * weeks_per_piece, capacities.size),
+    )
+    write(piece)
+  }
+}
+
+fn week_widths(capacities: [Seats], filled: [Int]) -> WeekWidths {
+  proved require are_fills(capacities, filled)
+
+  claim every week in 0..capacities.size { all_fit(week_numbers(capacities, filled, week), result) }
+
+  spare = List.filled_by(capacities.size, week => capacities[week] - filled[week])
+  [
+    columns.width_of(week_headings[0], capacities.size),
+    columns.width_of(week_headings[1], capacities.max() else 0),
+    columns.width_of(week_headings[2], filled.max() else 0),
+    columns.width_of(week_headings[3], spare.max() else 0),
+  ]
+}
+
+fn weeks_title(week_count: Size, widths: WeekWidths) -> Text {
+  headings = List.filled_by(4, column => week_headings[column].pad_start(widths[column]))
+  "\n" + title("Weeks", week_count, headings.join("  "))
+}
+
+fn lay_out_weeks(
+  capacities: [Seats],
+  filled: [Int],
+  widths: WeekWidths,
+  from: Size,
+  until: Size,
+) -> List<u8> {
+  proved require from <= until <= capacities.size
+  proved require every week in 0..capacities.size {
+    all_fit(week_numbers(capacities, filled, week), widths)
+  }
+
+  claim result == week_lines(capacities, filled, widths, from, until)
+
+  row_size = widths[0] + widths[1] + widths[2] + widths[3] + 3 * gap + 1
+  var out = List.filled((until - from) * row_size + row_room, u8(0)), size: Size = 0
+  for week in from..until {
+    invariant size <= out.size and out[..size] == week_lines(capacities, filled, widths, from, week)
+
+    numbers = [week + 1, capacities[week], filled[week], capacities[week] - filled[week]]
+    prove numbers == week_numbers(capacities, filled, week)
+    spec (before, start) = (out[..size], size)
+    size += write_week(edit out[size..], widths, numbers)
+    prove out[..size] == before + out[start..size]
+  }
+
+  out.truncate(size)
+  out
+}
+
+// Writes a week's row, and returns its size.
+inline fn write_week(edit out: [u8], widths: WeekWidths, numbers: [Int; 4]) -> Size {
+  proved require all_fit(numbers, widths)
+
+  claim result <= out.size and out[..result] == week_line(widths, numbers)
+
+  var at: Size = 0
+  for column, number in numbers {
+    invariant at <= out.size
+      and out[..at] == range_list(0, column)
+        .flat_map(done => cell(numbers.get(done) else 0, widths.get(done) else 0))
+
+    columns.write(edit out, at, widths[column], number)
+    at += widths[column] + gap
+  }
+
+  prove out[..at]
+    == cell(numbers[0], widths[0])
+      + cell(numbers[1], widths[1])
+      + cell(numbers[2], widths[2])
+      + cell(numbers[3], widths[3])
+  out[at - gap] = '\n'
+  at - gap + 1
 }

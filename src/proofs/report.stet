@@ -113,3 +113,27 @@ proof fn one_more_week(placements: [Week?], last: Int) {
   claim placements.count(placed => placed is some(week) and week < last + 1)
     == placements.count(placed => placed is some(week) and week < last) + fill(placements, last)
 }
+
+spec fn are_fills(capacities: [Seats], filled: [Int]) -> Bool {
+  filled.size == capacities.size and every week, count in filled { 0 <= count <= capacities[week] }
+}
+
+spec fn all_fit(numbers: [Int], widths: WeekWidths) -> Bool {
+  numbers.size == 4 and every column, number in numbers { fits(number, widths[column]) }
+}
+
+proof fn week_lines_join(
+  capacities: [Seats],
+  filled: [Int],
+  widths: WeekWidths,
+  from: Int,
+  until: Int,
+) {
+  require 0 <= from <= until
+
+  claim week_lines(capacities, filled, widths, 0, until)
+    == week_lines(capacities, filled, widths, 0, from)
+      + week_lines(capacities, filled, widths, from, until)
+
+  prove range_list(0, until) == range_list(0, from) + range_list(from, until)
+}
