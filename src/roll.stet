@@ -1,5 +1,7 @@
 // The requests that have been placed so far, and the seats that are left. This is how `place`
 // places jurors, and the claims here are the court's rules.
+part proofs/roll
+
 import ./batch { Batch }
 import ./calendar { Seats, Week, fill, has_room, is_earliest, is_schedule, weeks_after }
 import ./packed { Packed }
@@ -80,33 +82,6 @@ pub proof fn batches_have_the_placements(roll: Roll) {
     == range_list(0, roll.batches.size).flat_map(number => roll.placements_in(number))
 
   first_batches_have_theirs(roll, roll.batches.size)
-}
-
-proof fn first_batches_have_theirs(roll: Roll, count: Int) {
-  require 0 <= count <= roll.batches.size
-
-  claim all_numbers(roll.waits[..count]).size == all_asked(roll.batches[..count]).size
-  claim weeks_after(
-    roll.capacities.size,
-    all_asked(roll.batches[..count]),
-    all_numbers(roll.waits[..count]),
-  ) == range_list(0, count).flat_map(number => roll.placements_in(number))
-
-  if count > 0 {
-    last = count - 1
-    first_batches_have_theirs(roll, last)
-    prove all_asked(roll.batches[..count])
-      == all_asked(roll.batches[..last]) + roll.batches[last].asked.numbers
-    prove all_numbers(roll.waits[..count])
-      == all_numbers(roll.waits[..last]) + roll.waits[last].numbers
-    calendar.waits_join(
-      roll.capacities.size,
-      all_asked(roll.batches[..last]),
-      all_numbers(roll.waits[..last]),
-      roll.batches[last].asked.numbers,
-      roll.waits[last].numbers,
-    )
-  }
 }
 
 // Neither the method nor the way that the requests are cut into batches makes a difference.
