@@ -27,6 +27,9 @@ pub spec fn Batch.listing(self) -> [(List<u8>, Int)] {
 }
 
 pub fn Batch.of(names: [Text], weeks: [Week], lines: [Int]) -> Batch {
+  claim result.asked.numbers == weeks
+  claim every row, entry in result.listing() { entry.0 == names[row] and entry.1 == lines[row] }
+
   first_line = lines.first() else 0
   Batch {
     jurors: Jurors.of(names),

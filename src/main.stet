@@ -6,7 +6,9 @@ import ./bench
 import ./calendar { Seats, Week }
 import ./input
 import ./report
+import ./repeats
 import ./requests
+import ./roll { Roll }
 import ./schedule { Method, Schedule }
 
 // Places deferred jurors, each in the earliest week with room, from the week they asked for.
@@ -32,9 +34,16 @@ PlaceOptions is cli.Cli { method as "--method" }
 type Failure = methods_differ(Text) | bad_input(Text) | write_failed(Text)
 
 fn place(weeks_file: cli.File, requests_file: cli.File, method: Method) {
+  // The methods print the same report, so no test could tell if the wrong one ran.
+  claim before Roll.new(used, _) { used == method }
+  claim before report.print(printed) {
+    any input.read_capacities(_) returned capacities { printed.capacities == capacities }
+      and repeats.are_distinct(repeats.listing(printed.batches))
+  }
+
   capacities = read_file(weeks_file, path => input.read_capacities(io.read_text(path)))
-  roll = read_file(requests_file, path => requests.place_file(path, method, capacities))
-  report.print(roll) catch e { fail incomplete(e) }
+  placed = read_file(requests_file, path => requests.place_file(path, method, capacities))
+  report.print(placed) catch e { fail incomplete(e) }
 }
 
 fn run_bench(options: BenchOptions, make: fn(Method, [Seats], [Week]) -> Schedule) {

@@ -35,11 +35,25 @@ pub fn print(take roll: Roll) {
       and every week, count in its_filled { count == fill(roll.placements(), week) }
   }
 
+  claim before title(name, count, _) {
+    if name == "Placed jurors" {
+      count == roll.placements().count(placed => placed is not none)
+    } else {
+      name != "Unplaced jurors" or count == roll.placements().count(placed => placed is none)
+    }
+  }
+
   claim if succeeds { print_placed.calls.size == 1 and print_weeks.calls.size == 1 }
 
   (capacities, filled) = (copy roll.capacities, roll.filled())
   placed_count = filled.sum()
   unplaced_count = roll.size() - placed_count
+  proof fills_add_up(roll.placements(), filled)
+  proof count_same(
+    roll.placements(),
+    placed => placed is some(week) and week < filled.size,
+    placed => placed is not none,
+  )
   layout = Layout.of(roll, filled)
 
   placed_headings = "{"Asked".pad_start(layout.asked)}  {"Given".pad_start(layout.given)}  Juror"

@@ -102,6 +102,7 @@ pub proof fn methods_agree(roll: Roll, other: Roll) {
 
 pub fn Roll.new(method: Method, capacities: [Seats]) -> Roll {
   claim result.capacities == capacities and result.batches.is_empty()
+  claim (result.placer is :tree(_)) == (method is :tree)
   claim never panics
   claim terminates
 
