@@ -34,6 +34,17 @@ test "a name can't add a row or control the terminal, and the largest week print
   })
 }
 
+// These names are three times as long once they're cleaned, which is the most that the report has
+// room for.
+test "names that are nothing but control characters are all printed" with scenarios {
+  (week, weeks) = (each(1, 2), "week,capacity\n1,100\n")
+  requests =
+    "juror,week\n" + List.filled_by(70, n => "{"\u{1}".repeat(n * 9 + 1)},{week}\n").join("")
+  with_files(weeks, requests, () => {
+    expect run_command("place weeks requests") == plain_result(weeks, requests)
+  })
+}
+
 // Small numbers make jurors compete for the same weeks.
 type FewSeats = Int where 0 <= it <= 3
 type NearWeek = Int where 1 <= it <= 8
@@ -129,6 +140,15 @@ test "a bad file is named, and nothing is placed" with scenarios {
     expect run_command("place requests weeks")
       == refusal("requests: line 1: the header needs a column named capacity")
     expect run_command("place weeks absent") == refusal("absent: no such file or folder")
+  })
+}
+
+test "a blank juror is refused, and so is a file that isn't UTF-8" with scenarios {
+  with_files(sample_weeks, "juror,week\nAna,1\n ,2\n", () => {
+    expect run_command("place weeks requests") == refusal("requests: line 3: the juror is blank")
+
+    write_file("requests", concat([large_requests("J", each(1, 12)), "Jos", [0xe9], ",1,\n"]))
+    expect run_command("place weeks requests") == refusal("requests: it isn't UTF-8 text")
   })
 }
 

@@ -10,3 +10,11 @@ grep -q 'Both versions gave the same placement' report
 
 # On the long, overloaded calendar the tree wins by about 40 times, so a busy machine won't hide it.
 awk '$1 == "5,000" && $2 == "120%" { exit !($6 > 0 && $4 > 5 * $6) }' report || { cat report; exit 1; }
+
+# Times that can't be written are an error.
+if [ -w /dev/full ]; then
+  status=0
+  "$PROGRAM" bench --weeks 52 --load 50 > /dev/full 2> error || status=$?
+  test "$status" = 3
+  grep -q '^deferrals: the output is incomplete: .*the disk is full' error
+fi
