@@ -57,9 +57,10 @@ pub fn place_file(path: Path, method: Method, capacities: [Seats]) -> Roll {
 // Returns none unless it's a large, regular file that stays the same while it's read.
 fn read_large_file(path: Path, method: Method, capacities: [Seats]) -> Progress? {
   stat = try io.stat(path)
-  if stat.kind is not :file or stat.size <= piece_size { return none }
-  if stat.size >= huge_file_size { cores.use_huge_pages() }
-  progress = read_pieces(:file(io.open(path), stat.size), piece_size, method, capacities)
+  size = try Size.of(stat.size)
+  if stat.kind is not :file or size <= piece_size { return none }
+  if size >= huge_file_size { cores.use_huge_pages() }
+  progress = read_pieces(:file(io.open(path), size), piece_size, method, capacities)
   if io.stat(path) == stat { progress } else { none }
 }
 
