@@ -70,7 +70,6 @@ fn write_wide(edit out: [u8], number: Int) {
   var rest = number
   for at in reverse 0..out.size {
     invariant rest >= 0 and signed_decimal(rest) + out[at..] == signed_decimal(number)
-    invariant every blank in 0..at { out[blank] == ' ' }
 
     out[at] = '0' + u8(rest % 10)
     rest /= 10

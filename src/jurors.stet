@@ -162,6 +162,8 @@ pub inline fn Jurors.from_spans<E>(
   }
 }
 
+// Splits a group of fetched jurors into their keys and tails, and adds the tails to
+// `tails[..used]`.
 inline fn split_group(
   text: [u8],
   names: ProofOnly<List<List<u8>>>,
@@ -200,19 +202,17 @@ inline fn split_group(
   }
 
   for k in 0..count {
-    invariant every later in k..count { is_split(names[later], keys[later], tail_sizes[later]) }
-    invariant every done in 0..k { keys[done] == key_of(names[done]) }
     invariant used + padding <= tails.size
       and tails[..used] == (old tails)[..old used] + tails_of(names[..k])
 
     (start, end) = (ends[k] - tail_sizes[k], ends[k])
-    prove 0 <= start <= end and text[start..end] == tail_of(names[k])
     if keys[k] == 0 { keys[k] = hash(text, start, end) }
     append_tail(edit tails, used, text, start, tail_sizes[k])
     used += tail_sizes[k]
   }
 }
 
+// A short tail is copied with the bytes that follow it, which is quicker than a copy of its size.
 inline fn append_tail(edit tails: List<u8>, used: Size, text: [u8], start: Int, size: Int) {
   proved require used <= tails.size and 0 <= start and 0 <= size <= text.size - start
 
@@ -253,14 +253,9 @@ inline fn leading_number(head: u64, next: u64, size: u64) -> (u32, u64) {
       and (ninth > 9 or ninth == byte_of(next, 0) - '0') by bits
     prove following
       == if count < 8 { byte_of(head, Int(count)) } else { byte_of(next, Int(count) - 8) } by bits
-    prove every at in 0..Int(count) { '0' <= name[at] <= '9' }
-    prove count == 9 or count == size or not '0' <= name[Int(count)] <= '9'
     prove count == size or following == name[Int(count)]
-    prove is_key == is_numbered(name) and (not is_key or count == digit_count(name))
     if is_key {
       digits.digits_are_read(head, name[..Int(short_count)])
-      prove name[..Int(count)][..Int(short_count)] == name[..Int(short_count)]
-      prove number == value_of_digits(name[..Int(count)], 10) and number < 10 * digits.limit
       one_decimal(name[..Int(count)])
     }
   }
@@ -334,19 +329,11 @@ fn sort_into_buckets(keys: [u32]) -> ([Size; bucket_count + 1], List<u8>) {
           == in_bucket(keys[..row], bucket)
             + (if bucket == key % bucket_count { [key] } else { [] })
         and in_bucket(keys[..row + 1], bucket).size <= in_bucket(keys, bucket).size
-    } by {
-      next_in_bucket(keys, row, bucket)
     }
 
-    spec before = upper_keys
     at = next[key % bucket_count]
     next[key % bucket_count] = at + 3
     store_upper(edit upper_keys, at, key)
-    prove every bucket in 0..bucket_count {
-      are_stored(upper_keys, starts[bucket], in_bucket(keys[..row], bucket))
-    } by {
-      stay_stored(before, upper_keys, starts[bucket], in_bucket(keys[..row], bucket), at)
-    }
   }
 
   (starts, upper_keys)
@@ -426,7 +413,6 @@ pub inline fn Jurors.next_group(self, edit group: Group) -> Bool {
 
     invariant k > group.size or group.tails_end == tails_of(@names[..start + k]).size
 
-    proof if k < group.size { tail_is_in_place(@names, start + k) }
     group.tail_starts[k] = group.tails_end
     group.tails_end += group.tail_sizes[k]
   }
@@ -445,7 +431,6 @@ fn Jurors.keys_by_row(self) -> List<u32> {
   for at in 0..@upper_keys.size by 64 { @upper_keys.prefetch(at) }
   var keys = List.filled(@size().round_up(group_size), u32(0)), next = @bucket_starts
   for row, bucket in @buckets {
-    invariant every done in 0..row { keys[done] == @keys()[done] }
     invariant every other in 0..bucket_count {
       next[other] == @bucket_starts[other] + 3 * in_bucket(@keys()[..row], other).size
     }
@@ -453,8 +438,6 @@ fn Jurors.keys_by_row(self) -> List<u32> {
     prove every other in 0..bucket_count {
       in_bucket(@keys()[..row + 1], other).size
         == in_bucket(@keys()[..row], other).size + Int(other == bucket)
-    } by {
-      next_in_bucket(@keys(), row, other)
     }
 
     proof next_in_bucket(@keys(), row, bucket)
@@ -491,7 +474,6 @@ pub inline fn Jurors.upper_key(self, bucket: Bucket, number: Size) -> u32 {
   }
 
   at = @bucket_starts[bucket] + 3 * number
-  prove if in_bucket(@keys(), bucket).get(number) is some(key) { is_stored(@upper_keys, at, key) }
   @upper_keys.load_le32(at) % keys_per_bucket
 }
 
@@ -528,7 +510,6 @@ pub inline fn Jurors.write(self, group: Group, k: Int, edit out: [u8]) -> Int {
 
   claim 0 <= result <= out.size and out[..result] == @names[group.first + k]
 
-  proof is_in_group(self, group, k)
   size = @write_short(group, k, edit out)
   if group.tail_sizes[k] > padding { out[group.digit_counts[k]..size].copy_from(@tail(group, k)) }
   size

@@ -39,26 +39,14 @@ pub simd fn Packed.of(numbers: [Int]) -> Packed {
   whole_rows = numbers.size / lanes
   last_row[..numbers.size % lanes].copy_from(numbers[whole_rows * lanes..])
   for row in 0..numbers.size.ceil_div(lanes) {
-    invariant words.size == word_count(numbers.size, width)
+    // Each lane is clear from this row on, so a number can be added to it with an `|`.
     invariant is_pending(words, pending, row_start(row, width))
     invariant every index in 0..min(row * lanes, numbers.size) {
       field(words, index % lanes, row_start(index / lanes, width), width) == numbers[index]
     }
 
     next = if row < whole_rows { numbers[row * lanes..][..lanes] } else { last_row[..] }
-    proof row_has_room(row, numbers.size, width)
     prove every k in 0..lanes { 0 <= next[k] <= largest }
-    prove every k in 0..lanes { u64.wrap(next[k]) >> width == 0 } by {
-      fits_width(u64.wrap(next[k]), u64(largest))
-    }
-
-    prove every index in 0..row * lanes {
-      0 <= row_start(index / lanes, width) <= row_start(row, width) - width
-    } by {
-      rows_are_in_order(index / lanes, row, width)
-    }
-
-    proof rows_are_in_order(row, row + 1, width)
     append_row(edit words, edit pending, next, row * width, width)
   }
 
@@ -141,7 +129,6 @@ pub fn Packed.at(self, index: Size) -> Int {
   claim result == @numbers[index]
   claim never panics
 
-  proof row_has_room(index / lanes, @size, @width)
   (at, shift) = position(index / lanes * @width)
   Int(extract(@words[at + index % lanes], @words[at + lanes + index % lanes], shift, @width))
 }
@@ -155,11 +142,6 @@ pub inline fn Packed.unpack(self, first: Size, edit group: [Int; group_size]) {
   claim never panics
 
   for row in 0..group_size / lanes {
-    invariant every k in 0..row * lanes {
-      group[k] >= 0 and (first + k >= @size or group[k] == @numbers[first + k])
-    }
-
-    proof row_has_room(first / lanes + row, @size, @width)
     (at, shift) = position((first / lanes + row) * @width)
     words = @words[at..at + 2 * lanes]
     for k in 0..lanes {
@@ -167,8 +149,6 @@ pub inline fn Packed.unpack(self, first: Size, edit group: [Int; group_size]) {
         group[done] >= 0 and (first + done >= @size or group[done] == @numbers[first + done])
       }
 
-      prove (first + row * lanes + k) / lanes == first / lanes + row
-        and (first + row * lanes + k) % lanes == k
       group[row * lanes + k] = Int(extract(words[k], words[lanes + k], shift, @width))
     }
   }

@@ -94,7 +94,6 @@ fn Suspects.of(shared_keys: [u32]) -> Suspects {
     _ = mark(edit words, key & mask)
   }
 
-  prove mask < 1 << 30
   prove every key: u32 { low_bits(key) & mask == key & mask }
   Suspects { words, mask }
 }
@@ -138,10 +137,7 @@ inline fn search_bucket(
   }
 
   for number, batch in batches {
-    invariant every key: u32 {
-      if (old shared_keys).has(key) { shared_keys.has(key) }
-    }
-
+    // A key that has come up once is marked, and one that has come up twice is listed.
     invariant every key: u32 {
       if key % bucket_count == bucket {
         is_noted(key, times_used(batches[..number], key), seen, shared_keys)
@@ -151,10 +147,6 @@ inline fn search_bucket(
     if batches.get(number + 3) is some(later) { later.jurors.prefetch_bucket(bucket) }
     spec keys = in_bucket(batch.jurors.keys(), bucket)
     for at in 0..batch.jurors.bucket_size(bucket) {
-      invariant every key: u32 {
-        if (old shared_keys).has(key) { shared_keys.has(key) }
-      }
-
       invariant every key: u32 {
         if key % bucket_count == bucket {
           is_noted(
@@ -167,17 +159,9 @@ inline fn search_bucket(
       }
 
       upper = batch.jurors.upper_key(bucket, at)
-      prove upper == keys[at] / bucket_count % keys_per_bucket and keys[at] % bucket_count == bucket
-      prove upper * bucket_count + bucket == low_bits(keys[at])
 
       // A `push` here would be compiled without a branch, which is slower when it's so rare.
       if mark(edit seen, upper) { shared_keys.extend([upper * bucket_count + u32(bucket)]) }
-    }
-
-    prove every key: u32 {
-      if key % bucket_count == bucket { keys.count_of(key) == batch.jurors.keys().count_of(key) }
-    } by {
-      bucket_has_every_copy(batch.jurors.keys(), key)
     }
   }
 }
@@ -224,7 +208,6 @@ fn list_suspects(batch: Batch, suspects: Suspects) -> List<Entry> {
 
   var entries = List<Entry>(), group = batch.jurors.before_first_group()
   while batch.jurors.next_group(edit group) {
-    invariant batch.jurors.has_group(group)
     invariant entries == suspects.among(batch.listing()[..group.first + group.size])
 
     for k in 0..group.size {

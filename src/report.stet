@@ -77,15 +77,9 @@ fn make_jobs(take roll: Roll, layout: Layout) -> Deque<Job> {
       and job.layout == layout
   }
 
-  spec (all_batches, all_waits) = (roll.batches, roll.waits)
   var jobs = Deque<Job>()
   for number, (batch, waits) in take roll.into_batches() {
     invariant jobs.size == number
-    invariant every done, job in jobs {
-      identical(job.batch, all_batches[done])
-        and identical(job.waits, all_waits[done])
-        and job.layout == layout
-    }
 
     jobs.push_back(Job { batch, waits, layout })
   }

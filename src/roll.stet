@@ -181,7 +181,6 @@ fn place_by_scan(edit spare: [Seats], asked: Packed, edit waits: [Int]) {
     wait = max((placements[row] else spare.size) - weeks[row], 0)
   }
 
-  prove weeks == asked.numbers
   prove placements == weeks_after(spare.size, asked.numbers, waits)
 }
 

@@ -236,8 +236,8 @@ pub simd fn place_packed(edit seating: Seating, requests: Packed, edit waits: [I
   while first < requests.size {
     invariant seating.week_count == old seating.week_count
     invariant first == requests.size or (first < requests.size and first % group_size == 0)
-    invariant every turn in 0..first { waits[turn] >= 0 }
 
+    // The groups so far make one schedule, and the next is joined to it.
     invariant is_schedule(
       (old seating).all_spare(),
       requests.numbers[..first],
@@ -265,8 +265,6 @@ pub simd fn place_packed(edit seating: Seating, requests: Packed, edit waits: [I
       weeks_after(seating.week_count, next, more),
       seating.all_spare(),
     )
-    prove requests.numbers[..first + count] == requests.numbers[..first] + next
-    prove waits[..first + count] == done + more
     first += count
   }
 }

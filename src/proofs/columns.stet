@@ -21,9 +21,6 @@ proof fn narrow_word(number: Int, width: NarrowWidth, padded: u64) {
     word_starts_with(padded >> (64 - 8 * width), aligned(number, width))
   }
 
-  powers_grow(width, 8)
-  prove 10.power(8) == digits.limit
   fits_by_size(number, width)
   digits.bytes_shift_down(padded, 8 - width)
-  prove aligned(number, width) == aligned(number, 8)[8 - width..]
 }

@@ -30,9 +30,6 @@ proof fn spelled_value(values: u64, text: [u8]) {
   require spells(values, text)
 
   claim value_of_digits(text, 10) == number_of(values)
-
-  cases text.size
-  unfold value_of_digits(text, 10) 9
 }
 
 proof fn halves_join(high: u32, low: u32) {

@@ -12,8 +12,6 @@ proof fn tail_is_in_place(names: [List<u8>], row: Int) {
 
   claim tails_of(names[..row + 1]) == tails_of(names[..row]) + tail_of(names[row])
   claim tails_of(names) == tails_of(names[..row]) + tail_of(names[row]) + tails_of(names[row + 1..])
-
-  flat_map_join(names[..row + 1], names[row + 1..], name => tail_of(name))
 }
 
 pub spec fn in_bucket(keys: [u32], bucket: Int) -> [u32] {
@@ -46,16 +44,6 @@ proof fn next_in_bucket(keys: [u32], row: Int, bucket: Int) {
       + (if bucket == keys[row] % bucket_count { [keys[row]] } else { [] })
   claim in_bucket(keys, bucket)
     == in_bucket(keys[..row + 1], bucket) + in_bucket(keys[row + 1..], bucket)
-
-  filter_join(keys[..row + 1], keys[row + 1..], key => key % bucket_count == bucket)
-}
-
-proof fn stay_stored(before: [u8], after: [u8], start: Int, keys: [u32], at: Int) {
-  require are_stored(before, start, keys), at + 3 <= start or start + 3 * keys.size <= at
-  require after.size == before.size,
-    every other, byte in after { at <= other < at + 3 or byte == before[other] }
-
-  claim are_stored(after, start, keys)
 }
 
 // Whether the group has some of these jurors, and is ready to move on to the next ones.
@@ -85,7 +73,6 @@ proof fn is_in_group(jurors: Jurors, group: Group, k: Int) {
   claim jurors.names[group.first + k] == head_of(group.keys[k]) + jurors.tails[start..end]
   claim spells_key(group.keys[k], group.heads[k], group.ninths[k], group.digit_counts[k])
 
-  unfold jurors.has_group(group)
   name_splits(jurors.names[group.first + k])
   tail_is_in_place(jurors.names, group.first + k)
 }

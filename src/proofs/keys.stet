@@ -108,22 +108,16 @@ proof fn number_splits_name(name: [u8], number: u32, count: u64) {
   require is_number_of(name, number, count)
 
   claim count <= name.size and is_split(name, number, name.size - count)
-
-  unfold key_of(name)
 }
 
 // Nothing is lost by storing a name as its key and its tail.
 proof fn name_splits(name: [u8]) {
   claim is_valid_key(key_of(name)) and name == head_of(key_of(name)) + tail_of(name)
 
-  unfold key_of(name)
   if is_numbered(name) {
     head = name[..digit_count(name)]
     one_decimal(head)
-    prove value_of_digits(head, 10) < 10 * digits.limit by {
-      cases head.size
-      unfold value_of_digits(head, 10) 10
-    }
+    prove value_of_digits(head, 10) < 10 * digits.limit
   }
 }
 
@@ -132,9 +126,6 @@ proof fn loads_fetch(text: [u8], start: Int, end: Int) {
 
   spec window = text[start..start + 16]
   claim is_fetched(text[start..end], window.load_le64(0), window.load_le64(8), u64(end - start))
-
-  prove every at in 0..8 { byte_of(window.load_le64(0), at) == window[at] } by { cases at }
-  prove every at in 0..8 { byte_of(window.load_le64(8), at) == window[8 + at] } by { cases at }
 }
 
 proof fn only_name_is_hashed(text: [u8], start: Int, end: Int, number: Int) {
@@ -144,6 +135,4 @@ proof fn only_name_is_hashed(text: [u8], start: Int, end: Int, number: Int) {
 
   claim text.load_le64(at) <<% (8 * max(at + 8 - end, 0))
     == hashed_word(text[start..end], 8 * number)
-
-  cases max(at + 8 - end, 0)
 }

@@ -137,22 +137,3 @@ proof fn later_in_high_word(
     == ((high <<% 1) <<% (63 - shift)) | (((number <<% later) <<% 1) <<% (63 - shift)) by bits
   prove (((number <<% later) <<% 1) <<% (63 - shift)) & ((u64(1) << width) - 1) == 0 by bits
 }
-
-proof fn fits_width(number: u64, largest: u64) {
-  require number <= largest, largest < 1 << 63
-
-  claim largest.bit_width() < 64 and number >> largest.bit_width() == 0 by bits
-}
-
-proof fn rows_are_in_order(earlier: Int, later: Int, width: Width) {
-  require 0 <= earlier < later
-
-  claim 0 <= row_start(earlier, width) <= row_start(later, width) - width
-}
-
-proof fn row_has_room(row: Int, size: Size, width: Width) {
-  require 0 <= row < size.ceil_div(group_size) * (group_size / lanes)
-
-  claim row * width / 64 * lanes + 2 * lanes <= word_count(size, width)
-  claim 0 <= row * width <= 63 * row
-}

@@ -138,12 +138,6 @@ proof fn entries_share_keys(entries: [Entry], keys: [u32], name: [u8]) {
   }
 }
 
-proof fn bucket_has_every_copy(keys: [u32], key: u32) {
-  claim in_bucket(keys, key % bucket_count).count_of(key) == keys.count_of(key)
-
-  if keys.size > 0 { bucket_has_every_copy(keys[..keys.size - 1], key) }
-}
-
 proof fn batch_is_next(batches: [Batch], number: Int, suspects: Suspects) {
   require 0 <= number < batches.size
 

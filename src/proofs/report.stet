@@ -37,10 +37,6 @@ proof fn short_row_is_line(
   claim is_line(line, layout.weeks_text(asked, given), name)
 
   columns.fits_by_size(asked + 1, layout.asked)
-  columns.fits_by_size(given + 1, layout.given)
-  prove first_bytes(asked_word, layout.asked) == aligned(asked + 1, layout.asked)
-  prove first_bytes(given_word, layout.given) == aligned(given + 1, layout.given)
-  unfold is_line(line, layout.weeks_text(asked, given), name)
 }
 
 proof fn one_more_line(
@@ -66,11 +62,6 @@ proof fn one_more_line(
   } else {
     layout.shows(batch, waits, lines + [line], placed + line, unplaced)
   }
-
-  prove (lines + [line])[..lines.size] == lines
-  unfold layout.shows(batch, waits, lines, placed, unplaced)
-  unfold layout.shows(batch, waits, lines + [line], placed, unplaced + line)
-  unfold layout.shows(batch, waits, lines + [line], placed + line, unplaced)
 }
 
 // The number that this row has in one table's Asked column, or 0 if it has none within the bound.
@@ -103,15 +94,7 @@ proof fn fills_add_up(placements: [Week?], filled: [Int]) {
 
   claim filled.sum() == placements.count(placed => placed is some(week) and week < filled.size)
 
-  if filled.size > 0 {
-    fills_add_up(placements, filled[..filled.size - 1])
-    one_more_week(placements, filled.size - 1)
-  }
-}
-
-proof fn one_more_week(placements: [Week?], last: Int) {
-  claim placements.count(placed => placed is some(week) and week < last + 1)
-    == placements.count(placed => placed is some(week) and week < last) + fill(placements, last)
+  if filled.size > 0 { fills_add_up(placements, filled[..filled.size - 1]) }
 }
 
 spec fn are_fills(capacities: [Seats], filled: [Int]) -> Bool {
@@ -134,6 +117,4 @@ proof fn week_lines_join(
   claim week_lines(capacities, filled, widths, 0, until)
     == week_lines(capacities, filled, widths, 0, from)
       + week_lines(capacities, filled, widths, from, until)
-
-  prove range_list(0, until) == range_list(0, from) + range_list(from, until)
 }

@@ -14,16 +14,7 @@ proof fn first_batches_have_theirs(roll: Roll, count: Int) {
   if count > 0 {
     last = count - 1
     first_batches_have_theirs(roll, last)
-    prove all_asked(roll.batches[..count])
-      == all_asked(roll.batches[..last]) + roll.batches[last].asked.numbers
     prove all_numbers(roll.waits[..count])
       == all_numbers(roll.waits[..last]) + roll.waits[last].numbers
-    calendar.waits_join(
-      roll.capacities.size,
-      all_asked(roll.batches[..last]),
-      all_numbers(roll.waits[..last]),
-      roll.batches[last].asked.numbers,
-      roll.waits[last].numbers,
-    )
   }
 }

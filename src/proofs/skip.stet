@@ -29,7 +29,6 @@ proof fn group_is_schedule(
   )
 
   placements = weeks_after(before.week_count, requests, waits)
-  prove are_given(placements, given, before.week_count)
   prove every turn, from in requests {
     is_earliest(before.all_spare(), placements[..turn], from, placements[turn])
   } by {

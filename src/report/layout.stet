@@ -60,11 +60,9 @@ fn find_asked_width(roll: Roll, bound: Int, is_for_placed: Bool) -> Width {
   }
 
   var width = columns.width_of("Asked", 0), widest = 99_999
-  proof columns.powers_grow(5, width)
 
   // A batch is left as soon as it can't widen the column. Late ones have the most unplaced jurors.
   for number, batch in reverse roll.batches {
-    invariant fits(widest, width)
     invariant every done in number..roll.batches.size {
       every row in 0..roll.batches[done].asked.size {
         shown_asked(roll, done, row, bound, is_for_placed) <= widest

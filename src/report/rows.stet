@@ -77,9 +77,7 @@ simd fn lay_out_jurors(batch: Batch, waits: Packed, layout: Layout) -> Rows {
   edit out = placed[..]
   var group = batch.jurors.before_first_group()
   spec var lines: List<List<u8>> = []
-  proof unfold layout.shows(batch, waits, [], [], [])
   while batch.jurors.next_group(edit group) {
-    invariant batch.jurors.has_group(group) and lines.size == group.first + group.size
     invariant size <= out.size and layout.shows(batch, waits, lines, out[..size], unplaced)
 
     // The whole group's weeks are spelled at once. A row that goes the long way doesn't use these.
@@ -87,7 +85,6 @@ simd fn lay_out_jurors(batch: Batch, waits: Packed, layout: Layout) -> Rows {
     waits.unpack(group.first, edit given)
     spec its_waits = given
     for k in 0..group_size {
-      invariant every later in k..group_size { given[later] == its_waits[later] }
       invariant every done in 0..k {
         given[done] == its_waits[done] + asked[done]
           and is_spelled(asked_words[done], asked[done] + 1, asked_width)
@@ -110,7 +107,6 @@ simd fn lay_out_jurors(batch: Batch, waits: Packed, layout: Layout) -> Rows {
       masks.bitmask_x64(k => (given[k] >= quick_limit) | (group.tail_sizes[k] > padding))
     var next: Size = 0
     loop {
-      invariant next <= group.size and lines.size == group.first + next
       invariant size <= out.size and layout.shows(batch, waits, lines, out[..size], unplaced)
       invariant every k in 0..group_size {
         has_bit(long_way, k)
@@ -145,7 +141,6 @@ simd fn lay_out_jurors(batch: Batch, waits: Packed, layout: Layout) -> Rows {
           batch.jurors.names[group.first + k],
           line,
         )
-        prove out[..size] == before + line
         proof one_more_line(layout, batch, waits, lines, before, unplaced, line)
         spec lines = lines + [line]
       }
@@ -164,7 +159,6 @@ simd fn lay_out_jurors(batch: Batch, waits: Packed, layout: Layout) -> Rows {
         may_need_cleaning,
       )
       spec line = out[size..end]
-      prove out[..size] == before and out[..end] == before + line
       proof one_more_line(layout, batch, waits, lines, before, unplaced, line)
       spec lines = lines + [line]
 
@@ -201,16 +195,10 @@ inline fn write_short_row(
       + "\n"
 
   columns.write_word(edit out, 0, asked_width, asked_word)
-  prove out[..asked_width + gap] == first_bytes(asked_word, asked_width) + "  "
   columns.write_word(edit out, asked_width + gap, given_width, given_word)
   start = asked_width + given_width + 2 * gap
-  prove out[asked_width + gap..start] == first_bytes(given_word, given_width) + "  "
-  spec weeks = out[..start]
-  prove weeks
-    == first_bytes(asked_word, asked_width) + "  " + first_bytes(given_word, given_width) + "  "
   end = start + jurors.write_short(group, k, edit out[start..])
   out[end] = '\n'
-  prove out[..end + 1] == weeks + jurors.names[group.first + k] + "\n"
   end + 1
 }
 

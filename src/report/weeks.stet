@@ -106,10 +106,7 @@ fn lay_out_weeks(
     invariant size <= out.size and out[..size] == week_lines(capacities, filled, widths, from, week)
 
     numbers = [week + 1, capacities[week], filled[week], capacities[week] - filled[week]]
-    prove numbers == week_numbers(capacities, filled, week)
-    spec (before, start) = (out[..size], size)
     size += write_week(edit out[size..], widths, numbers)
-    prove out[..size] == before + out[start..size]
   }
 
   out.truncate(size)
