@@ -34,8 +34,6 @@ PlaceOptions is cli.Cli { method as "--method" }
 type Failure = methods_differ(Text) | bad_input(Text) | write_failed(Text)
 
 fn place(weeks_file: cli.File, requests_file: cli.File, method: Method) {
-  // The methods print the same report, so no test could tell if the wrong one ran.
-  claim before Roll.new(used, _) { used == method }
   claim before report.print(printed) {
     any input.read_capacities(_) returned capacities { printed.capacities == capacities }
       and repeats.are_distinct(repeats.listing(printed.batches))
@@ -81,6 +79,11 @@ fn report_error(exit_code: u8, message: Str) -> u8 {
 fn main() -> u8 { run(schedule.make) }
 
 fn run(make: fn(Method, [Seats], [Week]) -> Schedule) -> u8 {
+  // The methods print the same report, so no test could tell if the wrong one ran.
+  claim before Roll.new(method, _) {
+    any cli.read<Command>(_, _, _, _, _) returned :place(_, _, options) { options.method == method }
+  }
+
   command = cli.read<Command>("deferrals") catch e { return cli.report(e) }
   {
     match command {

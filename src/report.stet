@@ -119,5 +119,7 @@ pub fn write(bytes: [u8]) {
 }
 
 fn title(name: Str, row_count: Int, headings: Str) -> Text {
+  claim result.starts_with("{name}: {row_count}\n")
+
   if row_count == 0 { "{name}: 0\n" } else { "{name}: {row_count}\n{headings}\n" }
 }
