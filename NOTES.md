@@ -14,10 +14,13 @@
 4. A juror is reported as unplaced only if there was no such week.
 5. The fill that's reported for a week is the number of jurors who were placed in it.
 6. The tree and the plain scan give the same placement for every input.
+7. Each juror is listed once in the report, under their own name and beside their own weeks.
 
 ## Other rules
 - A request for a week past the horizon is valid, and its juror is listed as unplaced.
 - The first mistake in either file stops the run, with its line number, and nothing is placed.
+- A file of requests that changes while it's read is read again, unless the change keeps both its
+  size and its time.
 - Columns may be in any order and their names in any case. Other columns, blank lines and spaces
   around a cell are ignored.
 - Two jurors are the same only if their cells match exactly, apart from those spaces.

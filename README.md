@@ -54,25 +54,64 @@ for a bad option or file; and 3 if the output couldn't be written.
 
 ## What's proved
 
-For any list of capacities and any list of requests, with either version (src/schedule.stet):
+Every proof assumes that memory doesn't run out.
 
-- No week receives more jurors than its capacity, and its spare seats are just those not given out.
+### The court's rules, in both commands
+
+`place` places jurors a batch at a time (src/roll.stet), and `bench` a whole list at once
+(src/schedule.stet). For each of them, with either version, any capacities and any requests:
+
+- No week receives more jurors than its capacity.
 - No juror is placed before the week they asked for, or past the horizon.
 - Each juror goes to the earliest week, at or after their request, that had room when their turn
   came, and is unplaced only if there was none.
 - Nobody waits or is turned away while a seat that they could have had stays empty.
-- Both versions give the same placement, and always finish without a crash, given enough memory.
+- A week's fill is the number of jurors who were placed in it.
+- Both versions give the same placement, and placing always finishes without a crash.
 
-Once the calendar, the tree and the list for the answers are built, placing jurors neither allocates
-nor frees memory (src/scan.stet and src/skip.stet).
+In `place` these are about all the batches together, however the list is cut into them, and about
+the weeks as they're packed in memory. It's also proved to use the version that `--method` names.
 
-`place` doesn't make one whole schedule. It passes the requests to the same proved code a batch at a
-time, and each call is proved to follow the rules for the seats that are left.
+### The rest of `place`
+
+These start from the rows that the reader found, and are about runs that don't crash.
+
+- A report is printed only if no juror is listed twice. The search for repeats reports one
+  only if there is one, and then gives the first, with the lines that the reader gave its two rows
+  (src/repeats.stet).
+- Each juror's name comes back from storage byte for byte (src/jurors.stet).
+- Each batch is laid out with one row for each of its jurors, in order, in the placed table or the
+  unplaced one as they were placed or not. The row has the week they asked for and any week they
+  were given, numbered from 1 and with no digit cut off, and then their own name, either as it is or
+  cleaned (src/report/rows.stet). Printing those rows is only tested.
+- The counts for those two tables' titles are the numbers of placed and unplaced jurors.
+- The table of weeks is printed with each week's number, capacity, fill and spare seats, once and in
+  order (src/report/weeks.stet).
+
+### Memory
+
+The compiler checks that these loops neither allocate nor free, once the calendar, the tree and the
+list for the answers are built. Neither command as a whole is free of allocation.
+
+| Command | The loop | What's allocated around it |
+|-|-|-|
+| `place` | `skip.place_packed` | For each batch, a list for the answers, and then a packed copy of it |
+| `place --method scan` | `scan.place_all` | The same, and the batch's requests and weeks, unpacked |
+| `bench` | `skip.place_all` and `scan.place_all` | For each list, the answers, the seats and any tree |
 
 ## What's only tested
 
-Reading the files, finding repeated jurors, passing the batches on in order and storing their
-answers, numbering the weeks from 1, matching placements to names in the report, the bench and the
-speed. The whole report, or the refusal, is compared with a plain version's (src/plain.tests) on
-generated files. It's also compared with a simple model's, and with known answers for 500,000 and
-for 10 million jurors.
+- **Reading the files:** finding each row's cells and line number, turning them into weeks and
+  capacities, refusing other mistakes, and passing each piece on once and in order.
+- **Printing the jurors:** that each batch's rows are printed once and in order, the titles and
+  headings, that a column is no wider than it needs to be, and which names are cleaned, and how.
+- **That reading, the search for repeats and printing don't crash.** Their indexes and sums are
+  checked as they run, so a slip there stops the program.
+- **A large file that changes while it's read.** It's read again if its size or its time has changed.
+  A change that keeps both isn't noticed.
+- **The bench's calendars, times and check,** which is tested with a faulty tree, **the exit codes
+  and the speed.**
+
+The whole report, or the refusal, is compared with a plain version's (src/plain.tests) on generated
+files. It's also compared with a simple model's, and with known answers for 500,000 jurors, and for
+10 million by each method.
