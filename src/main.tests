@@ -1,6 +1,7 @@
 // These tests run the real main on a simulated machine.
+import file_details
 import sim
-import server/scenarios { CommandResult, run_command, start_command, write_file }
+import server/scenarios { CommandResult, main_host, run_command, start_command, write_file }
 import ./made_up
 import ./plain
 
@@ -129,6 +130,35 @@ test "a large file that changes while it's read is placed as it was, or as it is
     )
 
     if operation == 30 { expect change is none }  // So no operation was left out.
+    expect [before, after].any(requests => outcome == plain_result(sample_weeks, requests))
+  })
+}
+
+// Overwrites a file at this many seconds after 1970, and gives it the same old time whenever that
+// is, as `cp -p` does.
+fn copy_over(path: Str, text: Str, second: Int) {
+  main_host().edit_disk(disk => {
+    disk.time = second * 1_000_000_000
+    disk.write_file(path, text)
+    long_ago = system.FileTime.from_seconds(0)
+    with Fs, Disk, FileInfo, FileControl = edit disk {
+      file_details.set_times(system.any_path(path), long_ago, long_ago)
+    }
+  })
+}
+
+test "a large file is read again if it's overwritten, and keeps its size and time" with scenarios {
+  (before, after) = (large_requests("J", 12), large_requests("K", 12))
+  operation = each(1..=30)
+  with_files(sample_weeks, "", () => {
+    copy_over("requests", before, 1)
+    (outcome, _) = sim.pause_at_file_operation(
+      operation,
+      1m,
+      () => run_command("place weeks requests"),
+      _ => copy_over("requests", after, 2),
+    )
+
     expect [before, after].any(requests => outcome == plain_result(sample_weeks, requests))
   })
 }
