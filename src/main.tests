@@ -118,28 +118,18 @@ test "each method carries the seats that are left from one piece to the next" wi
   })
 }
 
-test "a large file that changes while it's read is placed as it was, or as it is" with scenarios {
-  (before, after) = (large_requests("J", 12), large_requests("K", each(7, 12, 13)))
-  operation = each(1..=30)
-  with_files(sample_weeks, before, () => {
-    (outcome, change) = sim.pause_at_file_operation(
-      operation,
-      1m,
-      () => run_command("place weeks requests"),
-      _ => write_file("requests", after),
-    )
-
-    if operation == 30 { expect change is none }  // So no operation was left out.
-    expect [before, after].any(requests => outcome == plain_result(sample_weeks, requests))
-  })
+fn large_weeks(seats: Int, count: Int) -> Text {
+  note = "x".repeat(100_000)
+  "week,capacity,note\n" + List.filled_by(count, n => "{n + 1},{seats},{note}\n").join("")
 }
 
-// Overwrites a file at this many seconds after 1970, and gives it the same old time whenever that
-// is, as `cp -p` does.
-fn copy_over(path: Str, text: Str, second: Int) {
+// Writes a file at this many seconds after 1970. If it `keeps_time`, its time is then put back, as
+// `cp -p` does.
+fn overwrite(path: Str, text: Str, second: Int, keeps_time: Bool) {
   main_host().edit_disk(disk => {
     disk.time = second * 1_000_000_000
     disk.write_file(path, text)
+    if not keeps_time { return }
     long_ago = system.FileTime.from_seconds(0)
     with Fs, Disk, FileInfo, FileControl = edit disk {
       file_details.set_times(system.any_path(path), long_ago, long_ago)
@@ -147,19 +137,29 @@ fn copy_over(path: Str, text: Str, second: Int) {
   })
 }
 
-test "a large file is read again if it's overwritten, and keeps its size and time" with scenarios {
-  (before, after) = (large_requests("J", 12), large_requests("K", 12))
+test "a file that changes while it's read is taken as it was, or as it is" with scenarios {
+  set_time_limit(120s)
+  (weeks, requests) = (large_weeks(1, 12), large_requests("J", 12))
+  (count, keeps_time) = (each(7, 12, 13), each(false, true))
+  (path, new_weeks, new_requests) = each(
+    ("weeks", large_weeks(2, count), requests),
+    ("requests", weeks, large_requests("K", count)),
+  )
+
   operation = each(1..=30)
-  with_files(sample_weeks, "", () => {
-    copy_over("requests", before, 1)
-    (outcome, _) = sim.pause_at_file_operation(
+  with_files("", "", () => {
+    overwrite("weeks", weeks, 1, keeps_time)
+    overwrite("requests", requests, 1, keeps_time)
+    (outcome, change) = sim.pause_at_file_operation(
       operation,
       1m,
       () => run_command("place weeks requests"),
-      _ => copy_over("requests", after, 2),
+      _ => overwrite(path, if path == "weeks" { new_weeks } else { new_requests }, 2, keeps_time),
     )
 
-    expect [before, after].any(requests => outcome == plain_result(sample_weeks, requests))
+    if operation == 30 { expect change is none }  // So no operation was left out.
+    expect outcome == plain_result(weeks, requests)
+      or outcome == plain_result(new_weeks, new_requests)
   })
 }
 
