@@ -19,8 +19,7 @@
 ## Other rules
 - A request for a week past the horizon is valid, and its juror is listed as unplaced.
 - The first mistake in either file stops the run, with its line number, and nothing is placed.
-- A file of requests that changes while it's read is read again, unless the change keeps both its
-  size and its time.
+- A file that changes while it's read is read again, and is refused if it changes five times running.
 - Columns may be in any order and their names in any case. Other columns, blank lines and spaces
   around a cell are ignored.
 - Two jurors are the same only if their cells match exactly, apart from those spaces.

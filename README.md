@@ -107,8 +107,9 @@ list for the answers are built. Neither command as a whole is free of allocation
   headings, that a column is no wider than it needs to be, and which names are cleaned, and how.
 - **That reading, the search for repeats and printing don't crash.** Their indexes and sums are
   checked as they run, so a slip there stops the program.
-- **A large file that changes while it's read.** It's read again if its size or its time has changed.
-  A change that keeps both isn't noticed.
+- **A file that changes while it's read.** The change is seen by the file's size and times, including
+  the one that `cp -p` can't put back. So it's missed only if it leaves them all as they were, as
+  one within the same tick of the disk's clock can.
 - **The bench's calendars, times and check,** which is tested with a faulty tree, **the exit codes
   and the speed.**
 

@@ -10,6 +10,7 @@ import ./repeats
 import ./requests
 import ./roll { Roll }
 import ./schedule { Method, Schedule }
+import ./unchanged
 
 // Places deferred jurors, each in the earliest week with room, from the week they asked for.
 type Command =
@@ -39,7 +40,10 @@ fn place(weeks_file: cli.File, requests_file: cli.File, method: Method) {
       and repeats.are_distinct(repeats.listing(printed.batches))
   }
 
-  capacities = read_file(weeks_file, path => input.read_capacities(io.read_text(path)))
+  capacities = read_file(
+    weeks_file,
+    path => input.read_capacities(unchanged.read(path, _ => io.read_text(path))),
+  )
   placed = read_file(requests_file, path => requests.place_file(path, method, capacities))
   report.print(placed) catch e { fail incomplete(e) }
 }

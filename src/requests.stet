@@ -16,6 +16,7 @@ import ./repeats
 import ./roll { Roll }
 import ./schedule { Method }
 import ./source { Lines, Source }
+import ./unchanged
 
 // A piece and the work on it fit in one core's cache.
 const piece_size = 512 * 1024
@@ -48,20 +49,19 @@ pub fn place_file(path: Path, method: Method, capacities: [Seats]) -> Roll {
   claim if succeeds { result.capacities == capacities }
   claim if succeeds { repeats.are_distinct(repeats.listing(result.batches)) }
 
-  // `io.read` copes with a pipe, or a file that's being changed, and reports why one can't be read.
-  progress = (read_large_file(path, method, capacities) catch _ { none })
-    else read_pieces(:bytes(io.read(path)), piece_size, method, capacities)
-  finish(progress)
+  finish(
+    unchanged.read(path, size => read_pieces(open(path, size), piece_size, method, capacities))
+  )
 }
 
-// Returns none unless it's a large, regular file that stays the same while it's read.
-fn read_large_file(path: Path, method: Method, capacities: [Seats]) -> Progress? {
-  stat = try io.stat(path)
-  size = try Size.of(stat.size)
-  if stat.kind is not :file or size <= piece_size { return none }
-  if size >= huge_file_size { cores.use_huge_pages() }
-  progress = read_pieces(:file(io.open(path), size), piece_size, method, capacities)
-  if io.stat(path) == stat { progress } else { none }
+// A pipe can't be read in pieces, and a small file needn't be.
+fn open(path: Path, file_size: Size?) -> Source {
+  if file_size is some(size) and size > piece_size {
+    if size >= huge_file_size { cores.use_huge_pages() }
+    return :file(io.open(path), size)
+  }
+
+  :bytes(io.read(path))
 }
 
 fn read_pieces(source: Source, least_size: Size, method: Method, capacities: [Seats]) -> Progress {

@@ -1,5 +1,3 @@
-import system { FakeDisk }
-import unix
 import ./input { read_capacities }
 import ./made_up
 import ./plain { Requests }
@@ -102,14 +100,4 @@ test "a character can't be split between two jurors, or be bad in another cell" 
   )
 
   expect requests_in(text) fails NotUtf8 {}
-}
-
-// A sparse file can be this large.
-test "a file whose size is too large for a Size is left to io.read"
-    with Fs, Disk, FileInfo, FileControl = FakeDisk.new() {
-  Fs.files["requests"] = copy "juror,week\nAna,1\n".bytes
-  _ = io.stat("requests")
-  some(:ok(metadata)) = FileInfo.stat.calls[0].result else panic("the file is there")
-  FileInfo.stat.answer_next(:ok(unix.Metadata { ..metadata, size: 100 << 50 }))
-  expect read_large_file("requests", :tree, []) is none
 }
