@@ -27,6 +27,18 @@ test "a spreadsheet's export is read as it is" {
   expect requests_in(text) == Requests { jurors: ["Diaz, Ana"], weeks: [1] }
 }
 
+test "other columns, blank lines and spaces around a cell are ignored" {
+  text = each(
+    "juror,Date,week,date\nAna,,2,\n",
+    " \njuror,week\nAna,2\n",
+    "juror,week\nAna,2\n \t\n",
+    "week, \"juror\"\n2, \"Ana\"\n",
+    "juror,week\n\"Ana\" ,2\n",
+  )
+
+  expect requests_in(text) == Requests { jurors: ["Ana"], weeks: [1] }
+}
+
 test "a request is for week 1 or later" {
   week = each("0", "-9223372036854775808", "1.5", "", "9223372036854775808")
   expect requests_in("juror,week\nAna,{week}\n") fails Invalid { line: 2, problem: :bad_week }
