@@ -38,3 +38,11 @@ test "made-up calendars are read as the plain version reads them" (seed: u32) {
     expect read_capacities(text) == expected
   }
 }
+
+test "however a calendar is written, the same capacities are read" (
+  seed: u32,
+  capacities: List<Seats>,
+) {
+  rows = List.filled_by(capacities.size, week => ("{week + 1}", "{capacities[week]}"))
+  expect read_capacities(made_up.valid_file(seed, [("week", "Capacity")] + rows)) == capacities
+}

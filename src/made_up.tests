@@ -46,32 +46,47 @@ fn Writer.cell(edit self, value: Str) -> Text {
     return padded
   }
 
-  "\"{padded.replace("\"", "\"\"")}\""
+  "{@spaces()}\"{padded.replace("\"", "\"\"")}\"{@spaces()}"
+}
+
+fn Writer.spaces(edit self) -> Text {
+  if @is_odd() { [" ", "\t "][@rng.below(2)] } else { "" }
 }
 
 fn Writer.number(edit self, number: Int) -> Text {
   if @is_odd() { "{["+", "0", "000000000"][@rng.below(3)]}{number}" } else { "{number}" }
 }
 
-// Writes rows of two cells, in either order and perhaps with a third column, and may then spoil the
-// result.
-fn Writer.file(edit self, rows: [(Text, Text)]) -> Text {
+// Writes rows of two cells, in either order and perhaps among other columns.
+fn Writer.add_rows(edit self, rows: [(Text, Text)]) {
   is_swapped = @rng.below(3) == 0
-  extra_column = @rng.below(9)
+  var extra_columns = List<Int>()
+  while @rng.below(5) < 2 { extra_columns.push(@rng.below(3)) }
   if @is_odd() { @text.add("\u{feff}") }
   for (first, second) in rows {
-    if @is_odd() { @text.add(@ending) }
+    if @is_odd() { @text.add(@spaces() + @ending) }
     var cells: List<Text> = [@cell(first), @cell(second)]
     if is_swapped { cells.reverse() }
-    if extra_column < 3 {
+    for column in extra_columns {
       note = if @is_odd() { "a\n\"note\"\n" } else { ["", "née"][@rng.below(2)] }
-      cells.insert(extra_column, @cell(note))
+      cells.insert(column, @cell(note))
     }
 
     @text.add(cells.join(","))
     @text.add(if @is_odd() { "\r\n" } else { @ending })
   }
+}
 
+// Returns one of the ways to write these rows without a mistake. The first is the header.
+pub fn valid_file(seed: Int, rows: [(Text, Text)]) -> Text {
+  var writer = Writer.new(seed)
+  writer.add_rows(rows)
+  writer.text
+}
+
+// Writes the rows, and may then spoil the result.
+fn Writer.file(edit self, rows: [(Text, Text)]) -> Text {
+  @add_rows(rows)
   if @rng.below(4) == 0 { _ = @text.pop() }
   while @rng.below(5) == 0 {
     at = @text.first_bytes(@rng.below(@text.size + 1)).size

@@ -103,6 +103,15 @@ test "made-up files are read as the plain version reads them, in pieces of any s
   }
 }
 
+test "however a list is written, the same requests are read" (seed: u32, size: u8) {
+  jurors: List<Text> = ["Ana", "Diaz, Ana", "7 \"Red\" Chen", "two\n \nlines", "a, \"b\" ,c", "12"]
+  for count in 0..=jurors.size {
+    rows = List.filled_by(count, row => (jurors[row], "{row + 1}"))
+    expect requests_in(made_up.valid_file(Int(seed) + count, [("Juror", "week")] + rows), size)
+      == Requests { jurors: jurors[..count], weeks: List.filled_by(count, row => Week(row)) }
+  }
+}
+
 test "a character can't be split between two jurors, or be bad in another cell" {
   text = each(
     concat(["juror,week\n1 A", [0xc3], ",1\n", [0xa9], "B,1\n"]),
