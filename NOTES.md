@@ -21,7 +21,8 @@
 - The first mistake in either file stops the run, with its line number, and nothing is placed.
 - A file that changes while it's read is read again, and is refused if it changes five times running.
 - Columns may be in any order and their names in any case. Other columns, blank lines and spaces
-  around a cell are ignored.
+  around a cell are ignored, inside its quotes or outside them. A line is blank if it has only
+  spaces, or one empty cell. A row of commas isn't blank.
 - Two jurors are the same only if their cells match exactly, apart from those spaces.
 - A control character in a juror's name is printed as U+FFFD.
 - A bench calendar is closed every 13th week and has 10 to 30 seats in each other week. Its requests

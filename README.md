@@ -23,8 +23,9 @@ cores, with the 300 MB report going to a file. On one core they take 0.35 second
 to use fewer. Two things cost more:
 
 - Requests that come through a pipe are held in memory whole.
-- A part of the file with blank lines, mixed line endings, or a quote or a line break inside a cell
-  is read by a slower parser. A file that's like that throughout takes about eight times as long.
+- A part of the file with blank lines, mixed line endings, spaces outside a cell's quotes, or a quote
+  or a line break inside a cell is read by a slower parser. A file that's like that throughout takes
+  about eight times as long.
 
 ## Timing the two versions
 

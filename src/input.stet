@@ -66,36 +66,57 @@ fn read_ordinary_capacities(header: Header, lines: Lines) -> List<Seats>? {
 }
 
 pub fn Header.parse(text: Str, first_name: Str, second_name: Str) -> Header {
-  var reader = csv.named_reader(text, ',') catch e { fail not_csv(e) }
-  reader.rename_columns(name => name.trim().lower_ascii()) catch e { fail not_csv(e) }
+  strict = without_spaces_around_quotes(text)
+  var reader = csv.reader(strict, ',')
+  names = if next_row(edit reader) { reader.row.map(name => name.trim().lower_ascii()) } else { [] }
   Header {
     text,
     line_count: text.count("\n"),
-    column_count: reader.names.size,
-    first: column(reader, first_name),
-    second: column(reader, second_name),
+    column_count: names.size,
+    first: column(names, first_name, reader.line),
+    second: column(names, second_name, reader.line),
   }
 }
 
 // Passes `visit` each row's line number, and its trimmed cells in the two named columns. The lines
 // are numbered as if `rows` came straight after the header.
 pub fn Header.each_row(self, rows: Str, visit: fn(Int, Str, Str) fails Problem) {
-  text = @text + rows
-  {
-    var reader = csv.named_reader(text, ',')
-    while reader.next() {
-      visit(reader.line, reader.row[@first].trim(), reader.row[@second].trim()) catch problem {
-        fail Invalid { line: reader.line, problem }
-      }
+  strict = without_spaces_around_quotes(@text + rows)
+  var reader = csv.reader(strict, ',')
+  reader.max_cells = @column_count
+  _ = next_row(edit reader)  // This is the header.
+  while next_row(edit reader) {
+    if reader.row.size != @column_count { fail not_csv(reader.line, :wrong_cell_count) }
+    visit(reader.line, reader.row[@first].trim(), reader.row[@second].trim()) catch problem {
+      fail Invalid { line: reader.line, problem }
     }
-  } catch csv.ParseError(e) {
-    fail not_csv(e)
   }
 }
 
-fn not_csv(e: csv.ParseError) -> Invalid { Invalid { line: e.line, problem: :not_csv(e.kind) } }
+fn without_spaces_around_quotes(take text: Text) -> Text {
+  // Looking first is much quicker than the repair, which few files need.
+  if not [" \"", "\" ", "\t\"", "\"\t"].any(pair => text.contains(pair)) { return text }
+  csv.repair(text, ',', csv.Leniency { trim_around_quotes: true })
+}
 
-fn column(reader: csv.Reader, name: Str) -> Size {
-  reader.names.find_where(heading => heading == name)
-    else fail Invalid { line: reader.line, problem: :missing_column(name) }
+// Moves on to the next row that's more than one blank cell, or returns false if there's none.
+fn next_row(edit reader: csv.Reader) -> Bool {
+  {
+    while reader.next() {
+      if reader.row.size > 1 or not reader.row[0].trim().is_empty() { return true }
+    }
+  } catch e {
+    if e.kind is :too_many_cells { fail not_csv(reader.line, :wrong_cell_count) }
+    fail not_csv(e.line, e.kind)
+  }
+
+  false
+}
+
+fn not_csv(line: Int, kind: csv.ErrorKind) -> Invalid { Invalid { line, problem: :not_csv(kind) } }
+
+fn column(names: [Text], name: Str, line: Int) -> Size {
+  if names.count(heading => heading == name) > 1 { fail not_csv(line, :duplicate_column) }
+  names.find_where(heading => heading == name)
+    else fail Invalid { line, problem: :missing_column(name) }
 }

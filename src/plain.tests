@@ -38,23 +38,39 @@ pub fn read_requests(text: Str) -> Requests {
 
 // Passes `visit` each row's line number, and its trimmed cells in the two named columns.
 fn each_row(text: Str, first_name: Str, second_name: Str, visit: fn(Int, Str, Str) fails Problem) {
+  strict = csv.repair(text, ',', csv.Leniency { trim_around_quotes: true })
+  var reader = csv.reader(strict, ','), columns: (Size, Size)? = none
   {
-    var reader = csv.named_reader(text, ',')
-    reader.rename_columns(name => name.trim().lower_ascii())
-    (first, second) = (column(reader, first_name), column(reader, second_name))
     while reader.next() {
-      visit(reader.line, reader.row[first].trim(), reader.row[second].trim()) catch problem {
-        fail Invalid { line: reader.line, problem }
+      cells = reader.row.map(cell => Text(cell.trim()))
+      if cells == [""] { continue }
+      (first, second) = columns else {
+        columns = (column(cells, first_name), column(cells, second_name))
+        reader.max_cells = cells.size
+        continue
+      }
+
+      if cells.size != reader.max_cells { fail Problem.not_csv(:wrong_cell_count) }
+      visit(reader.line, cells[first], cells[second])
+    }
+
+    if columns is none { fail Problem.missing_column(first_name) }
+  } catch failure {
+    fail match failure {
+      Problem(problem) => Invalid { line: reader.line, problem }
+      csv.ParseError(e) => if e.kind is :too_many_cells {
+        Invalid { line: reader.line, problem: :not_csv(:wrong_cell_count) }
+      } else {
+        Invalid { line: e.line, problem: :not_csv(e.kind) }
       }
     }
-  } catch csv.ParseError(e) {
-    fail Invalid { line: e.line, problem: :not_csv(e.kind) }
   }
 }
 
-fn column(reader: csv.Reader, name: Str) -> Size {
-  reader.names.find_where(heading => heading == name)
-    else fail Invalid { line: reader.line, problem: :missing_column(name) }
+fn column(headings: [Text], name: Str) -> Size {
+  names = headings.map(heading => heading.lower_ascii())
+  if names.count(other => other == name) > 1 { fail Problem.not_csv(:duplicate_column) }
+  names.find_where(other => other == name) else fail Problem.missing_column(name)
 }
 
 pub fn report(capacities: [Seats], requests: Requests) -> Text {

@@ -74,9 +74,8 @@ pub fn first_row_end(text: [u8]) -> Size? {
   for at in (if text.starts_with("\u{feff}") { 3 } else { 0 })..text.size {
     match text[at] {
       '\n' => if has_begun and not is_in_quotes { return at + 1 }
-      '\r' => {}
-      '"' => (has_begun, is_in_quotes) = (true, not is_in_quotes)
-      else => has_begun = true
+      '"' => is_in_quotes = not is_in_quotes
+      else => if not text[at].is_space() { has_begun = true }
     }
   }
 
