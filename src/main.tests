@@ -177,8 +177,10 @@ test "a blank juror is refused, and so is a file that isn't UTF-8" with scenario
   with_files(sample_weeks, "juror,week\nAna,1\n ,2\n", () => {
     expect run_command("place weeks requests") == refusal("requests: line 3: the juror is blank")
 
-    write_file("requests", concat([large_requests("J", each(1, 12)), "Jos", [0xe9], ",1,\n"]))
-    expect run_command("place weeks requests") == refusal("requests: it isn't UTF-8 text")
+    count = each(1, 12)
+    write_file("requests", concat([large_requests("J", count), "Jos", [0xe9], ",1,\n"]))
+    expect run_command("place weeks requests")
+      == refusal("requests: line {count + 2}: the text isn't UTF-8")
   })
 }
 
