@@ -2,6 +2,7 @@
 // mistakes that one can have. A seed decides how often a file does each odd thing, so that some
 // files are wholly ordinary.
 import random { Rng }
+import ./input { Invalid }
 
 const names: List<Text> = [
   "Ana",
@@ -125,6 +126,29 @@ pub fn requests_file(seed: Int) -> Text {
   }
 
   writer.file(rows)
+}
+
+// A file with bytes on one line that aren't UTF-8, and the same file with U+FFFD in their place.
+pub data Garbled { bytes: List<u8>, mended: Text, line: Int }
+
+pub fn garble(text: Str, seed: Int) -> Garbled {
+  var rng = random.new(seed)
+  before = text.first_bytes(rng.below(text.size + 1))
+  bad_bytes: List<List<u8>> = [[0xe9], [0xa9], [0xe2, 0x80], [0xff, 0xfe], [0xed, 0xa0, 0x80]]
+  Garbled {
+    bytes: concat([before, bad_bytes[rng.below(bad_bytes.size)], text[before.size..]]),
+    mended: "{before}\u{fffd}{text[before.size..]}",
+    line: before.count("\n") + 1,
+  }
+}
+
+// Returns the message for the file's first mistake. `read` finds any that the mended file has.
+pub fn Garbled.first_mistake(self, read: fn(Str) fails Invalid) -> Text {
+  read(@mended) catch other {
+    if other.line < @line { return "{other}" }
+  }
+
+  "line {@line}: the text isn't UTF-8"
 }
 
 // Some jurors share a number, and differ only in the name that follows it.

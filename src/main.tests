@@ -98,6 +98,15 @@ test "made-up files get the plain version's report or refusal" (seed: u32) with 
   })
 }
 
+test "a garbled calendar is refused at its first mistake" (seed: u32) with scenarios {
+  garbled = made_up.garble(made_up.weeks_file(seed), seed)
+  mistake = garbled.first_mistake(text => { _ = plain.read_capacities(text) })
+  with_files("", sample_requests, () => {
+    write_file("weeks", garbled.bytes)
+    expect run_command("place weeks requests") == refusal("weeks: {mistake}")
+  })
+}
+
 fn plain_result(weeks: Str, requests: Str) -> CommandResult {
   capacities = plain.read_capacities(weeks) catch e { return refusal("weeks: {e}") }
   rows = plain.read_requests(requests) catch e { return refusal("requests: {e}") }

@@ -79,9 +79,16 @@ test "a file needs its header, and has to be CSV" {
   }
 }
 
-test "bytes that aren't UTF-8 are reported before any other mistake" {
-  start = each("juror,week\n", "juror,week\nAna,x\n", "no,columns\n", "juror,week\nA,1\nA,1\n")
-  expect requests_in(concat([start, "Bo", [0xc3], ",1\n"]), each(1, 1000)) fails NotUtf8 {}
+test "a garbled list is refused at its first mistake, in pieces of any size" (seed: u32, size: u8) {
+  for number in 10 * Int(seed)..10 * Int(seed) + 10 {
+    garbled = made_up.garble(made_up.requests_file(number), number)
+    _ = requests_in(garbled.bytes, size) catch Invalid(mistake) {
+      expect "{mistake}" == garbled.first_mistake(text => { _ = plain.read_requests(text) })
+      continue
+    }
+
+    panic("the garbled line was missed")
+  }
 }
 
 test "made-up files are read as the plain version reads them, in pieces of any size" (
