@@ -18,7 +18,8 @@
 
 ## Other rules
 - A request for a week past the horizon is valid, and its juror is listed as unplaced.
-- The first mistake in either file stops the run, with its line number, and nothing is placed.
+- The first mistake in either file stops the run, with its line number, and nothing is placed. Text
+  that isn't UTF-8 is such a mistake.
 - A file that changes while it's read is read again, and is refused if it changes five times running.
 - Columns may be in any order and their names in any case. Other columns, blank lines and spaces
   around a cell are ignored, inside its quotes or outside them. A line is blank if it has only

@@ -6,11 +6,12 @@ import ./cells { Cells }
 import ./source { Lines }
 
 // A file up to the end of its header, and the positions of the two columns that are wanted.
-pub data Header { text: Text, line_count: Int, column_count: Size, first: Size, second: Size }
+pub data Header { text: List<u8>, line_count: Int, column_count: Size, first: Size, second: Size }
 
 pub data Invalid { line: Int, problem: Problem }
 
 pub type Problem =
+  | not_utf8
   | not_csv(csv.ErrorKind)
   | missing_column(Text)
   | unexpected_week(expected: Int)
@@ -23,6 +24,7 @@ Invalid is Shown {
   fn text(self) -> Text {
     most = Int.max_value()
     reason = match @problem {
+      :not_utf8 => "the text isn't UTF-8"
       :not_csv(kind) => "{kind.message()}"
       :missing_column(name) => "the header needs a column named {name}"
       :unexpected_week(expected) => "expected week {expected}, since the weeks go 1, 2, 3 and so on"
@@ -36,7 +38,7 @@ Invalid is Shown {
   }
 }
 
-pub fn read_capacities(text: Str) -> List<Seats> {
+pub fn read_capacities(text: [u8]) -> List<Seats> {
   header_size = source.first_row_end(text) else text.size
   header = Header.parse(text[..header_size], "week", "capacity")
   if read_ordinary_capacities(header, Lines.of(text[header_size..])) is some(capacities) {
@@ -54,8 +56,9 @@ pub fn read_capacities(text: Str) -> List<Seats> {
   capacities
 }
 
-// Returns none if the rows aren't ordinary, or have a mistake.
+// Returns none if the rows aren't ordinary, have a mistake or aren't UTF-8.
 fn read_ordinary_capacities(header: Header, lines: Lines) -> List<Seats>? {
+  if lines.text().utf8() is none { return none }
   cells = try Cells.find(lines, header.column_count)
   for row, week in cells.numbers(lines.bytes, header.first) {
     if week != row + 1 { return none }
@@ -65,32 +68,52 @@ fn read_ordinary_capacities(header: Header, lines: Lines) -> List<Seats>? {
   if capacities.all(seats => seats >= 0) { capacities.map(seats => Seats(seats)) } else { none }
 }
 
-pub fn Header.parse(text: Str, first_name: Str, second_name: Str) -> Header {
-  strict = without_spaces_around_quotes(text)
-  var reader = csv.reader(strict, ',')
-  names = if next_row(edit reader) { reader.row.map(name => name.trim().lower_ascii()) } else { [] }
-  Header {
-    text,
-    line_count: text.count("\n"),
-    column_count: names.size,
-    first: column(names, first_name, reader.line),
-    second: column(names, second_name, reader.line),
-  }
+pub fn Header.parse(text: [u8], first_name: Str, second_name: Str) -> Header {
+  read_csv(text, (edit reader, _) => {
+    names = if next_row(edit reader) {
+      reader.row.map(name => name.trim().lower_ascii())
+    } else {
+      []
+    }
+
+    Header {
+      text,
+      line_count: source.count_lines(text),
+      column_count: names.size,
+      first: column(names, first_name, reader.line),
+      second: column(names, second_name, reader.line),
+    }
+  })
 }
 
-// Passes `visit` each row's line number, and its trimmed cells in the two named columns. The lines
-// are numbered as if `rows` came straight after the header.
-pub fn Header.each_row(self, rows: Str, visit: fn(Int, Str, Str) fails Problem) {
-  strict = without_spaces_around_quotes(@text + rows)
-  var reader = csv.reader(strict, ',')
-  reader.max_cells = @column_count
-  _ = next_row(edit reader)  // This is the header.
-  while next_row(edit reader) {
-    if reader.row.size != @column_count { fail not_csv(reader.line, :wrong_cell_count) }
-    visit(reader.line, reader.row[@first].trim(), reader.row[@second].trim()) catch problem {
-      fail Invalid { line: reader.line, problem }
+// Passes `visit` each row's line number, and its trimmed cells in the two named columns, up to the
+// first mistake. The lines are numbered as if `rows` came straight after the header.
+pub fn Header.each_row(self, rows: [u8], visit: fn(Int, Str, Str) fails Problem) {
+  read_csv(concat([@text, rows]), (edit reader, good_lines) => {
+    reader.max_cells = @column_count
+    _ = next_row(edit reader)  // This is the header.
+    while next_row(edit reader) and reader.line <= good_lines {
+      if reader.row.size != @column_count { fail not_csv(reader.line, :wrong_cell_count) }
+      visit(reader.line, reader.row[@first].trim(), reader.row[@second].trim()) catch problem {
+        fail Invalid { line: reader.line, problem }
+      }
     }
+  })
+}
+
+// Passes `read` a reader, and the number of lines before any that isn't UTF-8. Such a line is the
+// mistake, unless `read` finds an earlier one.
+fn read_csv<T: Owned>(text: [u8], read: fn(edit csv.Reader, Int) -> T fails Invalid) -> T {
+  strict = without_spaces_around_quotes(text.utf8_lossy())
+  var reader = csv.reader(strict, ',')
+  bad_at = text.find_invalid_utf8() else return read(edit reader, Int.max_value())
+
+  good_lines = source.count_lines(text[..bad_at])
+  _ = read(edit reader, good_lines) catch mistake {
+    if mistake.line <= good_lines { fail mistake }
   }
+
+  fail Invalid { line: good_lines + 1, problem: :not_utf8 }
 }
 
 fn without_spaces_around_quotes(take text: Text) -> Text {

@@ -40,10 +40,8 @@ fn place(weeks_file: cli.File, requests_file: cli.File, method: Method) {
       and repeats.are_distinct(repeats.listing(printed.batches))
   }
 
-  capacities = read_file(
-    weeks_file,
-    path => input.read_capacities(unchanged.read(path, _ => io.read_text(path))),
-  )
+  capacities =
+    read_file(weeks_file, path => input.read_capacities(unchanged.read(path, _ => io.read(path))))
   placed = read_file(requests_file, path => requests.place_file(path, method, capacities))
   report.print(placed) catch e { fail incomplete(e) }
 }
@@ -58,14 +56,10 @@ fn run_bench(options: BenchOptions, make: fn(Method, [Seats], [Week]) -> Schedul
   report.write(results) catch e { fail incomplete(e) }
 }
 
-fn read_file<T: Owned>(
-  file: cli.File,
-  read: fn(Path) -> T fails io.Error | input.Invalid | requests.NotUtf8,
-) -> T {
+fn read_file<T: Owned>(file: cli.File, read: fn(Path) -> T fails io.Error | input.Invalid) -> T {
   read(file.path()) catch e {
     fail Failure.bad_input(match e {
       io.Error(error) => error.unquoted()
-      requests.NotUtf8(_) => io.error(file.path(), :not_utf8).unquoted()
       input.Invalid(invalid) => "{file.text()}: {invalid}"
     })
   }

@@ -15,7 +15,7 @@ import ./packed { Packed }
 import ./repeats
 import ./roll { Roll }
 import ./schedule { Method }
-import ./source { Lines, Source }
+import ./source { Lines, Source, count_lines }
 import ./unchanged
 
 // A piece and the work on it fit in one core's cache.
@@ -24,7 +24,6 @@ const piece_size = 512 * 1024
 // From this size, huge pages save enough time to be worth the few megabytes that they waste.
 const huge_file_size = 32 * 1024 * 1024
 
-pub data NotUtf8 {}
 data BadJuror {}
 
 // Its line numbers are those that it would have if it came straight after the header.
@@ -66,10 +65,7 @@ fn open(path: Path, file_size: Size?) -> Source {
 
 fn read_pieces(source: Source, least_size: Size, method: Method, capacities: [Seats]) -> Progress {
   roll = Roll.new(method, capacities)
-  header = Header.parse(as_text(source.header()), "juror", "week") catch Invalid(invalid) {
-    _ = as_text(source.read(0, source.size()))
-    return Progress { roll, mistake: invalid }
-  }
+  header = Header.parse(source.header(), "juror", "week")
 
   // The header may be parsed again with each piece, so it mustn't be the larger part of the work.
   (start, size) = (header.text.size, max(least_size, header.text.size))
@@ -83,7 +79,6 @@ fn read_pieces(source: Source, least_size: Size, method: Method, capacities: [Se
 }
 
 fn Progress.add(edit self, source: Source, header: Header, take guess: Piece) {
-  // The pieces after a mistake are still read, since a file that isn't UTF-8 is refused as that.
   if @mistake is not none { return }
 
   @is_in_quotes = @is_in_quotes != guess.has_odd_quotes
@@ -124,15 +119,15 @@ fn read_piece(source: Source, header: Header, from: Size, until: Size) -> Piece 
     }
   }
 
-  text = as_text(lines.text())
+  text = lines.text()
   (batch, mistake) = parse_any_rows(header, text)
   Piece {
     from,
     until,
     batch,
     mistake,
-    line_count: text.count("\n"),
-    has_odd_quotes: text.count("\"") % 2 == 1,
+    line_count: count_lines(text),
+    has_odd_quotes: text.count(byte => byte == '"') % 2 == 1,
   }
 }
 
@@ -177,7 +172,7 @@ fn trim_juror(text: [u8], start: Int, end: Int) -> (Int, Int) {
   (end - rest.size, end - rest.size + rest.trim_end().size)
 }
 
-fn parse_any_rows(header: Header, text: Str) -> (Batch, Invalid?) {
+fn parse_any_rows(header: Header, text: [u8]) -> (Batch, Invalid?) {
   var names = List<Text>(), weeks = List<Week>(), lines = List<Int>(), mistake: Invalid? = none
   header.each_row(text, (line, juror, week) => {
     if juror.is_empty() { fail Problem.blank_juror }
@@ -194,5 +189,3 @@ fn parse_any_rows(header: Header, text: Str) -> (Batch, Invalid?) {
 
   (Batch.of(names, weeks, lines), mistake)
 }
-
-fn as_text(bytes: [u8]) -> Str { bytes.utf8() else fail NotUtf8 {} }

@@ -127,5 +127,5 @@ test "a character can't be split between two jurors, or be bad in another cell" 
     concat(["juror,week,note\nAna,1,", [0xff], "\n"]),
   )
 
-  expect requests_in(text) fails NotUtf8 {}
+  expect requests_in(text) fails Invalid { line: 2, problem: :not_utf8 }
 }

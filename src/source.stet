@@ -81,3 +81,6 @@ pub fn first_row_end(text: [u8]) -> Size? {
 
   none
 }
+
+// A last line counts only if it has its line break.
+pub fn count_lines(text: [u8]) -> Int { text.count(byte => byte == '\n') }
