@@ -183,7 +183,8 @@ test "a bad file is named, and nothing is placed" with scenarios {
 }
 
 test "a blank juror is refused, and so is a file that isn't UTF-8" with scenarios {
-  with_files(sample_weeks, "juror,week\nAna,1\n ,2\n", () => {
+  blank = each(" ", "\u{a0}", "\u{200e}")
+  with_files(sample_weeks, "juror,week\nAna,1\n{blank},2\n", () => {
     expect run_command("place weeks requests") == refusal("requests: line 3: the juror is blank")
 
     count = each(1, 12)
