@@ -1,6 +1,7 @@
 import ./input { read_capacities }
 import ./made_up
 import ./plain { Requests }
+import ./printable
 
 fn requests_in(text: [u8], size: Size = piece_size) -> Requests {
   var requests = Requests {}
@@ -50,6 +51,28 @@ test "each request needs a juror of its own" {
     line: 5,
     problem: :repeated_juror(2),
   }
+}
+
+test "a juror is blank just when their name is all spaces and invisible marks" {
+  chars = List.filled_by(0x1_0000, code => u32(code)).filter_map(code => Char.of(code))
+  unseen = chars.filter(char => "{char}".is_blank() or printable.clean("{char}") == "")
+
+  // A blank line sends the rows to the slower parser.
+  header = each("juror,week\n", "juror,week\n\n")
+  line = header.count("\n") + 1
+  for first in unseen {
+    for second in unseen {
+      expect requests_in("{header}\"{first}{second}\",1\n") fails Invalid {
+        line,
+        problem: :blank_juror,
+      }
+    }
+
+    expect requests_in("{header}\"{first}李{first}\",1\n").jurors.size == 1
+  }
+
+  seen = chars.filter(char => not unseen.has(char) and char != '"')
+  expect requests_in(header + seen.map(char => "\"{char}\",1\n").join("")).jurors.size == seen.size
 }
 
 test "a repeat is reported before a later mistake, or a bad week on its own line" {
