@@ -25,7 +25,8 @@
   around a cell are ignored, inside its quotes or outside them. A line is blank if it has only
   spaces, or one empty cell. A row of commas isn't blank.
 - Two jurors are the same only if their cells match exactly, apart from those spaces.
-- A control character in a juror's name is printed as U+FFFD.
+- A juror whose cell has only white space of any kind, or marks of text direction, is refused as blank.
+- A control character in a juror's name is printed as U+FFFD, and a mark of text direction is left out.
 - A bench calendar is closed every 13th week and has 10 to 30 seats in each other week. Its requests
   are spread evenly at random over its weeks.
 - The bench takes lengths up to 1,000,000,000 weeks and loads up to 100,000%, memory permitting.

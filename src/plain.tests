@@ -23,7 +23,8 @@ pub fn read_capacities(text: Str) -> List<Seats> {
 pub fn read_requests(text: Str) -> Requests {
   var requests = Requests {}, first_lines = Map<Text, Int>()
   each_row(text, "juror", "week", (line, juror, week) => {
-    if juror.is_empty() { fail Problem.blank_juror }
+    unmarked = juror.replace("\u{200e}", "").replace("\u{200f}", "").replace("\u{61c}", "")
+    if unmarked.is_blank() { fail Problem.blank_juror }
     first_line = first_lines.get_or_insert(juror, line)
     if first_line != line { fail Problem.repeated_juror(first_line) }
 

@@ -1,10 +1,21 @@
 // Keeps a juror's name from breaking the table or controlling the terminal.
 import unicode
 
-// Returns the name as a table shows it, or none if it isn't UTF-8. It's empty if it has only
-// invisible marks.
+// Returns the name as a table shows it, or none if it isn't UTF-8.
 pub fn clean(name: [u8]) -> Text? {
   unicode.format_table([[try name.utf8()]], []).trim_suffix("\n")
+}
+
+// Whether the name has only white space, and the marks of direction that `clean` leaves out.
+pub fn is_blank(name: [u8]) -> Bool {
+  var at: Size = 0
+  while name.decode_char(at) is some((char, size)) {
+    is_mark = char is '\u{200e}' | '\u{200f}' | '\u{61c}'
+    if not is_mark and not "{char}".is_blank() { return false }
+    at += size
+  }
+
+  at == name.size
 }
 
 // Returns false only if `clean` would leave this UTF-8 as it is. The last two bytes are just

@@ -12,6 +12,7 @@ import ./cells { Cells }
 import ./input { Header, Invalid, Problem }
 import ./jurors { Jurors }
 import ./packed { Packed }
+import ./printable
 import ./repeats
 import ./roll { Roll }
 import ./schedule { Method }
@@ -165,17 +166,18 @@ simd fn parse_ordinary_rows(header: Header, lines: Lines) -> Batch? {
   }
 }
 
-// Also fails for a juror that starts inside a character, which could hide one that ends inside it.
+// Fails for a blank juror, and for one that starts inside a character, which could hide one that
+// ends inside it.
 fn trim_juror(text: [u8], start: Int, end: Int) -> (Int, Int) {
   rest = text[start..end].trim_start()
-  if rest.is_empty() or rest[0] is 0x80..=0xbf { fail BadJuror {} }
+  if printable.is_blank(rest) or rest[0] is 0x80..=0xbf { fail BadJuror {} }
   (end - rest.size, end - rest.size + rest.trim_end().size)
 }
 
 fn parse_any_rows(header: Header, text: [u8]) -> (Batch, Invalid?) {
   var names = List<Text>(), weeks = List<Week>(), lines = List<Int>(), mistake: Invalid? = none
   header.each_row(text, (line, juror, week) => {
-    if juror.is_empty() { fail Problem.blank_juror }
+    if printable.is_blank(juror) { fail Problem.blank_juror }
 
     // A row with a bad week is kept, since a repeated juror is the mistake to report first.
     number = week.to_int() else 0

@@ -40,7 +40,7 @@ spec fn is_line(line: [u8], weeks: [u8], name: [u8]) -> Bool {
   line == weeks + "  " + name + "\n"
     or (name.size <= Size.max_items()
       and printable.clean(name) is some(cleaned)
-      and line == weeks + (if cleaned.is_empty() { "" } else { "  " + cleaned }) + "\n")
+      and line == weeks + "  " + cleaned + "\n")
 }
 
 spec fn table_of(lines: [List<u8>], placements: [Week?], is_for_placed: Bool) -> [u8] {
@@ -251,18 +251,17 @@ fn write_weeks(edit out: [u8], layout: Layout, asked: Week, given: Week?) -> Siz
   width + layout.given + 2 * gap
 }
 
-// Returns where the name now ends. If nothing is left of it, the gap before it goes too.
+// Returns where the name now ends.
 fn clean_in_place(edit out: [u8], start: Size, end: Size) -> Size {
-  require gap <= start <= end <= out.size
+  require start <= end <= out.size
 
   claim result <= out.size
   claim out[..result] == (old out)[..end]
     or (printable.clean((old out)[start..end]) is some(cleaned)
-      and out[..result]
-        == if cleaned.is_empty() { (old out)[..start - gap] } else { (old out)[..start] + cleaned })
+      and out[..result] == (old out)[..start] + cleaned)
 
   if not printable.may_need_cleaning(out[start..end + 2]) { return end }
   name = printable.clean(out[start..end]) else panic("a juror is UTF-8")
   out[start..start + name.size].copy_from(name)
-  if name.is_empty() { start - gap } else { start + name.size }
+  start + name.size
 }
