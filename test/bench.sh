@@ -18,3 +18,11 @@ if [ -w /dev/full ]; then
   test "$status" = 3
   grep -q '^deferrals: the output is incomplete: .*the disk is full' error
 fi
+
+# A calendar that's too large for memory is refused, before the system has to kill something. This
+# one needs about 250 MB.
+status=0
+STET_MEMORY=100M "$PROGRAM" bench --weeks 1000000 --load 50 > report 2> error || status=$?
+test "$status" = 2
+test ! -s report
+grep -qx "deferrals: there isn't enough memory for 1000000 weeks at 50%" error
