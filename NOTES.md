@@ -29,4 +29,5 @@
 - A control character in a juror's name is printed as U+FFFD, and a mark of text direction is left out.
 - A bench calendar is closed every 13th week and has 10 to 30 seats in each other week. Its requests
   are spread evenly at random over its weeks.
-- The bench takes lengths up to 1,000,000,000 weeks and loads up to 100,000%, memory permitting.
+- The bench takes lengths up to 1,000,000,000 weeks and loads up to 100,000%. Before it times
+  anything, it refuses any that would need more than about nine tenths of the memory.

@@ -46,7 +46,8 @@ takes about 5 seconds, and these are some of its rows, with the time per juror:
 
 The scan wins when there are few full weeks to skip. Above 100% load its total time grows with the
 square of the length, so 100,000 weeks at 120% take about 45 seconds to bench. The bench needs
-about 500 bytes of memory for each week at 100% load.
+about 500 bytes of memory for each week at 100% load, and refuses a calendar that wouldn't fit in the
+machine's memory, or in `STET_MEMORY` if that's set. It doesn't allow for what other programs use.
 
 ## Exit codes
 

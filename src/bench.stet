@@ -1,5 +1,6 @@
 // Checks the tree against the plain scan on made-up calendars, and times both.
 import random
+import runtime
 import unicode
 import extra/timing
 import ./calendar { Seats, Week }
@@ -17,6 +18,7 @@ pub const default_loads: List<LoadPercent> = [50, 90, 100, 120]
 const min_jurors_timed = 100_000
 
 pub data Disagreement { week_count: Int, load: Int }
+pub data TooLarge { week_count: Int, load: Int }
 
 data Workload { capacities: List<Seats>, request_lists: List<List<Week>> }
 
@@ -28,6 +30,12 @@ pub fn run(
   seed: Int,
   make: fn(Method, [Seats], [Week]) -> Schedule,
 ) -> Text {
+  for load in loads {
+    for week_count in lengths {
+      if not fits_in_memory(week_count, load) { fail TooLarge { week_count, load } }
+    }
+  }
+
   var rows: List<List<Text>> = [["Weeks", "Load", "Jurors", "Scan", "Tree", "The tree is"]]
   for load in loads {
     for week_count in lengths {
@@ -49,6 +57,14 @@ pub fn run(
 
   unicode.format_table(rows, [:right, :right, :right, :right, :right])
     + "\nTimes are per juror. Both versions gave the same placement on every calendar.\n"
+}
+
+// This goes by an estimate. `tasks.isolated` would be exact, but it adds a check to every loop,
+// which makes the scan's times half as long again.
+fn fits_in_memory(week_count: WeekCount, load: LoadPercent) -> Bool {
+  // A week has under 19 seats on average. A juror is in three lists at once, and a week in five.
+  juror_count = week_count * 19 * load / 100
+  runtime.reserve(8 * (3 * juror_count + 5 * week_count), is_lasting: false) is not none
 }
 
 // The court is closed every 13th week, and seats 10 to 30 jurors in each of the others. There are

@@ -49,8 +49,13 @@ fn place(weeks_file: cli.File, requests_file: cli.File, method: Method) {
 fn run_bench(options: BenchOptions, make: fn(Method, [Seats], [Week]) -> Schedule) {
   lengths = if options.weeks.is_empty() { bench.default_lengths } else { options.weeks }
   loads = if options.load.is_empty() { bench.default_loads } else { options.load }
-  results = bench.run(lengths, loads, options.seed, make) catch e {
-    fail Failure.methods_differ("the tree and the scan differ on {e.week_count} weeks at {e.load}%")
+  results = bench.run(lengths, loads, options.seed, make) catch failure {
+    fail match failure {
+      bench.Disagreement(e) =>
+        Failure.methods_differ("the tree and the scan differ on {e.week_count} weeks at {e.load}%")
+      bench.TooLarge(e) =>
+        Failure.bad_input("there isn't enough memory for {e.week_count} weeks at {e.load}%")
+    }
   }
 
   report.write(results) catch e { fail incomplete(e) }
