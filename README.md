@@ -85,7 +85,9 @@ These start from the rows that the reader found, and are about runs that don't c
 - Each batch is laid out with one row for each of its jurors, in order, in the placed table or the
   unplaced one as they were placed or not. The row has the week they asked for and any week they
   were given, numbered from 1 and with no digit cut off, and then their own name, either as it is or
-  cleaned (src/report/rows.stet). Printing those rows is only tested.
+  cleaned (src/report/rows.stet).
+- Each batch's placed rows are printed, with no more writes than there are batches. The unplaced
+  rows are printed once and in order (src/report.stet).
 - The counts for those two tables' titles are the numbers of placed and unplaced jurors.
 - The table of weeks is printed with each week's number, capacity, fill and spare seats, once and in
   order (src/report/weeks.stet).
@@ -105,7 +107,7 @@ list for the answers are built. Neither command as a whole is free of allocation
 
 - **Reading the files:** finding each row's cells and line number, turning them into weeks and
   capacities, refusing other mistakes, and passing each piece on once and in order.
-- **Printing the jurors:** that each batch's rows are printed once and in order, the titles and
+- **Printing the jurors:** that the batches of placed rows come out in order, the titles and
   headings, that a column is no wider than it needs to be, and which names are cleaned, and how.
 - **That reading, the search for repeats and printing don't crash.** Their indexes and sums are
   checked as they run, so a slip there stops the program.

@@ -21,6 +21,8 @@ const row_room = 128
 type Job { batch: Batch, waits: Packed, layout: Layout }
   claim @layout.has_room_for(@batch, @waits)
 
+fn Job.lay_out(self) -> Rows { lay_out_jurors(@batch, @waits, @layout) }
+
 pub fn print(take roll: Roll) {
   claim before print_placed(jobs) {
     jobs.size == roll.batches.size and every number, job in jobs {
@@ -28,6 +30,10 @@ pub fn print(take roll: Roll) {
         and weeks_after(job.layout.week_count, job.batch.asked.numbers, job.waits.numbers)
           == roll.placements_in(number)
     }
+  }
+
+  claim before print_unplaced(batches) {
+    any print_placed(_) returned rows { rows == batches }
   }
 
   claim before print_weeks(its_capacities, its_filled) {
@@ -43,7 +49,9 @@ pub fn print(take roll: Roll) {
     }
   }
 
-  claim if succeeds { print_placed.calls.size == 1 and print_weeks.calls.size == 1 }
+  claim if succeeds {
+    print_placed.calls.size == 1 and print_unplaced.calls.size == 1 and print_weeks.calls.size == 1
+  }
 
   (capacities, filled) = (copy roll.capacities, roll.filled())
   placed_count = filled.sum()
@@ -62,7 +70,7 @@ pub fn print(take roll: Roll) {
 
   unplaced_headings = "{"Asked".pad_start(layout.unplaced_asked)}  Juror"
   write("\n" + title("Unplaced jurors", unplaced_count, unplaced_headings))
-  for rows in unplaced_rows { write(rows) }
+  print_unplaced(unplaced_rows)
 
   print_weeks(capacities, filled)
 }
@@ -90,9 +98,19 @@ fn make_jobs(take roll: Roll, layout: Layout) -> Deque<Job> {
 // Returns the unplaced jurors' rows, which come later. Each batch is freed once it's laid out,
 // which makes room for them.
 fn print_placed(take jobs: Deque<Job>) -> List<List<u8>> {
+  // The prover can't follow the order of writes from several cores, so that's left to the tests.
+  claim if succeeds {
+    write.calls.size == jobs.size and every job in jobs { write(job.lay_out().placed) returned _ }
+  }
+
+  claim if succeeds {
+    result.size == jobs.size
+      and every number, job in jobs { result[number] == job.lay_out().unplaced }
+  }
+
   // For a single batch, starting the other cores would take longer than the work.
   if jobs.size == 1 {
-    rows = lay_out_jurors(jobs[0].batch, jobs[0].waits, jobs[0].layout)
+    rows = jobs[0].lay_out()
     write(rows.placed)
     return [rows.unplaced]
   }
@@ -102,7 +120,7 @@ fn print_placed(take jobs: Deque<Job>) -> List<List<u8>> {
     (edit left) => left.pop_front(),
     :in_order,
     List<List<u8>>(),
-    (take job) => lay_out_jurors(job.batch, job.waits, job.layout),
+    (take job) => job.lay_out(),
     (edit unplaced, take rows) => {
       write(rows.placed)
       unplaced.push(take rows.unplaced)
@@ -110,6 +128,16 @@ fn print_placed(take jobs: Deque<Job>) -> List<List<u8>> {
   )
 
   all_unplaced
+}
+
+fn print_unplaced(batches: [List<u8>]) {
+  claim if succeeds { io.printed() == batches.flat_map(rows => rows) }
+
+  for number, next in batches {
+    invariant io.printed() == batches[..number].flat_map(rows => rows)
+
+    write(next)
+  }
 }
 
 pub fn write(bytes: [u8]) {
