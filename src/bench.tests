@@ -20,6 +20,16 @@ test "the smallest workload still has a juror" {
   expect Workload.new(1, 1, 1).request_lists[0] == [0]
 }
 
+test "the versions have to agree on every list of requests" {
+  workload = Workload { capacities: [1, 1, 1], request_lists: [[0], [1], [2]] }
+  spoiled = each(0..3)
+  expect workload.methods_agree(schedule.make)
+  expect not workload.methods_agree((method, capacities, requests) => {
+    is_faulty = method is :tree and requests[0] == spoiled
+    schedule.make(method, if is_faulty { [0, 0, 0] } else { capacities }, requests)
+  })
+}
+
 test "a time is the median round's, shared among the jurors" {
   expect time_per_juror(timing.Case { name: "scan", samples_ns: [900.0, 10.0, 50.0] }, 20)
     == "2.5 ns"

@@ -10,6 +10,12 @@ grep -q 'Both versions gave the same placement' report
 
 # On the long, overloaded calendar the tree wins by about 40 times, so a busy machine won't hide it.
 awk '$1 == "5,000" && $2 == "120%" { exit !($6 > 0 && $4 > 5 * $6) }' report || { cat report; exit 1; }
+awk '$1 == "5,000" && $2 == "120%" { exit $9 != "faster" }' report || { cat report; exit 1; }
+
+# Another seed gives other capacities, and so another number of jurors.
+"$PROGRAM" bench --weeks 5000 --load 50 --seed 2 > reseeded
+jurors() { awk '$1 == "5,000" && $2 == "50%" { print $3 }' "$1"; }
+test "$(jurors reseeded)" != "$(jurors report)"
 
 # Times that can't be written are an error.
 if [ -w /dev/full ]; then
