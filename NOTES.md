@@ -5,6 +5,10 @@
   it so, and goes down the list as it's given. It doesn't sort by the week asked for.
 - **May a juror ask twice?** The spec doesn't say. The program refuses such a list, since placing
   both requests would give one person two seats, and dropping either would be a guess.
+- **Are two names that only look alike one juror?** The program takes them as two, and seats both.
+  That's so of `Ana` with and without a no-break space or an invisible mark after it, of the two ways
+  to encode `é`, and of `007` and `7`. The alternative is to refuse them as repeats, which would also
+  refuse any two real jurors who differ only in that way.
 
 ## Rules that must always hold
 1. No week receives more jurors than its capacity.

@@ -20,12 +20,14 @@ This prints the placed jurors, the unplaced ones and each week's fill, as in
 
 Ten million jurors over 104,000 weeks (a 200 MB file) take about 0.12 seconds and 145 MB on four
 cores, with the 300 MB report going to a file. On one core they take 0.35 seconds. Set `STET_CORES`
-to use fewer. Two things cost more:
+to use fewer. Three things cost more:
 
 - Requests that come through a pipe are held in memory whole.
 - A part of the file with blank lines, mixed line endings, spaces outside a cell's quotes, or a quote
   or a line break inside a cell is read by a slower parser. A file that's like that throughout takes
   about eight times as long.
+- Jurors who start with the same number and a space, as `2027 1` and `2027 2` do, are checked for
+  repeats by their whole names. Ten million of them take about nine times as long, and 870 MB.
 
 ## Timing the two versions
 
@@ -52,7 +54,8 @@ machine's memory, or in `STET_MEMORY` if that's set. It doesn't allow for what o
 ## Exit codes
 
 0 for success, even if some jurors are unplaced; 1 if the bench finds that the versions differ; 2
-for a bad option or file; and 3 if the output couldn't be written.
+for a bad option or file, or a bench that's too large; and 3 if the output couldn't be written. If
+the reader of a pipe goes away, as `head` does, it ends quietly with 141.
 
 ## What's proved
 
