@@ -253,7 +253,6 @@ inline fn leading_number(head: u64, next: u64, size: u64) -> (u32, u64) {
       and (ninth > 9 or ninth == byte_of(next, 0) - '0') by bits
     prove following
       == if count < 8 { byte_of(head, Int(count)) } else { byte_of(next, Int(count) - 8) } by bits
-    prove count == size or following == name[Int(count)]
     if is_key {
       digits.digits_are_read(head, name[..Int(short_count)])
       one_decimal(name[..Int(count)])
@@ -303,7 +302,6 @@ fn sort_into_buckets(keys: [u32]) -> ([Size; bucket_count + 1], List<u8>) {
   }
 
   for bucket in 0..bucket_count {
-    invariant every later in bucket..bucket_count { next[later] == 3 * in_bucket(keys, later).size }
     invariant every done in 0..bucket {
       next[done] == starts[done]
         and starts[done + 1] == starts[done] + 3 * in_bucket(keys, done).size

@@ -133,11 +133,7 @@ fn print_placed(take jobs: Deque<Job>) -> List<List<u8>> {
 fn print_unplaced(batches: [List<u8>]) {
   claim if succeeds { io.printed() == batches.flat_map(rows => rows) }
 
-  for number, next in batches {
-    invariant io.printed() == batches[..number].flat_map(rows => rows)
-
-    write(next)
-  }
+  for rows in batches { write(rows) }
 }
 
 pub fn write(bytes: [u8]) {

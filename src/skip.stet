@@ -234,7 +234,6 @@ pub simd fn place_packed(edit seating: Seating, requests: Packed, edit waits: [I
   var asked = [0; group_size], given = [0; group_size]
   var first: Size = 0
   while first < requests.size {
-    invariant seating.week_count == old seating.week_count
     invariant first == requests.size or (first < requests.size and first % group_size == 0)
 
     // The groups so far make one schedule, and the next is joined to it.

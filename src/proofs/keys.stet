@@ -116,7 +116,6 @@ proof fn name_splits(name: [u8]) {
 
   if is_numbered(name) {
     head = name[..digit_count(name)]
-    one_decimal(head)
     prove value_of_digits(head, 10) < 10 * digits.limit
   }
 }

@@ -14,7 +14,5 @@ proof fn first_batches_have_theirs(roll: Roll, count: Int) {
   if count > 0 {
     last = count - 1
     first_batches_have_theirs(roll, last)
-    prove all_numbers(roll.waits[..count])
-      == all_numbers(roll.waits[..last]) + roll.waits[last].numbers
   }
 }
