@@ -1,0 +1,71 @@
+fn booked(asked: Week, week: Week) -> Entry { Entry { asked, booked: week } }
+
+fn waiting(asked: Week) -> Entry { Entry { asked, booked: none } }
+
+test "a booking stands though an earlier week has room, and before any turn above it" {
+  expect update(each(Method.all), [1, 1, 1], [waiting(1), booked(0, 1)], 0)
+    == Schedule { placements: [2, 1], spare: [1, 0, 0] }
+}
+
+test "a booking before the juror's week lapses, and leaves its seat to one below it" {
+  expect update(each(Method.all), [1, 1], [booked(1, 0), booked(0, 0)], each(0, 1)).placements
+    == [1, 0]
+}
+
+test "a booking is lost if its week is full or past the horizon" {
+  entries = [booked(0, 1), booked(0, 1), booked(0, 2)]
+  expect update(each(Method.all), [1, 1], entries, 0).placements == [1, 0, none]
+}
+
+test "nobody is sent to a week that's over, but a booking there stands" {
+  entries = [waiting(0), booked(0, 0)]
+  expect update(each(Method.all), [2, 1], entries, 1).placements == [1, 0]
+  expect update(each(Method.all), [2, 1], entries, each(2, Int.max_value())).placements == [none, 0]
+}
+
+test "a booking that's over has to fit" {
+  expect update(:tree, [1, 5], [booked(0, 0), booked(0, 0), booked(0, 0)], 1) fails AlreadyServed {
+    row: 1,
+  }
+
+  expect update(:tree, [1], [booked(0, 3)], 4) fails AlreadyServed { row: 0 }
+  expect update(:tree, [1], [booked(0, 3)], 3).placements == [none]
+}
+
+// Small numbers make jurors compete for the same weeks.
+type FewSeats = Int where 0 <= it <= 3
+type NearWeek = Int where 0 <= it <= 6
+
+// The model lays out every seat in the order of the weeks, and hands them out one at a time.
+test "matches a model that hands out seats, and a second update moves nobody" (
+  few_seats: List<FewSeats>,
+  rows: List<(NearWeek, NearWeek?)>,
+  from: NearWeek,
+) {
+  (method, capacities) = (each(Method.all), few_seats.map(n => Seats(n)))
+  entries = rows.map(((asked, told)) => Entry { asked, booked: told.map(week => Week(week)) })
+  var seats = List<Week>(), expected = List<Week?>.filled(entries.size, none)
+  for week, capacity in capacities { seats.grow_by(capacity, week) }
+  for row, entry in entries {
+    if entry.booked is some(week) and week >= entry.asked {
+      expected[row] = seats.find(week).map(at => seats.remove(at))
+      if expected[row] is none and week < from {
+        expect update(method, capacities, entries, from) fails AlreadyServed { row: _ }
+        return
+      }
+    }
+  }
+
+  for row, entry in entries {
+    if expected[row] is not none { continue }
+    position = seats.find_where(week => week >= entry.asked and week >= from)
+    expected[row] = position.map(at => seats.remove(at))
+  }
+
+  updated = update(method, capacities, entries, from)
+  expect updated.placements == expected
+  for week, spare in updated.spare { expect spare == seats.count(left => left == week) }
+
+  told = List.filled_by(entries.size, row => Entry { ..entries[row], booked: expected[row] })
+  expect update(method, capacities, told, from) == updated
+}
