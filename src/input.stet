@@ -6,7 +6,14 @@ import ./cells { Cells }
 import ./source { Lines }
 
 // A file up to the end of its header, and the positions of the two columns that are wanted.
-pub data Header { text: List<u8>, line_count: Int, column_count: Size, first: Size, second: Size }
+pub data Header {
+  text: List<u8>,
+  line: Int,  // Where the headings start.
+  line_count: Int,
+  headings: List<Text>,
+  first: Size,
+  second: Size,
+}
 
 pub data Invalid { line: Int, problem: Problem }
 
@@ -17,6 +24,8 @@ pub type Problem =
   | unexpected_week(expected: Int)
   | bad_capacity
   | bad_week
+  | bad_booking
+  | already_served
   | blank_juror
   | repeated_juror(first_line: Int)
 
@@ -30,6 +39,9 @@ Invalid is Shown {
       :unexpected_week(expected) => "expected week {expected}, since the weeks go 1, 2, 3 and so on"
       :bad_capacity => "the capacity must be a whole number from 0 to {most}"
       :bad_week => "the week must be a whole number from 1 to {most}"
+      :bad_booking => "the given week must be empty or a whole number from 1 to {most}"
+      :already_served =>
+        "this juror's given week is over, but the calendar has no seat for them in it"
       :blank_juror => "the juror is blank"
       :repeated_juror(first_line) => "this juror already has a request, on line {first_line}"
     }
@@ -39,14 +51,11 @@ Invalid is Shown {
 }
 
 pub fn read_capacities(text: [u8]) -> List<Seats> {
-  header_size = source.first_row_end(text) else text.size
-  header = Header.parse(text[..header_size], "week", "capacity")
-  if read_ordinary_capacities(header, Lines.of(text[header_size..])) is some(capacities) {
-    return capacities
-  }
+  (header, rows) = split_header(text, "week", "capacity")
+  if read_ordinary_capacities(header, Lines.of(rows)) is some(capacities) { return capacities }
 
   var capacities = List<Seats>()
-  header.each_row(text[header_size..], (_, week, capacity) => {
+  header.each_row(rows, (_, week, capacity, _) => {
     expected = capacities.size + 1
     if week.to_int() != expected { fail Problem.unexpected_week(expected) }
     number = capacity.to_int() else fail Problem.bad_capacity
@@ -59,7 +68,7 @@ pub fn read_capacities(text: [u8]) -> List<Seats> {
 // Returns none if the rows aren't ordinary, have a mistake or aren't UTF-8.
 fn read_ordinary_capacities(header: Header, lines: Lines) -> List<Seats>? {
   if lines.text().utf8() is none { return none }
-  cells = try Cells.find(lines, header.column_count)
+  cells = try Cells.find(lines, header.headings.size)
   for row, week in cells.numbers(lines.bytes, header.first) {
     if week != row + 1 { return none }
   }
@@ -68,33 +77,40 @@ fn read_ordinary_capacities(header: Header, lines: Lines) -> List<Seats>? {
   if capacities.all(seats => seats >= 0) { capacities.map(seats => Seats(seats)) } else { none }
 }
 
+// Returns a whole file's header, and the rows after it.
+pub fn split_header(text: [u8], first_name: Str, second_name: Str) -> (Header, [u8]) {
+  header_size = source.first_row_end(text) else text.size
+  (Header.parse(text[..header_size], first_name, second_name), text[header_size..])
+}
+
 pub fn Header.parse(text: [u8], first_name: Str, second_name: Str) -> Header {
   read_csv(text, (edit reader, _) => {
-    names = if next_row(edit reader) {
-      reader.row.map(name => name.trim().lower_ascii())
-    } else {
-      []
-    }
+    headings = if next_row(edit reader) { trimmed(reader.row) } else { [] }
 
     Header {
       text,
+      line: reader.line,
       line_count: source.count_lines(text),
-      column_count: names.size,
-      first: column(names, first_name, reader.line),
-      second: column(names, second_name, reader.line),
+      first: column(headings, first_name, reader.line),
+      second: column(headings, second_name, reader.line),
+      headings,
     }
   })
 }
 
-// Passes `visit` each row's line number, and its trimmed cells in the two named columns, up to the
-// first mistake. The lines are numbered as if `rows` came straight after the header.
-pub fn Header.each_row(self, rows: [u8], visit: fn(Int, Str, Str) fails Problem) {
+pub fn trimmed(cells: [Text]) -> List<Text> { cells.map(cell => Text(cell.trim())) }
+
+// Passes `visit` each row's line number, its trimmed cells in the two named columns, and all its
+// cells as they are, up to the first mistake. The lines are numbered as if `rows` came straight
+// after the header.
+pub fn Header.each_row(self, rows: [u8], visit: fn(Int, Str, Str, [Text]) fails Problem) {
   read_csv(concat([@text, rows]), (edit reader, good_lines) => {
-    reader.max_cells = @column_count
+    reader.max_cells = @headings.size
     _ = next_row(edit reader)  // This is the header.
     while next_row(edit reader) and reader.line <= good_lines {
-      if reader.row.size != @column_count { fail not_csv(reader.line, :wrong_cell_count) }
-      visit(reader.line, reader.row[@first].trim(), reader.row[@second].trim()) catch problem {
+      if reader.row.size != @headings.size { fail not_csv(reader.line, :wrong_cell_count) }
+      cells = reader.row[..]
+      visit(reader.line, cells[@first].trim(), cells[@second].trim(), cells) catch problem {
         fail Invalid { line: reader.line, problem }
       }
     }
@@ -138,8 +154,13 @@ fn next_row(edit reader: csv.Reader) -> Bool {
 
 fn not_csv(line: Int, kind: csv.ErrorKind) -> Invalid { Invalid { line, problem: :not_csv(kind) } }
 
-fn column(names: [Text], name: Str, line: Int) -> Size {
+fn column(headings: [Text], name: Str, line: Int) -> Size {
+  find_column(headings, name, line) else fail Invalid { line, problem: :missing_column(name) }
+}
+
+// Finds a column by its name in any case, and fails if there are two.
+pub fn find_column(headings: [Text], name: Str, line: Int) -> Size? {
+  names = headings.map(heading => heading.lower_ascii())
   if names.count(heading => heading == name) > 1 { fail not_csv(line, :duplicate_column) }
   names.find_where(heading => heading == name)
-    else fail Invalid { line, problem: :missing_column(name) }
 }

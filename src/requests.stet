@@ -121,7 +121,7 @@ fn read_piece(source: Source, header: Header, from: Size, until: Size) -> Piece 
   }
 
   text = lines.text()
-  (batch, mistake) = parse_any_rows(header, text)
+  (batch, mistake) = parse_any_rows(header, text, _ => {})
   Piece {
     from,
     until,
@@ -134,7 +134,7 @@ fn read_piece(source: Source, header: Header, from: Size, until: Size) -> Piece 
 
 // Returns none if the rows aren't ordinary, have a mistake or aren't UTF-8.
 simd fn parse_ordinary_rows(header: Header, lines: Lines) -> Batch? {
-  cells = try Cells.find(lines, header.column_count)
+  cells = try Cells.find(lines, header.headings.size)
   text = lines.bytes[..]
   var weeks = cells.numbers(text, header.second)
   if (try weeks.min()) < 1 { return none }
@@ -150,7 +150,7 @@ simd fn parse_ordinary_rows(header: Header, lines: Lines) -> Batch? {
   }
 
   // The numbers are ASCII, so with no other column only the jurors' tails are left to check.
-  is_utf8 = if header.column_count == 2 {
+  is_utf8 = if header.headings.size == 2 {
     jurors.is_utf8()
   } else {
     lines.text().utf8() is not none
@@ -174,9 +174,14 @@ fn trim_juror(text: [u8], start: Int, end: Int) -> (Int, Int) {
   (end - rest.size, end - rest.size + rest.trim_end().size)
 }
 
-fn parse_any_rows(header: Header, text: [u8]) -> (Batch, Invalid?) {
+// Returns the rows up to any mistake. `visit` gets the cells of each that has a juror and a week.
+pub fn parse_any_rows(
+  header: Header,
+  text: [u8],
+  visit: fn([Text]) fails Problem,
+) -> (Batch, Invalid?) {
   var names = List<Text>(), weeks = List<Week>(), lines = List<Int>(), mistake: Invalid? = none
-  header.each_row(text, (line, juror, week) => {
+  header.each_row(text, (line, juror, week, cells) => {
     if printable.is_blank(juror) { fail Problem.blank_juror }
 
     // A row with a bad week is kept, since a repeated juror is the mistake to report first.
@@ -185,6 +190,7 @@ fn parse_any_rows(header: Header, text: [u8]) -> (Batch, Invalid?) {
     weeks.push(max(number, 1) - 1)
     lines.push(line)
     if number < 1 { fail Problem.bad_week }
+    visit(cells)
   }) catch invalid {
     mistake = invalid
   }

@@ -1,0 +1,68 @@
+// Reads a running list, which is a file of requests that may also have each juror's booking, and
+// brings it up to date.
+import ./batch { Batch }
+import ./bookings { Entry }
+import ./calendar { Seats, Week }
+import ./input { Invalid, Problem }
+import ./repeats
+import ./requests
+import ./schedule { Method, Schedule }
+
+pub data RunningList {
+  headings: List<Text>,
+  given_column: Size?,
+  outcome_column: Size?,
+  rows: List<List<Text>>,  // The cells, less the spaces around them.
+  entries: List<Entry>,
+  batch: Batch,
+}
+
+// Returns the list as it was read, and its jurors' weeks now. Fails with its first mistake.
+pub fn update(
+  text: [u8],
+  method: Method,
+  capacities: [Seats],
+  from: Week,
+) -> (RunningList, Schedule) {
+  // Whether a booking stands depends only on the rows above it, so those that were read will do.
+  (list, unreadable) = read(text)
+  repeated = repeats.find_first([list.batch])
+    .map(repeat => Invalid { line: repeat.line, problem: :repeated_juror(repeat.first_line) })
+  updated = bookings.update(method, capacities, list.entries, from) catch served {
+    line = list.batch.line(served.row)
+    if repeated is some(mistake) and mistake.line <= line { fail mistake }
+    fail Invalid { line, problem: :already_served }
+  }
+
+  if (repeated else unreadable) is some(mistake) { fail mistake }
+  (list, updated)
+}
+
+// Returns the rows before any mistake. The batch may have the mistake's row too, since a repeated
+// juror there is reported first.
+fn read(text: [u8]) -> (RunningList, Invalid?) {
+  (header, body) = input.split_header(text, "juror", "week")
+  given_column = input.find_column(header.headings, "given", header.line)
+  outcome_column = input.find_column(header.headings, "outcome", header.line)
+
+  var rows = List<List<Text>>(), booked = List<Week?>()
+  (batch, mistake) = requests.parse_any_rows(header, body, cells => {
+    row = input.trimmed(cells)
+    booked.push(if given_column is some(column) { parse_booking(row[column]) } else { none })
+    rows.push(row)
+  })
+
+  entries =
+    List.filled_by(rows.size, row => Entry { asked: batch.asked.at(row), booked: booked[row] })
+  (
+    RunningList { headings: header.headings, given_column, outcome_column, rows, entries, batch },
+    mistake,
+  )
+}
+
+fn parse_booking(cell: Str) -> Week? {
+  if cell.is_empty() { return none }
+  number = cell.to_int() else fail Problem.bad_booking
+  if number < 1 { fail Problem.bad_booking }
+  number - 1
+}

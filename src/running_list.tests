@@ -1,0 +1,59 @@
+// Updates a list in a calendar of two weeks with a seat each, of which the first is over.
+fn updated(text: [u8]) -> (RunningList, Schedule) { update(text, :tree, [1, 1], 1) }
+
+fn first_mistake(text: [u8]) -> Invalid? {
+  _ = updated(text) catch mistake { return mistake }
+  none
+}
+
+test "the two extra columns are found in any case, and every cell is kept less its spaces" {
+  (list, weeks) = updated("Outcome, Note ,GIVEN,juror,week\nx,\" a,b \", 01 ,Ana,1\n\n,, ,Bo,+1\n")
+  expect list.headings == ["Outcome", "Note", "GIVEN", "juror", "week"]
+  expect list.given_column == 2 and list.outcome_column == 0
+  expect list.rows == [["x", "a,b", "01", "Ana", "1"], ["", "", "", "Bo", "+1"]]
+  expect weeks.placements == [0, 1]
+}
+
+test "a list with no given column has no bookings" {
+  expect updated("juror,week,outcome\nAna,1,1\n").0.entries == [Entry { asked: 0, booked: none }]
+}
+
+test "each extra column may appear only once" {
+  expect first_mistake("\njuror,week,{each("given,Given", "outcome, OUTCOME")}\n")
+    == Invalid { line: 2, problem: :not_csv(:duplicate_column) }
+}
+
+test "a booking is written as a week is" {
+  expect updated("juror,week,given\nAna,1,{each("2", "+2", "002", "\" 2\"")}\n").0.entries
+    == [Entry { asked: 0, booked: 1 }]
+
+  cell = each("0", "-1", "-9223372036854775808", "1.5", "soon", "\u{a0}", "9223372036854775808")
+  expect first_mistake("juror,week,given\nAna,1,{cell}\n")
+    == Invalid { line: 2, problem: :bad_booking }
+}
+
+test "of any two mistakes, the one on the earlier line is reported" {
+  mistakes: List<(List<u8>, Problem)> = [
+    (concat(["Ana,1,"]), :repeated_juror(2)),
+    (concat([",1,"]), :blank_juror),
+    (concat(["Bo,x,"]), :bad_week),
+    (concat(["Cy,1,x"]), :bad_booking),
+    (concat(["Dee,1,1"]), :already_served),
+    (concat(["Eli,1"]), :not_csv(:wrong_cell_count)),
+    (concat(["Jos", [0xe9], ",1,1"]), :not_utf8),
+  ]
+
+  for (first, problem) in mistakes {
+    for (second, _) in mistakes {
+      expect first_mistake(concat(["juror,week,given\nAna,1,1\n\n", first, "\n", second, "\n"]))
+        == Invalid { line: 4, problem }
+    }
+  }
+}
+
+test "in one row, the juror's mistake comes first, and then the week's" {
+  expect first_mistake("juror,week,given\nAna,1,1\nAna,{each("1,1", "1,x", "x,1")}\n")
+    == Invalid { line: 3, problem: :repeated_juror(2) }
+  expect first_mistake("juror,week,given\nAna,1,1\nBo,x,{each("1", "x")}\n")
+    == Invalid { line: 3, problem: :bad_week }
+}
