@@ -9,15 +9,25 @@ import ./report
 import ./repeats
 import ./requests
 import ./roll { Roll }
+import ./running_list
 import ./schedule { Method, Schedule }
 import ./unchanged
+import ./updated_list
 
 // Places deferred jurors, each in the earliest week with room, from the week they asked for.
 type Command =
   | place(weeks: cli.File, requests: cli.File, PlaceOptions)  // print a schedule for two CSV files
+  | update(weeks: cli.File, list: cli.File, UpdateOptions)  // print a running list, up to date
   | bench(BenchOptions)  // check and time the tree against the scan
 
 data PlaceOptions {
+  method: Method = :tree,  // how to find a week with room
+}
+
+type WeekNumber = Int where it >= 1
+
+data UpdateOptions {
+  from: WeekNumber = 1,    // the first week that isn't over
   method: Method = :tree,  // how to find a week with room
 }
 
@@ -30,6 +40,7 @@ data BenchOptions {
 Command is cli.Cli
 BenchOptions is cli.Cli
 PlaceOptions is cli.Cli { method as "--method" }
+UpdateOptions is cli.Cli { from as "--from N", method as "--method" }
 
 // The ways that a run can fail. Each one holds the message for the user.
 type Failure = methods_differ(Text) | bad_input(Text) | write_failed(Text)
@@ -40,10 +51,18 @@ fn place(weeks_file: cli.File, requests_file: cli.File, method: Method) {
       and repeats.are_distinct(repeats.listing(printed.batches))
   }
 
-  capacities =
-    read_file(weeks_file, path => input.read_capacities(unchanged.read(path, _ => io.read(path))))
+  capacities = read_file(weeks_file, path => input.read_capacities(read_whole(path)))
   placed = read_file(requests_file, path => requests.place_file(path, method, capacities))
   report.print(placed) catch e { fail incomplete(e) }
+}
+
+fn update(weeks_file: cli.File, list_file: cli.File, options: UpdateOptions) {
+  capacities = read_file(weeks_file, path => input.read_capacities(read_whole(path)))
+  (list, updated) = read_file(list_file, path => {
+    running_list.update(read_whole(path), options.method, capacities, options.from - 1)
+  })
+
+  updated_list.print(list, updated.placements) catch e { fail incomplete(e) }
 }
 
 fn run_bench(options: BenchOptions, make: fn(Method, [Seats], [Week]) -> Schedule) {
@@ -70,6 +89,8 @@ fn read_file<T: Owned>(file: cli.File, read: fn(Path) -> T fails io.Error | inpu
   }
 }
 
+fn read_whole(path: Path) -> List<u8> { unchanged.read(path, _ => io.read(path)) }
+
 fn incomplete(error: io.Error) -> Failure {
   :write_failed("the output is incomplete: {error.text()}")
 }
@@ -91,6 +112,7 @@ fn run(make: fn(Method, [Seats], [Week]) -> Schedule) -> u8 {
   {
     match command {
       :place(weeks_file, requests_file, options) => place(weeks_file, requests_file, options.method)
+      :update(weeks_file, list_file, options) => update(weeks_file, list_file, options)
       :bench(options) => run_bench(options, make)
     }
   } catch failure {

@@ -241,3 +241,134 @@ test "the bench exits with 1 and prints no times if the versions differ" with sc
     },
   )
 }
+
+// Runs `update` by each method, on a calendar with these capacities.
+fn expect_update(capacities: [Int], list: Str, options: Str, expected: CommandResult) {
+  weeks = List.filled_by(capacities.size, week => "{week + 1},{capacities[week]}\n").join("")
+  with_files("week,capacity\n{weeks}", list, () => {
+    for method in ["", "--method tree", "--method scan"] {
+      expect run_command("update weeks requests {options} {method}") == expected
+    }
+  })
+}
+
+fn printed(lines: [Str]) -> CommandResult { CommandResult { stdout: lines.join("\n") + "\n" } }
+
+test "a first update adds the two columns, and keeps the addresses" with scenarios {
+  expect_update(
+    [2, 0, 1, 1],
+    "juror,week,address\n\"Diaz, Ana\",1,4 Elm St\nBo,2,\"9 Oak Rd, Apt 2\"\nCy,1,\n"
+      + "Dee,1,7 Mill Ln\nEli,4,1 High St\n",
+    "",
+    printed([
+      "juror,week,address,given,outcome",
+      "\"Diaz, Ana\",1,4 Elm St,1,new",
+      "Bo,2,\"9 Oak Rd, Apt 2\",3,new",
+      "Cy,1,,1,new",
+      "Dee,1,7 Mill Ln,4,new",
+      "Eli,4,1 High St,,unplaced",
+    ]),
+  )
+}
+
+test "jurors who've been told keep their weeks" with scenarios {
+  expect_update(
+    [2, 1, 1],
+    "juror,week,given,outcome\nAna,2,,unplaced\nBo,1,2,new\nCy,1,3,moved\nDee,1,,\n",
+    "",
+    printed([
+      "juror,week,given,outcome", "Ana,2,,unplaced", "Bo,1,2,kept", "Cy,1,3,kept", "Dee,1,1,new",
+    ]),
+  )
+}
+
+test "a juror whose booking is lost is moved or dropped" with scenarios {
+  expect_update(
+    [1, 1, 2, 1],
+    "juror,week,given\nAna,3,\nBo,1,2\nCy,1,2\nDee,2,2\nEli,2,5\nFay,4,4\n",
+    "",
+    printed([
+      "juror,week,given,outcome",
+      "Ana,3,3,new",
+      "Bo,1,2,kept",
+      "Cy,1,1,moved",
+      "Dee,2,3,moved",
+      "Eli,2,,dropped",
+      "Fay,4,4,kept",
+    ]),
+  )
+}
+
+const midyear_list = "juror,week,given\nAna,3,1\nBo,1,1\nCy,1,\nDee,2,3\nEli,1,3\nFay,5,4\nGus,2,\n"
+
+test "--from closes the weeks that are over to all but their bookings" with scenarios {
+  expect_update([1, 3, 1, 2, 2], midyear_list, "--from 3", printed([
+    "juror,week,given,outcome",
+    "Ana,3,4,moved",
+    "Bo,1,1,kept",
+    "Cy,1,4,new",
+    "Dee,2,3,kept",
+    "Eli,1,5,moved",
+    "Fay,5,5,moved",
+    "Gus,2,,unplaced",
+  ]))
+}
+
+test "a spreadsheet's export comes back as plain CSV, with its own cells" with scenarios {
+  expect_update(
+    [1, 2],
+    "\u{feff}Outcome, Note ,GIVEN,Juror,week\r\nanything,\"said \"\"no\"\"\nthen yes\", 02 ,\"Zoë\",01"
+      + "\r\n\r\n,\"  plain \",  ,Bo\tChen , 1\r\n",
+    "",
+    printed([
+      "Outcome,Note,GIVEN,Juror,week",
+      "kept,\"said \"\"no\"\"\nthen yes\",2,Zoë,01",
+      "new,plain,1,Bo\tChen,1",
+    ]),
+  )
+}
+
+test "U+FEFF is quoted only where it would be a byte order mark" with scenarios {
+  rest = "juror,week,given,outcome\n\u{feff}a,\u{feff}Ana,1,1,kept\n"
+  expected = "\"\u{feff}given\",{rest}"
+  expect_update([1], each("\u{feff}\u{feff}given,{rest}", expected), "", CommandResult {
+    stdout: expected,
+  })
+}
+
+test "an empty list keeps its header, and a missing column goes last" with scenarios {
+  expect_update([], "juror,outcome,week", "--from 9223372036854775807", printed([
+    "juror,outcome,week,given",
+  ]))
+}
+
+test "an update is refused if a juror served in a week with no seat for them" with scenarios {
+  expect_update(
+    [1, 5],
+    "juror,week,given\nAna,1,1\nBo,1,1\nAna,2,\n",
+    "--from 2",
+    refusal(
+      "requests: line 3: this juror's given week is over, but the calendar has no seat for them in it"
+    ),
+  )
+}
+
+test "a bad booking is refused by update, and ignored by place" with scenarios {
+  (weeks, list) = ("week,capacity\n1,1\n2,5\n", "juror,week,given\nAna,1,1\nBo,1,\nCy,1,soon\n")
+  with_files(weeks, list, () => {
+    expect run_command("update weeks requests") == refusal(
+      "requests: line 4: the given week must be empty or a whole number from 1 to {Int.max_value()}"
+    )
+    expect run_command("place weeks requests")
+      == plain_result(weeks, "juror,week\nAna,1\nBo,1\nCy,1\n")
+  })
+}
+
+test "update refuses a bad option or a missing file" with scenarios {
+  option = each("--from 0", "--from -1", "--from 1.5", "--from soon", "--from", "--method guess")
+  with_files(sample_weeks, sample_requests, () => {
+    outcome = run_command("update weeks requests {option}")
+    expect outcome.exit_code == 2 and outcome.stdout == ""
+    expect run_command("update weeks absent") == refusal("absent: no such file or folder")
+  })
+}
