@@ -46,14 +46,16 @@ UpdateOptions is cli.Cli { from as "--from N", method as "--method" }
 type Failure = methods_differ(Text) | bad_input(Text) | write_failed(Text)
 
 fn place(weeks_file: cli.File, requests_file: cli.File, method: Method) {
-  claim before report.print(printed) {
+  claim before report.print(printed, _) {
     any input.read_capacities(_) returned capacities { printed.capacities == capacities }
       and repeats.are_distinct(repeats.listing(printed.batches))
+      and any requests.place_file(_, _, _) returned placed { identical(printed, placed.roster) }
   }
 
   capacities = read_file(weeks_file, path => input.read_capacities(read_whole(path)))
   placed = read_file(requests_file, path => requests.place_file(path, method, capacities))
-  report.print(placed) catch e { fail incomplete(e) }
+  filled = placed.filled()
+  report.print(placed.into_roster(), filled) catch e { fail incomplete(e) }
 }
 
 fn update(weeks_file: cli.File, list_file: cli.File, options: UpdateOptions) {

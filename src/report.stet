@@ -12,7 +12,7 @@ import ./digits { aligned, group_size, word_starts_with }
 import ./jurors { Group, Jurors, padding }
 import ./packed { Packed }
 import ./printable
-import ./roll { Roll }
+import ./roster { Roster }
 
 // This covers the longest row, apart from its juror's tail, and what's overwritten after it.
 const row_room = 128
@@ -23,12 +23,16 @@ type Job { batch: Batch, waits: Packed, layout: Layout }
 
 fn Job.lay_out(self) -> Rows { lay_out_jurors(@batch, @waits, @layout) }
 
-pub fn print(take roll: Roll) {
+// `filled` has the number of jurors in each week.
+pub fn print(take roster: Roster, filled: [Int]) {
+  proved require are_fills(roster.capacities, filled)
+  proved require every week, count in filled { count == fill(roster.placements(), week) }
+
   claim before print_placed(jobs) {
-    jobs.size == roll.batches.size and every number, job in jobs {
-      identical(job.batch, roll.batches[number])
+    jobs.size == roster.batches.size and every number, job in jobs {
+      identical(job.batch, roster.batches[number])
         and weeks_after(job.layout.week_count, job.batch.asked.numbers, job.waits.numbers)
-          == roll.placements_in(number)
+          == roster.placements_in(number)
     }
   }
 
@@ -37,15 +41,15 @@ pub fn print(take roll: Roll) {
   }
 
   claim before print_weeks(its_capacities, its_filled) {
-    its_capacities == roll.capacities
-      and every week, count in its_filled { count == fill(roll.placements(), week) }
+    its_capacities == roster.capacities
+      and every week, count in its_filled { count == fill(roster.placements(), week) }
   }
 
   claim before title(name, count, _) {
     if name == "Placed jurors" {
-      count == roll.placements().count(placed => placed is not none)
+      count == roster.placements().count(placed => placed is not none)
     } else {
-      name != "Unplaced jurors" or count == roll.placements().count(placed => placed is none)
+      name != "Unplaced jurors" or count == roster.placements().count(placed => placed is none)
     }
   }
 
@@ -53,20 +57,20 @@ pub fn print(take roll: Roll) {
     print_placed.calls.size == 1 and print_unplaced.calls.size == 1 and print_weeks.calls.size == 1
   }
 
-  (capacities, filled) = (copy roll.capacities, roll.filled())
+  capacities = copy roster.capacities
   placed_count = filled.sum()
-  unplaced_count = roll.size() - placed_count
-  proof fills_add_up(roll.placements(), filled)
+  unplaced_count = roster.size() - placed_count
+  proof fills_add_up(roster.placements(), filled)
   proof count_same(
-    roll.placements(),
+    roster.placements(),
     placed => placed is some(week) and week < filled.size,
     placed => placed is not none,
   )
-  layout = Layout.of(roll, filled)
+  layout = Layout.of(roster, filled)
 
   placed_headings = "{"Asked".pad_start(layout.asked)}  {"Given".pad_start(layout.given)}  Juror"
   write(title("Placed jurors", placed_count, placed_headings))
-  unplaced_rows = print_placed(make_jobs(roll, layout))
+  unplaced_rows = print_placed(make_jobs(roster, layout))
 
   unplaced_headings = "{"Asked".pad_start(layout.unplaced_asked)}  Juror"
   write("\n" + title("Unplaced jurors", unplaced_count, unplaced_headings))
@@ -75,18 +79,18 @@ pub fn print(take roll: Roll) {
   print_weeks(capacities, filled)
 }
 
-fn make_jobs(take roll: Roll, layout: Layout) -> Deque<Job> {
-  proved require layout.is_for(roll)
+fn make_jobs(take roster: Roster, layout: Layout) -> Deque<Job> {
+  proved require layout.is_for(roster)
 
-  claim result.size == roll.batches.size
+  claim result.size == roster.batches.size
   claim every number, job in result {
-    identical(job.batch, roll.batches[number])
-      and identical(job.waits, roll.waits[number])
+    identical(job.batch, roster.batches[number])
+      and identical(job.waits, roster.waits[number])
       and job.layout == layout
   }
 
   var jobs = Deque<Job>()
-  for number, (batch, waits) in take roll.into_batches() {
+  for number, (batch, waits) in take roster.into_batches() {
     invariant jobs.size == number
 
     jobs.push_back(Job { batch, waits, layout })

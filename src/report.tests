@@ -1,3 +1,4 @@
+import ./roll { Roll }
 import ./schedule
 
 // Places each list of weeks as a batch, in a calendar that has one seat in each of the `open`
@@ -12,7 +13,7 @@ fn layout_for(week_count: Size, open: [Int], batches: [List<Int>]) -> Layout {
     )
   }
 
-  Layout.of(roll, roll.filled())
+  Layout.of(roll.roster, roll.filled())
 }
 
 test "each column is as wide as the widest number that's in its own table" {

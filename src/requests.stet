@@ -46,8 +46,8 @@ data Progress {
 }
 
 pub fn place_file(path: Path, method: Method, capacities: [Seats]) -> Roll {
-  claim if succeeds { result.capacities == capacities }
-  claim if succeeds { repeats.are_distinct(repeats.listing(result.batches)) }
+  claim if succeeds { result.roster.capacities == capacities }
+  claim if succeeds { repeats.are_distinct(repeats.listing(result.roster.batches)) }
 
   finish(
     unchanged.read(path, size => read_pieces(open(path, size), piece_size, method, capacities))
@@ -99,7 +99,7 @@ fn Progress.add(edit self, source: Source, header: Header, take guess: Piece) {
 // Fails with the file's first mistake. No row after `progress.mistake` was kept, so a repeat is
 // earlier.
 fn finish(take progress: Progress) -> Roll {
-  if repeats.find_first(progress.roll.batches) is some(repeat) {
+  if repeats.find_first(progress.roll.roster.batches) is some(repeat) {
     fail Invalid { line: repeat.line, problem: :repeated_juror(repeat.first_line) }
   }
 

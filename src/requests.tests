@@ -5,7 +5,7 @@ import ./printable
 
 fn requests_in(text: [u8], size: Size = piece_size) -> Requests {
   var requests = Requests {}
-  for batch in finish(read_pieces(:bytes(copy text), size, :tree, [])).batches {
+  for batch in finish(read_pieces(:bytes(copy text), size, :tree, [])).roster.batches {
     var group = batch.jurors.before_first_group()
     while batch.jurors.next_group(edit group) {
       for k in 0..group.size {

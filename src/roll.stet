@@ -1,47 +1,22 @@
 // The requests that have been placed so far, and the seats that are left. This is how `place`
 // places jurors, and the claims here are the court's rules.
-part proofs/roll
-
 import ./batch { Batch }
 import ./calendar { Seats, Week, fill, has_room, is_earliest, is_schedule, weeks_after }
 import ./packed { Packed }
+import ./roster { Roster }
 import ./scan
 import ./schedule { Method }
 import ./skip { Seating }
 
 type Placer = tree(Seating) | scan(spare: List<Seats>)
 
-pub type Roll {
-  pub readonly capacities: List<Seats>,
-  pub readonly batches: List<Batch> = [],
-
-  // For each row of each batch, how many weeks its juror waits. Most waits fit in a byte. An
-  // unplaced juror's takes them past the end of the calendar.
-  pub readonly waits: List<Packed> = [],
-
-  placer: Placer,
-}
-  claim @waits.size == @batches.size
-  claim every number, batch in @batches { @waits[number].size == batch.asked.size }
-  claim all_numbers(@waits).size == @requests().size
-  claim is_schedule(@capacities, @requests(), @placements(), @placer.all_spare())
-
-// The weeks that were asked for, through all the batches.
-pub spec fn Roll.requests(self) -> [Week] { all_asked(@batches) }
-
-pub spec fn Roll.placements(self) -> [Week?] {
-  weeks_after(@capacities.size, @requests(), all_numbers(@waits))
-}
-
-// The part of `placements` that's for one batch.
-pub spec fn Roll.placements_in(self, number: Int) -> [Week?] {
-  if not 0 <= number < min(@batches.size, @waits.size) { return [] }
-  weeks_after(@capacities.size, @batches[number].asked.numbers, @waits[number].numbers)
-}
-
-spec fn all_numbers(lists: [Packed]) -> [Int] { lists.flat_map(list => list.numbers) }
-
-spec fn all_asked(batches: [Batch]) -> [Week] { batches.flat_map(batch => batch.asked.numbers) }
+pub type Roll { pub readonly roster: Roster, placer: Placer }
+  claim is_schedule(
+    @roster.capacities,
+    @roster.requests(),
+    @roster.placements(),
+    @placer.all_spare(),
+  )
 
 spec fn Placer.all_spare(self) -> [Seats] {
   match self {
@@ -51,7 +26,8 @@ spec fn Placer.all_spare(self) -> [Seats] {
 }
 
 pub proof fn keeps_the_rules(roll: Roll) {
-  (capacities, requests, placements) = (roll.capacities, roll.requests(), roll.placements())
+  (capacities, requests, placements) =
+    (roll.roster.capacities, roll.roster.requests(), roll.roster.placements())
 
   claim placements.size == requests.size
 
@@ -76,32 +52,25 @@ pub proof fn keeps_the_rules(roll: Roll) {
   }
 }
 
-// The report takes each batch by itself, and so gets just these placements.
-pub proof fn batches_have_the_placements(roll: Roll) {
-  claim roll.placements()
-    == range_list(0, roll.batches.size).flat_map(number => roll.placements_in(number))
-
-  first_batches_have_theirs(roll, roll.batches.size)
-}
-
 // Neither the method nor the way that the requests are cut into batches makes a difference.
 pub proof fn methods_agree(roll: Roll, other: Roll) {
-  require roll.capacities == other.capacities, roll.requests() == other.requests()
+  require roll.roster.capacities == other.roster.capacities,
+    roll.roster.requests() == other.roster.requests()
 
-  claim roll.placements() == other.placements()
+  claim roll.roster.placements() == other.roster.placements()
 
   calendar.one_schedule(
-    roll.capacities,
-    roll.requests(),
-    roll.placements(),
+    roll.roster.capacities,
+    roll.roster.requests(),
+    roll.roster.placements(),
     roll.placer.all_spare(),
-    other.placements(),
+    other.roster.placements(),
     other.placer.all_spare(),
   )
 }
 
 pub fn Roll.new(method: Method, capacities: [Seats]) -> Roll {
-  claim result.capacities == capacities and result.batches.is_empty()
+  claim result.roster.capacities == capacities and result.roster.batches.is_empty()
   claim (result.placer is :tree(_)) == (method is :tree)
   claim never panics
   claim terminates
@@ -111,38 +80,30 @@ pub fn Roll.new(method: Method, capacities: [Seats]) -> Roll {
     :scan => Placer.scan(copy capacities)
   }
 
-  Roll { capacities, placer }
+  Roll { roster: Roster.new(capacities), placer }
 }
 
 // Places the batch's jurors, after those of the batches before it.
 pub fn Roll.add(edit self, take batch: Batch) {
-  claim @capacities == old @capacities
-  claim identical(@batches, old @batches + [batch])
-  claim (old self).placements().is_prefix_of(@placements())
+  claim @roster.capacities == old @roster.capacities
+  claim identical(@roster.batches, old @roster.batches + [batch])
+  claim (old @roster).placements().is_prefix_of(@roster.placements())
   claim never panics
   claim terminates
 
-  spec before = self
-  spec (requests, left) = (@requests(), @placer.all_spare())
+  spec before = @roster
+  spec (requests, left) = (@roster.requests(), @placer.all_spare())
   waits = @placer.place(batch.asked)
-  proof calendar.waits_join(
-    @capacities.size,
-    requests,
-    all_numbers(@waits),
-    batch.asked.numbers,
-    waits.numbers,
-  )
   proof calendar.schedules_join(
-    @capacities,
+    @roster.capacities,
     requests,
     before.placements(),
     left,
     batch.asked.numbers,
-    weeks_after(@capacities.size, batch.asked.numbers, waits.numbers),
+    weeks_after(@roster.capacities.size, batch.asked.numbers, waits.numbers),
     @placer.all_spare(),
   )
-  @waits.push(waits)
-  @batches.push(batch)
+  @roster.add(batch, waits)
 }
 
 // Returns how long each juror waits.
@@ -184,49 +145,24 @@ fn place_by_scan(edit spare: [Seats], asked: Packed, edit waits: [Int]) {
   prove placements == weeks_after(spare.size, asked.numbers, waits)
 }
 
-// Returns the number of jurors, placed or not.
-pub fn Roll.size(self) -> Int {
-  claim result == @requests().size
-
-  @batches.sum(batch => batch.asked.size)
-}
-
 // Returns the number of jurors who are placed in each week.
 pub fn Roll.filled(self) -> List<Int> {
-  claim result.size == @capacities.size
-  claim every week, count in result { count == fill(@placements(), week) }
+  claim result.size == @roster.capacities.size
+  claim every week, count in result { count == fill(@roster.placements(), week) }
   claim never panics
   claim terminates
 
   List.filled_by(
-    @capacities.size,
-    week => @capacities[week] - match @placer {
+    @roster.capacities.size,
+    week => @roster.capacities[week] - match @placer {
       :tree(seating) => seating.spare(week)
       :scan(spare) => spare[week]
     },
   )
 }
 
-// Returns each batch with its waits.
-pub fn Roll.into_batches(take self) -> List<(Batch, Packed)> {
-  claim result.size == @batches.size
-  claim every number, batch in @batches { identical(result[number], (batch, @waits[number])) }
+pub fn Roll.into_roster(take self) -> Roster {
+  claim identical(result, @roster)
 
-  spec (all_batches, all_waits) = (@batches, @waits)
-  var batches = take @batches, waits = take @waits, placed = List<(Batch, Packed)>()
-  while batches.pop() is some(batch) and waits.pop() is some(its_waits) {
-    invariant batches.is_prefix_of(all_batches) and waits.is_prefix_of(all_waits)
-    invariant waits.size == batches.size and batches.size + placed.size == all_batches.size
-    invariant every back, pair in placed {
-      identical(
-        pair,
-        (all_batches[all_batches.size - 1 - back], all_waits[all_batches.size - 1 - back]),
-      )
-    }
-
-    placed.push((batch, its_waits))
-  }
-
-  placed.reverse()
-  placed
+  take @roster
 }

@@ -17,7 +17,7 @@ test "batches of any size match a model that hands out seats" (
       List.filled_by([0, 1, 3, 8, 64, 65][rng.below(6)], _ => Week(rng.below(capacities.size + 2)))
     roll.add(Batch.of(weeks.map(_ => "J"), weeks, List.filled_by(weeks.size, row => row)))
     for row, asked in weeks {
-      given = asked + roll.waits[number].at(row)
+      given = asked + roll.roster.waits[number].at(row)
       expected = seats.find_where(week => week >= asked).map(at => seats.remove(at))
       expect if given < capacities.size { expected == given } else { expected is none }
     }

@@ -65,15 +65,15 @@ proof fn one_more_line(
 }
 
 // The number that this row has in one table's Asked column, or 0 if it has none within the bound.
-spec fn shown_asked(roll: Roll, number: Int, row: Int, bound: Int, is_for_placed: Bool) -> Int {
-  require 0 <= number < roll.batches.size, 0 <= row < roll.batches[number].asked.size
+spec fn shown_asked(roster: Roster, number: Int, row: Int, bound: Int, is_for_placed: Bool) -> Int {
+  require 0 <= number < roster.batches.size, 0 <= row < roster.batches[number].asked.size
 
-  asked = roll.batches[number].asked.numbers[row]
-  is_placed = asked + roll.waits[number].numbers[row] < roll.capacities.size
+  asked = roster.batches[number].asked.numbers[row]
+  is_placed = asked + roster.waits[number].numbers[row] < roster.capacities.size
   if is_placed == is_for_placed and asked <= bound { asked + 1 } else { 0 }
 }
 
-proof fn row_is_placement(whole: Roll, number: Int, row: Int) {
+proof fn row_is_placement(whole: Roster, number: Int, row: Int) {
   require 0 <= number < whole.batches.size, 0 <= row < whole.batches[number].asked.size
 
   spec placed = calendar.week_after(
@@ -84,7 +84,7 @@ proof fn row_is_placement(whole: Roll, number: Int, row: Int) {
   claim whole.placements().has(placed)
   claim if placed is some(week) { fill(whole.placements(), week) > 0 }
 
-  roll.batches_have_the_placements(whole)
+  roster.batches_have_the_placements(whole)
   prove whole.placements_in(number)[row] == placed
   prove range_list(0, whole.batches.size)[number] == number
 }
