@@ -28,6 +28,7 @@ type WeekNumber = Int where it >= 1
 
 data UpdateOptions {
   from: WeekNumber = 1,    // the first week that isn't over
+  report: Bool,            // print the schedule as place does, and not the list
   method: Method = :tree,  // how to find a week with room
 }
 
@@ -64,7 +65,11 @@ fn update(weeks_file: cli.File, list_file: cli.File, options: UpdateOptions) {
     running_list.update(read_whole(path), options.method, capacities, options.from - 1)
   })
 
-  updated_list.print(list, updated.placements) catch e { fail incomplete(e) }
+  if options.report {
+    updated_list.print_report(list, capacities, updated) catch e { fail incomplete(e) }
+  } else {
+    updated_list.print(list, updated.placements) catch e { fail incomplete(e) }
+  }
 }
 
 fn run_bench(options: BenchOptions, make: fn(Method, [Seats], [Week]) -> Schedule) {

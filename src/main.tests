@@ -25,6 +25,7 @@ test "empty lists print no tables" with scenarios {
   with_files("week,capacity\n", "juror,week\n", () => {
     expect run_command("place weeks requests")
       == CommandResult { stdout: "Placed jurors: 0\n\nUnplaced jurors: 0\n\nWeeks: 0\n" }
+    expect run_command("update weeks requests --report") == run_command("place weeks requests")
   })
 }
 
@@ -312,6 +313,39 @@ test "--from closes the weeks that are over to all but their bookings" with scen
     "Fay,5,5,moved",
     "Gus,2,,unplaced",
   ]))
+}
+
+test "--report shows the weeks that were asked for, and counts bookings in the fill"
+    with scenarios {
+  expect_update([1, 3, 1, 2, 2], midyear_list, "--from 3 --report", printed([
+    "Placed jurors: 6",
+    "Asked  Given  Juror",
+    "    3      4  Ana",
+    "    1      1  Bo",
+    "    1      4  Cy",
+    "    2      3  Dee",
+    "    1      5  Eli",
+    "    5      5  Fay",
+    "",
+    "Unplaced jurors: 1",
+    "Asked  Juror",
+    "    2  Gus",
+    "",
+    "Weeks: 5",
+    "Week  Capacity  Filled  Spare",
+    "   1         1       1      0",
+    "   2         3       0      3",
+    "   3         1       1      0",
+    "   4         2       2      0",
+    "   5         2       2      0",
+  ]))
+}
+
+test "with no bookings, --report gives place's report or refusal" (seed: u32) with scenarios {
+  (weeks, requests) = (made_up.weeks_file(Int(seed) + 1), made_up.requests_file(seed))
+  with_files(weeks, requests, () => {
+    expect run_command("update weeks requests --report") == plain_result(weeks, requests)
+  })
 }
 
 test "a spreadsheet's export comes back as plain CSV, with its own cells" with scenarios {

@@ -1,7 +1,10 @@
-// Prints a running list as CSV, with each juror's week and outcome filled in.
-import ./calendar { Week }
+// Prints a running list with each juror's week, either as CSV or as a report.
+import ./calendar { Seats, Week }
+import ./packed { Packed }
 import ./report
+import ./roster { Roster }
 import ./running_list { RunningList }
+import ./schedule { Schedule }
 
 const quoted_bytes = ascii_set(",\"\r\n")
 
@@ -20,6 +23,19 @@ fn outcome(booked: Week?, placed: Week?) -> Outcome {
 pub fn print(take list: RunningList, placements: [Week?]) {
   (headings, rows) = fill_in(list, placements)
   report.write(csv_text(headings, rows))
+}
+
+pub fn print_report(take list: RunningList, capacities: [Seats], updated: Schedule) {
+  waits = List.filled_by(
+    list.entries.size,
+    row => max((updated.placements[row] else capacities.size) - list.entries[row].asked, 0),
+  )
+  var roster = Roster.new(capacities)
+  roster.add(take list.batch, Packed.of(waits))
+  report.print(
+    roster,
+    List.filled_by(capacities.size, week => capacities[week] - updated.spare[week]),
+  )
 }
 
 // Returns the headings and the rows, with a `given` and an `outcome` in each.
