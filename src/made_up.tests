@@ -88,6 +88,10 @@ pub fn valid_file(seed: Int, rows: [(Text, Text)]) -> Text {
 // Writes the rows, and may then spoil the result.
 fn Writer.file(edit self, rows: [(Text, Text)]) -> Text {
   @add_rows(rows)
+  @maybe_spoiled()
+}
+
+fn Writer.maybe_spoiled(edit self) -> Text {
   if @rng.below(4) == 0 { _ = @text.pop() }
   while @rng.below(5) == 0 {
     at = @text.first_bytes(@rng.below(@text.size + 1)).size
@@ -126,6 +130,42 @@ pub fn requests_file(seed: Int) -> Text {
   }
 
   writer.file(rows)
+}
+
+// Writes a running list, with some of the optional columns and in any order.
+pub fn list_file(seed: Int) -> Text {
+  var writer = Writer.new(seed), headings: List<Text> = ["juror", "week"]
+  for name in ["Given", "OUTCOME", "home, or work", ""] {
+    if writer.rng.below(4) > 0 { headings.push(name) }
+  }
+
+  writer.rng.shuffle(edit headings)
+  if writer.is_odd() { writer.text.add("\u{feff}") }
+  writer.add_line(headings)
+  for _ in 0..writer.rng.below(25) {
+    asked = 1 + writer.rng.below(10)
+    var cells = List<Text>()
+    for heading in headings { cells.push(writer.list_cell(heading, asked)) }
+    writer.add_line(cells)
+  }
+
+  writer.maybe_spoiled()
+}
+
+fn Writer.list_cell(edit self, heading: Str, asked: Int) -> Text {
+  match heading {
+    "juror" => @juror()
+    "week" => @number(asked)
+    "Given" => if @rng.below(3) == 0 { "" } else { @number(max(asked - 1 + @rng.below(5), 1)) }
+    else => @rng.choice(names + odd_names + ["", "kept"]) else ""
+  }
+}
+
+fn Writer.add_line(edit self, values: [Text]) {
+  if @is_odd() { @text.add(@spaces() + @ending) }
+  var cells = List<Text>()
+  for value in values { cells.push(@cell(value)) }
+  @text.add(cells.join(",") + @ending)
 }
 
 // A file with bytes on one line that aren't UTF-8, and the same file with U+FFFD in their place.

@@ -244,7 +244,7 @@ test "the bench exits with 1 and prints no times if the versions differ" with sc
 }
 
 // Runs `update` by each method, on a calendar with these capacities.
-fn expect_update(capacities: [Int], list: Str, options: Str, expected: CommandResult) {
+fn expect_update(capacities: [Seats], list: Str, options: Str, expected: CommandResult) {
   weeks = List.filled_by(capacities.size, week => "{week + 1},{capacities[week]}\n").join("")
   with_files("week,capacity\n{weeks}", list, () => {
     for method in ["", "--method tree", "--method scan"] {
@@ -348,6 +348,32 @@ test "with no bookings, --report gives place's report or refusal" (seed: u32) wi
   })
 }
 
+test "made-up lists get the plain version's update, and a second one moves nobody" (seed: u32)
+    with scenarios {
+  capacities = List.filled_by(seed % 13, week => Seats((week + seed / 13) % 4))
+  (list, from) = (made_up.list_file(seed), each(1, 3, 14))
+  expected = plain.update(capacities, list, from) catch mistake {
+    expect_update(
+      capacities,
+      list,
+      "--from {from} {each("", "--report")}",
+      refusal("requests: {mistake}"),
+    )
+    return
+  }
+
+  again = plain.update(capacities, expected.list, from)
+  expect again.report == expected.report
+  (input, option, stdout) = each(
+    (list, "", expected.list),
+    (list, "--report", expected.report),
+    (expected.list, "", again.list),
+    (expected.list, "--report", expected.report),
+  )
+
+  expect_update(capacities, input, "--from {from} {option}", CommandResult { stdout })
+}
+
 test "a spreadsheet's export comes back as plain CSV, with its own cells" with scenarios {
   expect_update(
     [1, 2],
@@ -395,6 +421,23 @@ test "a bad booking is refused by update, and ignored by place" with scenarios {
     )
     expect run_command("place weeks requests")
       == plain_result(weeks, "juror,week\nAna,1\nBo,1\nCy,1\n")
+  })
+}
+
+test "a list that's overwritten while it's read is updated as it was, or as it is" with scenarios {
+  (before, after) = (large_requests("J", 12), large_requests("K", 12))
+  operation = each(1..=30)
+  with_files("week,capacity\n1,5\n", "", () => {
+    overwrite("requests", before, 1, true)
+    (outcome, change) = sim.pause_at_file_operation(
+      operation,
+      1m,
+      () => run_command("update weeks requests --report"),
+      _ => overwrite("requests", after, 2, true),
+    )
+
+    if operation == 30 { expect change is none }  // So no operation was left out.
+    expect [before, after].any(list => outcome == plain_result("week,capacity\n1,5\n", list))
   })
 }
 

@@ -1,28 +1,44 @@
-// The plain version of `place`, which the tests compare the real one with. It reads each file whole
-// with the CSV library, finds repeats with a Map, places with the scan and lays out whole tables.
+// The plain versions of `place` and `update`, which the tests compare the real ones with. Each
+// reads a file whole with the CSV library, finds repeats with a Map, places with the scan and lays
+// out whole tables.
 import csv
 import unicode
 import ./calendar { Seats, Week }
 import ./input { Invalid, Problem }
-import ./schedule
+import ./schedule { Schedule }
 
 pub data Requests { jurors: List<Text> = [], weeks: List<Week> = [] }
 
 pub fn read_capacities(text: Str) -> List<Seats> {
   var capacities = List<Seats>()
-  each_row(text, "week", "capacity", (_, week, capacity) => {
-    expected = capacities.size + 1
-    if week.to_int() != expected { fail Problem.unexpected_week(expected) }
-    number = capacity.to_int() else fail Problem.bad_capacity
-    capacities.push(Seats.of(number) else fail Problem.bad_capacity)
-  })
+  each_row(
+    text,
+    "week",
+    "capacity",
+    _ => {},
+    (_, week, capacity, _) => {
+      expected = capacities.size + 1
+      if week.to_int() != expected { fail Problem.unexpected_week(expected) }
+      number = capacity.to_int() else fail Problem.bad_capacity
+      capacities.push(Seats.of(number) else fail Problem.bad_capacity)
+    },
+  )
 
   capacities
 }
 
 pub fn read_requests(text: Str) -> Requests {
+  read_rows(text, _ => {}, (_, _) => {})
+}
+
+// Passes `visit` each valid request's week and cells.
+fn read_rows(
+  text: Str,
+  visit_header: fn([Text]) fails Problem,
+  visit: fn(Week, [Text]) fails Problem,
+) -> Requests {
   var requests = Requests {}, first_lines = Map<Text, Int>()
-  each_row(text, "juror", "week", (line, juror, week) => {
+  each_row(text, "juror", "week", visit_header, (line, juror, week, cells) => {
     unmarked = juror.replace("\u{200e}", "").replace("\u{200f}", "").replace("\u{61c}", "")
     if unmarked.is_blank() { fail Problem.blank_juror }
     first_line = first_lines.get_or_insert(juror, line)
@@ -32,13 +48,21 @@ pub fn read_requests(text: Str) -> Requests {
     if number < 1 { fail Problem.bad_week }
     requests.jurors.push(juror)
     requests.weeks.push(number - 1)
+    visit(number - 1, cells)
   })
 
   requests
 }
 
-// Passes `visit` each row's line number, and its trimmed cells in the two named columns.
-fn each_row(text: Str, first_name: Str, second_name: Str, visit: fn(Int, Str, Str) fails Problem) {
+// Passes `visit` each row's line number, and its trimmed cells: those in the two named columns, and
+// then all of them.
+fn each_row(
+  text: Str,
+  first_name: Str,
+  second_name: Str,
+  visit_header: fn([Text]) fails Problem,
+  visit: fn(Int, Str, Str, [Text]) fails Problem,
+) {
   strict = csv.repair(text, ',', csv.Leniency { trim_around_quotes: true })
   var reader = csv.reader(strict, ','), columns: (Size, Size)? = none
   {
@@ -48,11 +72,12 @@ fn each_row(text: Str, first_name: Str, second_name: Str, visit: fn(Int, Str, St
       (first, second) = columns else {
         columns = (column(cells, first_name), column(cells, second_name))
         reader.max_cells = cells.size
+        visit_header(cells)
         continue
       }
 
       if cells.size != reader.max_cells { fail Problem.not_csv(:wrong_cell_count) }
-      visit(reader.line, cells[first], cells[second])
+      visit(reader.line, cells[first], cells[second], cells)
     }
 
     if columns is none { fail Problem.missing_column(first_name) }
@@ -74,9 +99,90 @@ fn column(headings: [Text], name: Str) -> Size {
   names.find_where(other => other == name) else fail Problem.missing_column(name)
 }
 
-pub fn report(capacities: [Seats], requests: Requests) -> Text {
-  outcome = schedule.make(:scan, capacities, requests.weeks)
+// What `update` prints, without and with --report.
+pub data Updated { list: Text, report: Text }
 
+// `from` counts from 1, as --from does.
+pub fn update(capacities: [Seats], text: Str, from: Int) -> Updated {
+  var headings = first_row(text)
+  for name in ["given", "outcome"] {
+    if not headings.any(heading => heading.lower_ascii() == name) { headings.push(name) }
+  }
+
+  given_at =
+    headings.find_where(heading => heading.lower_ascii() == "given") else panic("it was added")
+  outcome_at =
+    headings.find_where(heading => heading.lower_ascii() == "outcome") else panic("it was added")
+  var table: List<List<Text>> = [headings], spare = copy capacities, weeks = List<Week?>()
+  requests = read_rows(
+    text,
+    _ => { _ = (column(headings, "given"), column(headings, "outcome")) },
+    (asked, cells) => {
+      row = List.filled_by(headings.size, at => Text(cells.get(at) else ""))
+      weeks.push(take_booked_seat(edit spare, row[given_at], asked, from))
+      table.push(row)
+    },
+  )
+
+  for turn, asked in requests.weeks {
+    is_kept = weeks[turn] is not none
+    for week in max(asked, from - 1)..spare.size {
+      if weeks[turn] is none and spare[week] > 0 {
+        spare[week] -= 1
+        weeks[turn] = week
+      }
+    }
+
+    edit row = table[turn + 1]
+    row[outcome_at] = outcome_name(is_kept, row[given_at] != "", weeks[turn] is not none)
+    row[given_at] = weeks[turn].map(week => week_number(week)) else ""
+  }
+
+  Updated {
+    list: table.map(row => row.map(cell => csv_cell(cell)).join(",") + "\n").join(""),
+    report: report_of(capacities, requests, Schedule { placements: weeks, spare }),
+  }
+}
+
+// Ignores any mistake, which reading the rows will find again in its turn.
+fn first_row(text: Str) -> List<Text> {
+  var headings = List<Text>()
+  each_row(text, "juror", "week", cells => { headings = cells }, (_, _, _, _) => {}) catch _ {}
+  headings
+}
+
+fn take_booked_seat(edit spare: [Seats], given: Str, asked: Week, from: Int) -> Week? {
+  if given == "" { return none }
+  number = given.to_int() else fail Problem.bad_booking
+  if number < 1 { fail Problem.bad_booking }
+  if number <= asked { return none }
+  if number > spare.size or spare[number - 1] == 0 {
+    if number < from { fail Problem.already_served }
+    return none
+  }
+
+  spare[number - 1] -= 1
+  number - 1
+}
+
+table outcome_name(is_kept: Bool, had_booking: Bool, has_week: Bool) -> Str {
+  true  | _     | _     => "kept"
+  false | true  | true  => "moved"
+  false | true  | false => "dropped"
+  false | false | true  => "new"
+  false | false | false => "unplaced"
+}
+
+fn csv_cell(cell: Str) -> Text {
+  if not cell.chars.any(char => char is ',' | '"' | '\r' | '\n') { return cell }
+  "\"" + cell.split('"').list().join("\"\"") + "\""
+}
+
+pub fn report(capacities: [Seats], requests: Requests) -> Text {
+  report_of(capacities, requests, schedule.make(:scan, capacities, requests.weeks))
+}
+
+fn report_of(capacities: [Seats], requests: Requests, outcome: Schedule) -> Text {
   // The juror comes last in each row, so that one long name doesn't widen all the others.
   var placed = List<List<Text>>(), unplaced = List<List<Text>>()
   for turn, juror in requests.jurors {

@@ -1,3 +1,6 @@
+import ./made_up
+import ./plain
+
 // Updates a list in a calendar of two weeks with a seat each, of which the first is over.
 fn updated(text: [u8]) -> (RunningList, Schedule) { update(text, :tree, [1, 1], 1) }
 
@@ -56,4 +59,10 @@ test "in one row, the juror's mistake comes first, and then the week's" {
     == Invalid { line: 3, problem: :repeated_juror(2) }
   expect first_mistake("juror,week,given\nAna,1,1\nBo,x,{each("1", "x")}\n")
     == Invalid { line: 3, problem: :bad_week }
+}
+
+test "a garbled list is refused at its first mistake" (seed: u32) {
+  garbled = made_up.garble(made_up.list_file(seed), seed)
+  expect first_mistake(garbled.bytes).map(mistake => "{mistake}")
+    == garbled.first_mistake(text => { _ = plain.update([1, 1], text, 2) })
 }
