@@ -1,5 +1,7 @@
 // Brings a running list's weeks up to date. The bookings that stand keep their seats, and then the
 // other jurors take turns at the seats that are left. The claims on `update` are the court's rules.
+part proofs/bookings
+
 import ./calendar { Seats, Week, fill, has_room, is_earliest }
 import ./schedule { Method, Schedule }
 
@@ -35,14 +37,26 @@ pub spec fn loses_past_week(capacities: [Seats], entries: [Entry], from: Week, r
     and standing(capacities, entries)[row] is none
 }
 
+// Whether nobody is before the week they asked for or outside the calendar, no week is overfilled,
+// and the seats that are said to be left are.
+pub spec fn is_within_limits(capacities: [Seats], entries: [Entry], updated: Schedule) -> Bool {
+  updated.placements.size == entries.size
+    and updated.spare.size == capacities.size
+    and (every row, placed in updated.placements {
+      if placed is some(week) { entries[row].asked <= week < capacities.size } else { true }
+    })
+    and every week, capacity in capacities {
+      fill(updated.placements, week) <= capacity
+        and updated.spare[week] == capacity - fill(updated.placements, week)
+    }
+}
+
 // `from` is the first week that isn't over.
 pub fn update(method: Method, capacities: [Seats], entries: [Entry], from: Week) -> Schedule {
   spec stood = standing(capacities, entries)
 
   claim fails == any row in 0..entries.size { loses_past_week(capacities, entries, from, row) }
-  claim if succeeds {
-    result.placements.size == entries.size and result.spare.size == capacities.size
-  }
+  claim if succeeds { is_within_limits(capacities, entries, result) }
 
   // A juror keeps the week that they've been told just if their booking stands.
   claim if succeeds {
@@ -68,22 +82,10 @@ pub fn update(method: Method, capacities: [Seats], entries: [Entry], from: Week)
     }
   }
 
-  // No week is overfilled, and the seats that are said to be left are.
-  claim if succeeds {
-    every week, capacity in capacities {
-      fill(result.placements, week) <= capacity
-        and result.spare[week] == capacity - fill(result.placements, week)
-    }
-  }
-
-  // Nobody serves before the week they asked for or outside the calendar, and nobody is sent to a
-  // week that's over.
+  // Nobody is sent to a week that's over.
   claim if succeeds {
     every row, placed in result.placements {
-      if placed is some(week) {
-        entries[row].asked <= week < capacities.size
-          and (week >= from or placed == entries[row].booked)
-      }
+      if placed is some(week) and week < from { placed == entries[row].booked }
     }
   }
 
@@ -101,6 +103,8 @@ pub fn update(method: Method, capacities: [Seats], entries: [Entry], from: Week)
   claim never panics
   claim terminates
 
+  claim before schedule.make(its_method, _, _) { its_method == method }
+
   (kept, spare) = keep(capacities, entries, from)
 
   // A juror who keeps their booking asks for the week past the end, and so takes no second seat.
@@ -111,16 +115,64 @@ pub fn update(method: Method, capacities: [Seats], entries: [Entry], from: Week)
   })
 
   turns = schedule.make(method, spare, requests)
-  Schedule {
-    placements: List.filled_by(entries.size, row => kept[row] else turns.placements[row]),
-    spare: turns.spare,
+  placements = List.filled_by(entries.size, row => kept[row] else turns.placements[row])
+  proof fills_add(placements, kept, turns.placements)
+  prove every row in 0..entries.size {
+    is_earliest(capacities, placements[..row] + kept[row..], requests[row], turns.placements[row])
+  } by {
+    turn_is_earliest(capacities, spare, placements, kept, turns.placements, row, requests[row])
   }
+
+  Schedule { placements, spare: turns.spare }
+}
+
+// Updating the list again, with each juror's week as their booking, changes nobody's week.
+pub fn second_update_changes_nothing(
+  method: Method,
+  again: Method,
+  capacities: [Seats],
+  entries: [Entry],
+  from: Week,
+) -> Bool {
+  claim succeeds and result
+
+  first = update(method, capacities, entries, from) catch _ { return true }
+  told =
+    List.filled_by(entries.size, row => Entry { ..entries[row], booked: first.placements[row] })
+  proof all_stand(capacities, told, first.placements)
+  update(again, capacities, told, from).placements == first.placements
+}
+
+// Whether a list is refused doesn't depend on the method either, as `update` claims.
+pub proof fn methods_agree(capacities: [Seats], entries: [Entry], from: Week) {
+  require every row in 0..entries.size { not loses_past_week(capacities, entries, from, row) }
+
+  claim update(:tree, capacities, entries, from) == update(:scan, capacities, entries, from)
 }
 
 // Returns each row's booking if it stands, and the seats that those leave.
 fn keep(capacities: [Seats], entries: [Entry], from: Week) -> (List<Week?>, List<Seats>) {
+  spec stood = standing(capacities, entries)
+
+  claim fails == any row in 0..entries.size { loses_past_week(capacities, entries, from, row) }
+  claim if succeeds { result.0 == stood and result.1.size == capacities.size }
+  claim if succeeds {
+    every week, seats in result.1 { seats == capacities[week] - fill(stood, week) }
+  }
+
+  claim never panics
+  claim terminates
+
   var kept = List<Week?>.filled(entries.size, none), spare = copy capacities
   for row, entry in entries {
+    invariant every other, week in kept {
+      week == if other < row { stood[other] } else { none }
+    }
+
+    invariant every week, seats in spare { seats == capacities[week] - fill(stood[..row], week) }
+    invariant every done in 0..row { not loses_past_week(capacities, entries, from, done) }
+
+    prove stood[row] == standing_after(capacities, stood[..row], entry)
     week = entry.booked else continue
     if week < entry.asked { continue }  // It lapses.
 
@@ -128,6 +180,7 @@ fn keep(capacities: [Seats], entries: [Entry], from: Week) -> (List<Week?>, List
       spare[week] -= 1
       kept[row] = week
     } else if week < from {
+      prove loses_past_week(capacities, entries, from, row)
       fail AlreadyServed { row }
     }
   }

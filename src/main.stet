@@ -3,6 +3,7 @@ import cli
 import io
 import system
 import ./bench
+import ./bookings
 import ./calendar { Seats, Week }
 import ./input
 import ./report
@@ -60,6 +61,26 @@ fn place(weeks_file: cli.File, requests_file: cli.File, method: Method) {
 }
 
 fn update(weeks_file: cli.File, list_file: cli.File, options: UpdateOptions) {
+  claim before bookings.update(method, capacities, _, from) {
+    method == options.method
+      and from + 1 == options.from
+      and any input.read_capacities(_) returned read { read == capacities }
+  }
+
+  claim before updated_list.print(list, placements) {
+    repeats.are_distinct(list.batch.listing())
+      and any bookings.update(_, _, entries, _) returned updated {
+        entries == list.entries and updated.placements == placements
+      }
+  }
+
+  claim before updated_list.print_report(list, capacities, printed) {
+    repeats.are_distinct(list.batch.listing())
+      and any bookings.update(_, its_capacities, entries, _) returned updated {
+        its_capacities == capacities and entries == list.entries and updated == printed
+      }
+  }
+
   capacities = read_file(weeks_file, path => input.read_capacities(read_whole(path)))
   (list, updated) = read_file(list_file, path => {
     running_list.update(read_whole(path), options.method, capacities, options.from - 1)

@@ -16,6 +16,17 @@ pub data RunningList {
   entries: List<Entry>,
   batch: Batch,
 }
+  where entries.size == rows.size
+    and (given_column else -1) < headings.size
+    and (outcome_column else -1) < headings.size
+    and (given_column is none or given_column != outcome_column)
+    and every cells in rows { cells.size == headings.size }
+
+// Whether the batch has the same weeks as the entries, as far as those go.
+pub spec fn RunningList.has_same_weeks(self) -> Bool {
+  @entries.size <= @batch.asked.size
+    and every row, entry in @entries { entry.asked == @batch.asked.numbers[row] }
+}
 
 // Returns the list as it was read, and its jurors' weeks now. Fails with its first mistake.
 pub fn update(
@@ -24,6 +35,14 @@ pub fn update(
   capacities: [Seats],
   from: Week,
 ) -> (RunningList, Schedule) {
+  claim if succeeds {
+    repeats.are_distinct(result.0.batch.listing()) and result.0.has_same_weeks()
+  }
+
+  claim if succeeds {
+    bookings.is_within_limits(capacities, result.0.entries, result.1)
+  }
+
   // Whether a booking stands depends only on the rows above it, so those that were read will do.
   (list, unreadable) = read(text)
   repeated = repeats.find_first([list.batch])
@@ -41,6 +60,8 @@ pub fn update(
 // Returns the rows before any mistake. The batch may have the mistake's row too, since a repeated
 // juror there is reported first.
 fn read(text: [u8]) -> (RunningList, Invalid?) {
+  claim if succeeds { result.0.has_same_weeks() }
+
   (header, body) = input.split_header(text, "juror", "week")
   given_column = input.find_column(header.headings, "given", header.line)
   outcome_column = input.find_column(header.headings, "outcome", header.line)
