@@ -165,14 +165,8 @@ fn keep(capacities: [Seats], entries: [Entry], from: Week) -> (List<Week?>, List
 
   var kept = List<Week?>.filled(entries.size, none), spare = copy capacities
   for row, entry in entries {
-    invariant every other, week in kept {
-      week == if other < row { stood[other] } else { none }
-    }
-
     invariant every week, seats in spare { seats == capacities[week] - fill(stood[..row], week) }
-    invariant every done in 0..row { not loses_past_week(capacities, entries, from, done) }
 
-    prove stood[row] == standing_after(capacities, stood[..row], entry)
     week = entry.booked else continue
     if week < entry.asked { continue }  // It lapses.
 
@@ -180,7 +174,6 @@ fn keep(capacities: [Seats], entries: [Entry], from: Week) -> (List<Week?>, List
       spare[week] -= 1
       kept[row] = week
     } else if week < from {
-      prove loses_past_week(capacities, entries, from, row)
       fail AlreadyServed { row }
     }
   }

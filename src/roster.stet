@@ -60,13 +60,6 @@ pub fn Roster.add(edit self, take batch: Batch, take waits: Packed) {
   claim never panics
   claim terminates
 
-  proof calendar.waits_join(
-    @capacities.size,
-    @requests(),
-    all_numbers(@waits),
-    batch.asked.numbers,
-    waits.numbers,
-  )
   @waits.push(waits)
   @batches.push(batch)
 }

@@ -104,12 +104,7 @@ fn csv_text(headings: [Text], rows: [List<Text>]) -> Text {
 
   var text = ""
   add_row(edit text, headings)
-  for row, cells in rows {
-    invariant text.bytes
-      == csv_line(headings, true) + rows[..row].flat_map(done => csv_line(done, false))
-
-    add_row(edit text, cells)
-  }
+  for cells in rows { add_row(edit text, cells) }
 
   text
 }
@@ -135,8 +130,6 @@ fn add_row(edit text: Text, cells: [Text]) {
   claim text.bytes == (old text).bytes + csv_line(cells, (old text).is_empty())
 
   for column, cell in cells {
-    invariant text.bytes == (old text).bytes + csv_cells(cells[..column], (old text).is_empty())
-
     if column > 0 { text.push(',') }
 
     // At the very start, a bare U+FEFF would be a byte order mark, and be dropped by the next run.

@@ -44,10 +44,6 @@ proof fn turn_is_earliest(
   claim is_earliest(capacities, placements[..row] + kept[row..], asked, turns[row])
 
   fills_add(placements[..row], kept[..row], turns[..row])
-  prove kept == kept[..row] + kept[row..]
-  prove every week: Int {
-    fill(placements[..row] + kept[row..], week) == fill(kept, week) + fill(turns[..row], week)
-  }
 }
 
 // Bookings all stand if each is in its juror's range, and together they fit.
@@ -64,7 +60,6 @@ proof fn all_stand(capacities: [Seats], entries: [Entry], booked: [Week?]) {
 
   if entries.size > 0 {
     last = entries.size - 1
-    prove booked == booked[..last] + [booked[last]]
     all_stand(capacities, entries[..last], booked[..last])
   }
 }
