@@ -2,7 +2,8 @@
 
 `deferrals` places deferred jurors in future service weeks. In the order of their requests, each
 goes to the earliest week with room, on or after the week they asked for. It has a plain version
-that scans week by week, and a fast one that skips full weeks with a tree of 64-bit words.
+that scans week by week, and a fast one that skips full weeks with a tree of 64-bit words. It can
+also keep a running list up to date, without moving jurors who've been told their weeks.
 
     stet build -o tmp/deferrals
 
@@ -17,6 +18,8 @@ This prints the placed jurors, the unplaced ones and each week's fill, as in
   is the planning horizon. Give a closed week a capacity of 0.
 - The second has the columns `juror` and `week`, in the order that the requests were made. A juror
   is any name or number, and may appear only once.
+- Names that only look alike are two jurors, and both get seats. That's so of `Ana` with and without
+  a no-break space after it, of the two ways to encode `é`, and of `007` and `7`.
 
 Ten million jurors over 104,000 weeks (a 200 MB file) take about 0.12 seconds and 145 MB on four
 cores, with the 300 MB report going to a file. On one core they take 0.35 seconds. Set `STET_CORES`
@@ -28,6 +31,45 @@ to use fewer. Three things cost more:
   about eight times as long.
 - Jurors who start with the same number and a space, as `2027 1` and `2027 2` do, are checked for
   repeats by their whole names. Ten million of them take about nine times as long, and 870 MB.
+
+## Updating a running list
+
+    tmp/deferrals update sample/weeks.csv sample/requests.csv > tmp/list.csv
+    tmp/deferrals update sample/weeks.csv tmp/list.csv --from 3 > tmp/next.csv
+
+This prints the list as CSV with each juror's week, ready for a mailing and to be next time's list.
+Add a row for a new request, delete one to excuse a juror, and raise `week` to defer someone again.
+It never writes a file. Don't redirect it to the list that it reads, which the shell would empty.
+
+The files are as for `place`, and the list may also have the columns `given` and `outcome`. `given`
+is the juror's booking: the week that they've been told, or empty. `--from N` names the first week
+that isn't over, and is 1 by default. `--method` is as for `place`.
+
+1. Bookings come first, down the whole list. One that's before the juror's `week` lapses. Any other
+   stands if it's within the horizon, and the bookings that stand above it haven't filled that week.
+   It stands even if an earlier week has room.
+2. A booking that doesn't fit is lost. But if it's before week N, that juror has already served, so
+   the list is refused with that line's number.
+3. Everyone without a standing booking then takes a turn, in the list's order. Each gets the
+   earliest week with room that's at or after both their `week` and N, or is left without one.
+
+Every other cell comes back as it was read, less the spaces around it. `given` and `outcome` are
+added at the end if they're missing. `outcome` is never read, and tells only of this run, so write
+to the jurors whose weeks changed before you update the list again.
+
+| `outcome` | Had a booking | Has now |
+|-|-|-|
+| `kept` | Yes | The same week |
+| `moved` | Yes | Another week |
+| `dropped` | Yes | No week |
+| `new` | No | A week |
+| `unplaced` | No | No week |
+
+`--report` prints the updated schedule in the form of `place`'s report instead, with the standing
+bookings counted in each week's fill.
+
+The whole list is held in memory. A million rows with names and addresses (a 50 MB file) take about
+0.6 seconds and 400 MB. With 22 columns (160 MB) they take 2 seconds and 1.9 GB.
 
 ## Timing the two versions
 
@@ -61,7 +103,7 @@ the reader of a pipe goes away, as `head` does, it ends quietly with 141.
 
 Every proof assumes that memory doesn't run out.
 
-### The court's rules, in both commands
+### The court's rules, in `place` and `bench`
 
 `place` places jurors a batch at a time (src/roll.stet), and `bench` a whole list at once
 (src/schedule.stet). For each of them, with either version, any capacities and any requests:
@@ -95,10 +137,36 @@ These start from the rows that the reader found, and are about runs that don't c
 - The table of weeks is printed with each week's number, capacity, fill and spare seats, once and in
   order (src/report/weeks.stet).
 
+### `update`
+
+These start from the rows that the reader found. With either version, any capacities, any requests
+and bookings, and any `--from` (src/bookings.stet):
+
+- A juror keeps the week that they've been told if their booking stands, and only then.
+- Everyone else gets the earliest week open to them, after all the standing bookings and the turns
+  above them, and is left without one only if there was none.
+- No week is over capacity, nobody is before their `week` or past the horizon, and nobody is sent to
+  a week that's over. A week's fill is the number of jurors who have it.
+- Placing refuses a list just when a booking before `--from` neither lapses nor stands. Otherwise it
+  finishes without a crash.
+- Both versions give the same weeks, and it uses the one that `--method` names.
+- Updating again, with those weeks as the bookings, is never refused and changes nobody's week. That
+  the printed list is read back as those bookings is only tested.
+
+And for runs that don't crash (src/updated_list.stet):
+
+- Nothing is printed if the reader found a juror twice.
+- The list is printed with its headings, and then each row once and in order. A row has its own
+  cells, and a `given` and an `outcome` that are worked out from its own booking and week. Their
+  wording is only tested.
+- A cell is quoted just if it has a comma, a quote or a line break, or is a first heading that
+  starts with U+FEFF.
+- `--report` gets these same weeks, and what's proved above of `place`'s tables holds for it too.
+
 ### Memory
 
 The compiler checks that these loops neither allocate nor free, once the calendar, the tree and the
-list for the answers are built. Neither command as a whole is free of allocation.
+list for the answers are built. No command as a whole is free of allocation.
 
 | Command | The loop | What's allocated around it |
 |-|-|-|
@@ -109,9 +177,11 @@ list for the answers are built. Neither command as a whole is free of allocation
 ## What's only tested
 
 - **Reading the files:** finding each row's cells and line number, turning them into weeks and
-  capacities, refusing other mistakes, and passing each piece on once and in order.
+  capacities, refusing other mistakes, and passing each piece on once and in order. In `update`,
+  also finding the two extra columns, reading the bookings, and which mistake is reported first.
 - **Printing the jurors:** that the batches of placed rows come out in order, the titles and
-  headings, that a column is no wider than it needs to be, and which names are cleaned, and how.
+  headings (with those that `update` adds), that a column is no wider than it needs to be, and which
+  names are cleaned, and how.
 - **That reading, the search for repeats and printing don't crash.** Their indexes and sums are
   checked as they run, so a slip there stops the program.
 - **A file that changes while it's read.** The change is seen by the file's size and times, including
@@ -122,4 +192,5 @@ list for the answers are built. Neither command as a whole is free of allocation
 
 The whole report, or the refusal, is compared with a plain version's (src/plain.tests) on generated
 files. It's also compared with a simple model's, and with known answers for 500,000 jurors, and for
-10 million by each method.
+10 million by each method. The updated list and its report are compared with a plain version's too,
+and with known answers for a million jurors.
