@@ -1,10 +1,7 @@
 # Notes
 
 ## Open questions
-- **How should `update` print a first heading that starts with U+FEFF,** as in a file with two byte
-  order marks? Printed bare, it would be a byte order mark, and the next run would read another
-  heading. The program quotes it, though it has no comma, quote or line break. No other cell is
-  quoted for that reason.
+None.
 
 ## Rules that must always hold
 1. No week receives more jurors than its capacity.
@@ -12,15 +9,18 @@
 3. Each juror who takes a turn goes to the earliest week open to them: one at or after their request
    that had room when their turn came. In `place` everyone takes a turn. In `update` it's everyone
    without a standing booking, once all the standing bookings have their seats, and no week before
-   `--from` is open.
+   `--from` is open. With `--hold K`, a week has room for a turn only while more than K of its seats
+   are empty, so nobody is handed a held seat.
 4. A juror is left without a week only if there was no such week.
 5. The fill that's reported for a week is the number of jurors who were placed in it, with those
-   whose bookings stand.
+   whose bookings stand. Its capacity is the weeks file's, and an empty held seat is spare.
 6. The tree and the plain scan give the same placement for every input.
 7. Each juror is listed once in the report, under their own name and beside their own weeks.
 8. A booking that stands is never changed. It stands if it's from the juror's `week` on and within
-   the horizon, and the bookings that stand above it haven't filled that week.
-9. Updating the printed list, with the same weeks and `--from`, changes nobody's week.
+   the horizon, and the bookings that stand above it haven't filled that week. That goes by the
+   week's whole capacity, whatever `--hold` is.
+9. Updating the printed list, with the same weeks and `--from`, never moves or drops a juror who has
+   a week. Unless `--hold` is smaller than it was, it gives nobody else a week either.
 10. Each juror comes back once in the updated list, in order, with their own cells.
 
 ## Other rules
@@ -36,6 +36,7 @@
 - Two jurors are the same only if their cells match exactly, apart from those spaces.
 - A juror whose cell has only white space of any kind, or marks of text direction, is refused as blank.
 - The spaces around a cell include tabs and line breaks, so the updated list leaves those out too.
+- `--hold` goes up to 9,223,372,036,854,775,807, as a capacity does, so it can hold any week whole.
 - In the report, a control character in a juror's name is printed as U+FFFD, and a mark of text
   direction is left out.
 - A bench calendar is closed every 13th week and has 10 to 30 seats in each other week. Its requests
