@@ -1,5 +1,6 @@
 // Brings a running list's weeks up to date. The bookings that stand keep their seats, and then the
-// other jurors take turns at the seats that are left. The claims on `update` are the court's rules.
+// other jurors take turns at the seats that are left, less any that are held back. The claims on
+// `update` are the court's rules.
 part proofs/bookings
 
 import ./calendar { Seats, Week, fill, has_room, is_earliest }
@@ -37,6 +38,11 @@ pub spec fn loses_past_week(capacities: [Seats], entries: [Entry], from: Week, r
     and standing(capacities, entries)[row] is none
 }
 
+// For each week, how many jurors it may have before it offers no more seats.
+pub spec fn on_offer(capacities: [Seats], hold: Seats) -> [Seats] {
+  capacities.map(capacity => if capacity > hold { Seats(capacity - hold) } else { 0 })
+}
+
 // Whether nobody is before the week they asked for or outside the calendar, no week is overfilled,
 // and the seats that are said to be left are.
 pub spec fn is_within_limits(capacities: [Seats], entries: [Entry], updated: Schedule) -> Bool {
@@ -51,8 +57,15 @@ pub spec fn is_within_limits(capacities: [Seats], entries: [Entry], updated: Sch
     }
 }
 
-// `from` is the first week that isn't over.
-pub fn update(method: Method, capacities: [Seats], entries: [Entry], from: Week) -> Schedule {
+// `from` is the first week that isn't over. Each week's last `hold` seats are held back from the
+// turns, but a booking may stand in one.
+pub fn update(
+  method: Method,
+  capacities: [Seats],
+  entries: [Entry],
+  from: Week,
+  hold: Seats = 0,
+) -> Schedule {
   spec stood = standing(capacities, entries)
 
   claim fails == any row in 0..entries.size { loses_past_week(capacities, entries, from, row) }
@@ -73,7 +86,7 @@ pub fn update(method: Method, capacities: [Seats], entries: [Entry], from: Week)
     every row, entry in entries {
       if stood[row] is none {
         is_earliest(
-          capacities,
+          on_offer(capacities, hold),
           result.placements[..row] + stood[row..],
           max(entry.asked, from),
           result.placements[row],
@@ -89,12 +102,12 @@ pub fn update(method: Method, capacities: [Seats], entries: [Entry], from: Week)
     }
   }
 
-  // Nobody is turned away while a seat that they could have had stays empty.
+  // Nobody is turned away while a seat that they could have had stays on offer.
   claim if succeeds {
     every row, placed in result.placements {
       if placed is none {
         every week in max(entries[row].asked, from)..capacities.size {
-          not has_room(capacities, result.placements, week)
+          not has_room(on_offer(capacities, hold), result.placements, week)
         }
       }
     }
@@ -114,7 +127,8 @@ pub fn update(method: Method, capacities: [Seats], entries: [Entry], from: Week)
     capacities.size
   })
 
-  turns = schedule.make(method, spare, requests)
+  offered: List<Seats> = spare.map(seats => max(seats - hold, 0))
+  turns = schedule.make(method, offered, requests)
   placements = List.filled_by(entries.size, row => kept[row] else turns.placements[row])
   proof fills_add(placements, kept, turns.placements)
   prove every row in 0..entries.size {
@@ -123,7 +137,11 @@ pub fn update(method: Method, capacities: [Seats], entries: [Entry], from: Week)
     turn_is_earliest(capacities, spare, placements, kept, turns.placements, row, requests[row])
   }
 
-  Schedule { placements, spare: turns.spare }
+  // The held seats are still spare.
+  Schedule {
+    placements,
+    spare: List.filled_by(spare.size, week => turns.spare[week] + min(spare[week], hold)),
+  }
 }
 
 // Updating the list again, with each juror's week as their booking, changes nobody's week.

@@ -32,25 +32,54 @@ test "a booking that's over has to fit" {
   expect update(:tree, [1], [booked(0, 3)], 3).placements == [none]
 }
 
+test "a turn passes over the held seats, which stay spare" {
+  entries = [waiting(0), waiting(0), waiting(0), waiting(0)]
+  expect update(each(Method.all), [3, 1, 0, 2], entries, 0, hold: 1)
+    == Schedule { placements: [0, 0, 3, none], spare: [1, 1, 0, 1] }
+}
+
+test "a booking stands in a held seat, even in a week that's over" {
+  entries = [waiting(0), booked(0, 0), booked(0, 0), booked(0, 1)]
+  expect update(each(Method.all), [2, 2], entries, each(0, 1, 2), hold: each(1, 2, Int.max_value()))
+    == Schedule { placements: [none, 0, 0, 1], spare: [0, 1] }
+}
+
+test "a juror whose booking lapses or is lost isn't handed a held seat" {
+  entries = [booked(0, 0), booked(0, 0), booked(1, 0)]
+  expect update(each(Method.all), [1, 2], entries, 0, hold: 1).placements == [0, 1, none]
+}
+
+test "the largest week offers what the largest holds leave" {
+  most = Int.max_value()
+  expect update(each(Method.all), [most], [waiting(0), waiting(0)], 0, hold: most - 1)
+    == Schedule { placements: [0, none], spare: [most - 1] }
+}
+
 // Small numbers make jurors compete for the same weeks.
 type FewSeats = Int where 0 <= it <= 3
 type NearWeek = Int where 0 <= it <= 6
 
-// The model lays out every seat in the order of the weeks, and hands them out one at a time.
+type Seat { week: Week, is_held: Bool }
+
+// The model lays out every seat in the order of the weeks, and hands them out one at a time. It
+// numbers each week's seats from 1, and those with the highest numbers are the held ones.
 test "matches a model that hands out seats, and a second update moves nobody" (
   few_seats: List<FewSeats>,
   rows: List<(NearWeek, NearWeek?)>,
   from: NearWeek,
 ) {
-  (method, capacities) = (each(Method.all), few_seats.map(n => Seats(n)))
+  (method, hold, capacities) = (each(Method.all), each(0, 1, 2), few_seats.map(n => Seats(n)))
   entries = rows.map(((asked, told)) => Entry { asked, booked: told.map(week => Week(week)) })
-  var seats = List<Week>(), expected = List<Week?>.filled(entries.size, none)
-  for week, capacity in capacities { seats.grow_by(capacity, week) }
+  var seats = List<Seat>(), expected = List<Week?>.filled(entries.size, none)
+  for week, capacity in capacities {
+    for number in 1..=capacity { seats.push(Seat { week, is_held: number > capacity - hold }) }
+  }
+
   for row, entry in entries {
     if entry.booked is some(week) and week >= entry.asked {
-      expected[row] = seats.find(week).map(at => seats.remove(at))
+      expected[row] = seats.find_where(seat => seat.week == week).map(at => seats.remove(at).week)
       if expected[row] is none and week < from {
-        expect update(method, capacities, entries, from) fails AlreadyServed { row: _ }
+        expect update(method, capacities, entries, from, hold) fails AlreadyServed { row: _ }
         return
       }
     }
@@ -58,14 +87,16 @@ test "matches a model that hands out seats, and a second update moves nobody" (
 
   for row, entry in entries {
     if expected[row] is not none { continue }
-    position = seats.find_where(week => week >= entry.asked and week >= from)
-    expected[row] = position.map(at => seats.remove(at))
+    position = seats.find_where(seat => seat.week >= max(entry.asked, from) and not seat.is_held)
+    expected[row] = position.map(at => seats.remove(at).week)
   }
 
-  updated = update(method, capacities, entries, from)
+  updated = update(method, capacities, entries, from, hold)
   expect updated.placements == expected
-  for week, spare in updated.spare { expect spare == seats.count(left => left == week) }
+  for week, spare in updated.spare { expect spare == seats.count(left => left.week == week) }
 
   told = List.filled_by(entries.size, row => Entry { ..entries[row], booked: expected[row] })
-  expect update(method, capacities, told, from) == updated
+  for again in hold..=3 {
+    expect update(method, capacities, told, from, again) == updated
+  }
 }
