@@ -29,6 +29,7 @@ type WeekNumber = Int where it >= 1
 
 data UpdateOptions {
   from: WeekNumber = 1,    // the first week that isn't over
+  hold: Seats = 0,         // how many of each week's seats to hold back
   report: Bool,            // print the schedule as place does, and not the list
   method: Method = :tree,  // how to find a week with room
 }
@@ -42,7 +43,7 @@ data BenchOptions {
 Command is cli.Cli
 BenchOptions is cli.Cli
 PlaceOptions is cli.Cli { method as "--method" }
-UpdateOptions is cli.Cli { from as "--from N", method as "--method" }
+UpdateOptions is cli.Cli { from as "--from N", hold as "--hold K", method as "--method" }
 
 // The ways that a run can fail. Each one holds the message for the user.
 type Failure = methods_differ(Text) | bad_input(Text) | write_failed(Text)
@@ -61,29 +62,36 @@ fn place(weeks_file: cli.File, requests_file: cli.File, method: Method) {
 }
 
 fn update(weeks_file: cli.File, list_file: cli.File, options: UpdateOptions) {
-  claim before bookings.update(method, capacities, _, from) {
+  claim before bookings.update(method, capacities, _, from, hold) {
     method == options.method
       and from + 1 == options.from
+      and hold == options.hold
       and any input.read_capacities(_) returned read { read == capacities }
   }
 
   claim before updated_list.print(list, placements) {
     repeats.are_distinct(list.batch.listing())
-      and any bookings.update(_, _, entries, _) returned updated {
+      and any bookings.update(_, _, entries, _, _) returned updated {
         entries == list.entries and updated.placements == placements
       }
   }
 
   claim before updated_list.print_report(list, capacities, printed) {
     repeats.are_distinct(list.batch.listing())
-      and any bookings.update(_, its_capacities, entries, _) returned updated {
+      and any bookings.update(_, its_capacities, entries, _, _) returned updated {
         its_capacities == capacities and entries == list.entries and updated == printed
       }
   }
 
   capacities = read_file(weeks_file, path => input.read_capacities(read_whole(path)))
   (list, updated) = read_file(list_file, path => {
-    running_list.update(read_whole(path), options.method, capacities, options.from - 1)
+    running_list.update(
+      read_whole(path),
+      options.method,
+      capacities,
+      options.from - 1,
+      options.hold,
+    )
   })
 
   if options.report {

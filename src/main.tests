@@ -341,6 +341,120 @@ test "--report shows the weeks that were asked for, and counts bookings in the f
   ]))
 }
 
+const early_list = "juror,week\nAna,1\nBo,1\nCy,1\nDee,2\nEli,1\n"
+
+test "--hold keeps seats back, and a week with no more than that offers none" with scenarios {
+  expect_update([3, 1, 0, 2], early_list, "--hold 1", printed([
+    "juror,week,given,outcome",
+    "Ana,1,1,new",
+    "Bo,1,1,new",
+    "Cy,1,4,new",
+    "Dee,2,,unplaced",
+    "Eli,1,,unplaced",
+  ]))
+}
+
+test "--report shows whole capacities, and counts empty held seats as spare" with scenarios {
+  expect_update([3, 1, 0, 2], early_list, "--hold 1 --report", printed([
+    "Placed jurors: 3",
+    "Asked  Given  Juror",
+    "    1      1  Ana",
+    "    1      1  Bo",
+    "    1      4  Cy",
+    "",
+    "Unplaced jurors: 2",
+    "Asked  Juror",
+    "    2  Dee",
+    "    1  Eli",
+    "",
+    "Weeks: 4",
+    "Week  Capacity  Filled  Spare",
+    "   1         3       2      1",
+    "   2         1       0      1",
+    "   3         0       0      0",
+    "   4         2       1      1",
+  ]))
+}
+
+test "without the hold, its seats go to whoever is waiting, in the list's order" with scenarios {
+  expect_update(
+    [3, 1, 0, 2],
+    "juror,week,given,outcome\nAna,1,1,new\nBo,1,1,new\nCy,1,4,new\nDee,2,,unplaced\n"
+      + "Eli,1,,unplaced\nFay,1,,\n",
+    each("--hold 0", ""),
+    printed([
+      "juror,week,given,outcome",
+      "Ana,1,1,kept",
+      "Bo,1,1,kept",
+      "Cy,1,4,kept",
+      "Dee,2,2,new",
+      "Eli,1,1,new",
+      "Fay,1,4,new",
+    ]),
+  )
+}
+
+test "bookings use up the seats on offer" with scenarios {
+  expect_update(
+    [4, 4, 3],
+    "juror,week,given\nAna,1,\nBo,1,\nCy,1,1\nDee,2,2\nEli,1,\n",
+    "--hold 2",
+    printed([
+      "juror,week,given,outcome",
+      "Ana,1,1,new",
+      "Bo,1,2,new",
+      "Cy,1,1,kept",
+      "Dee,2,2,kept",
+      "Eli,1,3,new",
+    ]),
+  )
+}
+
+test "--hold works with --from, and on jurors who have to move" with scenarios {
+  expect_update(
+    [5, 2, 0, 3],
+    "juror,week,given\nAna,1,1\nBo,1,\nCy,2,3\nDee,4,1\nEli,3,3\n",
+    "--from 2 --hold 1",
+    printed([
+      "juror,week,given,outcome",
+      "Ana,1,1,kept",
+      "Bo,1,2,new",
+      "Cy,2,4,moved",
+      "Dee,4,4,moved",
+      "Eli,3,,dropped",
+    ]),
+  )
+}
+
+test "the largest hold leaves no seat on offer" with scenarios {
+  expect_update([3, 20], "juror,week\nAna,1\nBo,2\n", "--hold 9223372036854775807", printed([
+    "juror,week,given,outcome", "Ana,1,,unplaced", "Bo,2,,unplaced",
+  ]))
+}
+
+test "a late request keeps its held seat when the hold is back, and after it's served"
+    with scenarios {
+  expect_update(
+    [2, 2],
+    "juror,week,given,outcome\nAna,1,1,kept\nLate,1,1,new\nBo,1,,\n",
+    "--hold 1 --from {each(1, 2)}",
+    printed(["juror,week,given,outcome", "Ana,1,1,kept", "Late,1,1,kept", "Bo,1,2,new"]),
+  )
+}
+
+test "a hold has to be a whole number from 0, and only update takes one" with scenarios {
+  command = each(
+    "update weeks requests --hold {each("-1", "1.5", "some", "9223372036854775808", "")}",
+    "place weeks requests --hold 0",
+    "bench --hold 0",
+  )
+
+  with_files("week,capacity\n1,3\n", "juror,week\nAna,1\n", () => {
+    outcome = run_command(command)
+    expect outcome.exit_code == 2 and outcome.stdout == "" and outcome.stderr.contains("hold")
+  })
+}
+
 test "with no bookings, --report gives place's report or refusal" (seed: u32) with scenarios {
   (weeks, requests) = (made_up.weeks_file(Int(seed) + 1), made_up.requests_file(seed))
   with_files(weeks, requests, () => {

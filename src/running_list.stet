@@ -34,6 +34,7 @@ pub fn update(
   method: Method,
   capacities: [Seats],
   from: Week,
+  hold: Seats,
 ) -> (RunningList, Schedule) {
   claim if succeeds {
     repeats.are_distinct(result.0.batch.listing()) and result.0.has_same_weeks()
@@ -47,7 +48,7 @@ pub fn update(
   (list, unreadable) = read(text)
   repeated = repeats.find_first([list.batch])
     .map(repeat => Invalid { line: repeat.line, problem: :repeated_juror(repeat.first_line) })
-  updated = bookings.update(method, capacities, list.entries, from) catch served {
+  updated = bookings.update(method, capacities, list.entries, from, hold) catch served {
     line = list.batch.line(served.row)
     if repeated is some(mistake) and mistake.line <= line { fail mistake }
     fail Invalid { line, problem: :already_served }

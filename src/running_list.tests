@@ -2,7 +2,7 @@ import ./made_up
 import ./plain
 
 // Updates a list in a calendar of two weeks with a seat each, of which the first is over.
-fn updated(text: [u8]) -> (RunningList, Schedule) { update(text, :tree, [1, 1], 1) }
+fn updated(text: [u8]) -> (RunningList, Schedule) { update(text, :tree, [1, 1], 1, 0) }
 
 fn first_mistake(text: [u8]) -> Invalid? {
   _ = updated(text) catch mistake { return mistake }
