@@ -465,18 +465,19 @@ test "with no bookings, --report gives place's report or refusal" (seed: u32) wi
 test "made-up lists get the plain version's update, and a second one moves nobody" (seed: u32)
     with scenarios {
   capacities = List.filled_by(seed % 13, week => Seats((week + seed / 13) % 4))
-  (list, from) = (made_up.list_file(seed), each(1, 3, 14))
-  expected = plain.update(capacities, list, from) catch mistake {
+  (list, from, hold) = (made_up.list_file(seed), each(1, 3, 14), each(0, 1, 2))
+  options = if hold == 0 { "--from {from}" } else { "--from {from} --hold {hold}" }
+  expected = plain.update(capacities, list, from, hold) catch mistake {
     expect_update(
       capacities,
       list,
-      "--from {from} {each("", "--report")}",
+      "{options} {each("", "--report")}",
       refusal("requests: {mistake}"),
     )
     return
   }
 
-  again = plain.update(capacities, expected.list, from)
+  again = plain.update(capacities, expected.list, from, hold)
   expect again.report == expected.report
   (input, option, stdout) = each(
     (list, "", expected.list),
@@ -485,7 +486,7 @@ test "made-up lists get the plain version's update, and a second one moves nobod
     (expected.list, "--report", expected.report),
   )
 
-  expect_update(capacities, input, "--from {from} {option}", CommandResult { stdout })
+  expect_update(capacities, input, "{options} {option}", CommandResult { stdout })
 }
 
 test "a spreadsheet's export comes back as plain CSV, with its own cells" with scenarios {

@@ -103,7 +103,7 @@ fn column(headings: [Text], name: Str) -> Size {
 pub data Updated { list: Text, report: Text }
 
 // `from` counts from 1, as --from does.
-pub fn update(capacities: [Seats], text: Str, from: Int) -> Updated {
+pub fn update(capacities: [Seats], text: Str, from: Int, hold: Seats = 0) -> Updated {
   var headings = first_row(text)
   for name in ["given", "outcome"] {
     if not headings.any(heading => heading.lower_ascii() == name) { headings.push(name) }
@@ -127,7 +127,8 @@ pub fn update(capacities: [Seats], text: Str, from: Int) -> Updated {
   for turn, asked in requests.weeks {
     is_kept = weeks[turn] is not none
     for week in max(asked, from - 1)..spare.size {
-      if weeks[turn] is none and spare[week] > 0 {
+      taken = capacities[week] - spare[week]
+      if weeks[turn] is none and taken < capacities[week] - hold {
         spare[week] -= 1
         weeks[turn] = week
       }
