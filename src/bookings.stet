@@ -40,6 +40,8 @@ pub spec fn loses_past_week(capacities: [Seats], entries: [Entry], from: Week, r
 
 // For each week, how many jurors it may have before it offers no more seats.
 pub spec fn on_offer(capacities: [Seats], hold: Seats) -> [Seats] {
+  claim if hold == 0 { result == capacities }
+
   capacities.map(capacity => if capacity > hold { Seats(capacity - hold) } else { 0 })
 }
 
@@ -67,6 +69,7 @@ pub fn update(
   hold: Seats = 0,
 ) -> Schedule {
   spec stood = standing(capacities, entries)
+  spec limits = on_offer(capacities, hold)
 
   claim fails == any row in 0..entries.size { loses_past_week(capacities, entries, from, row) }
   claim if succeeds { is_within_limits(capacities, entries, result) }
@@ -86,11 +89,20 @@ pub fn update(
     every row, entry in entries {
       if stood[row] is none {
         is_earliest(
-          on_offer(capacities, hold),
+          limits,
           result.placements[..row] + stood[row..],
           max(entry.asked, from),
           result.placements[row],
         )
+      }
+    }
+  }
+
+  // Nobody is handed a held seat: a week that gains a juror still has them all empty at the end.
+  claim if succeeds {
+    every row, placed in result.placements {
+      if placed is some(week) and placed != entries[row].booked {
+        capacities[week] - fill(result.placements, week) >= hold
       }
     }
   }
@@ -107,7 +119,7 @@ pub fn update(
     every row, placed in result.placements {
       if placed is none {
         every week in max(entries[row].asked, from)..capacities.size {
-          not has_room(on_offer(capacities, hold), result.placements, week)
+          not has_room(limits, result.placements, week)
         }
       }
     }
@@ -132,9 +144,9 @@ pub fn update(
   placements = List.filled_by(entries.size, row => kept[row] else turns.placements[row])
   proof fills_add(placements, kept, turns.placements)
   prove every row in 0..entries.size {
-    is_earliest(capacities, placements[..row] + kept[row..], requests[row], turns.placements[row])
+    is_earliest(limits, placements[..row] + kept[row..], requests[row], turns.placements[row])
   } by {
-    turn_is_earliest(capacities, spare, placements, kept, turns.placements, row, requests[row])
+    turn_is_earliest(limits, offered, placements, kept, turns.placements, row, requests[row])
   }
 
   // The held seats are still spare.
@@ -144,28 +156,34 @@ pub fn update(
   }
 }
 
-// Updating the list again, with each juror's week as their booking, changes nobody's week.
+// Updating the list again, with each juror's week as their booking, changes nobody's week. Only a
+// smaller hold makes a difference, and then just to those who had none.
 pub fn second_update_changes_nothing(
   method: Method,
   again: Method,
   capacities: [Seats],
   entries: [Entry],
   from: Week,
+  hold: Seats,
+  next_hold: Seats,
 ) -> Bool {
   claim succeeds and result
 
-  first = update(method, capacities, entries, from) catch _ { return true }
+  first = update(method, capacities, entries, from, hold) catch _ { return true }
   told =
     List.filled_by(entries.size, row => Entry { ..entries[row], booked: first.placements[row] })
   proof all_stand(capacities, told, first.placements)
-  update(again, capacities, told, from).placements == first.placements
+  second = update(again, capacities, told, from, next_hold)
+  if next_hold >= hold { return second.placements == first.placements }
+  every row, placed in first.placements { placed is none or second.placements[row] == placed }
 }
 
 // Whether a list is refused doesn't depend on the method either, as `update` claims.
-pub proof fn methods_agree(capacities: [Seats], entries: [Entry], from: Week) {
+pub proof fn methods_agree(capacities: [Seats], entries: [Entry], from: Week, hold: Seats) {
   require every row in 0..entries.size { not loses_past_week(capacities, entries, from, row) }
 
-  claim update(:tree, capacities, entries, from) == update(:scan, capacities, entries, from)
+  claim update(:tree, capacities, entries, from, hold)
+    == update(:scan, capacities, entries, from, hold)
 }
 
 // Returns each row's booking if it stands, and the seats that those leave.

@@ -28,6 +28,7 @@ proof fn fills_add(placements: [Week?], kept: [Week?], turns: [Week?]) {
 }
 
 // A turn at the seats that the bookings leave is a turn at all the seats, after the bookings.
+// Those may be more than a week's capacity here, which leaves out its held seats.
 proof fn turn_is_earliest(
   capacities: [Seats],
   spare: [Seats],
@@ -38,7 +39,7 @@ proof fn turn_is_earliest(
   asked: Week,
 ) {
   require is_merged(placements, kept, turns), 0 <= row < turns.size, spare.size == capacities.size
-  require every week, seats in spare { seats == capacities[week] - fill(kept, week) }
+  require every week, seats in spare { seats == max(capacities[week] - fill(kept, week), 0) }
   require is_earliest(spare, turns[..row], asked, turns[row])
 
   claim is_earliest(capacities, placements[..row] + kept[row..], asked, turns[row])
