@@ -28,7 +28,7 @@ proof fn fills_add(placements: [Week?], kept: [Week?], turns: [Week?]) {
 }
 
 // A turn at the seats that the bookings leave is a turn at all the seats, after the bookings.
-// Those may be more than a week's capacity here, which leaves out its held seats.
+// These capacities leave out the held seats, so a week's bookings may exceed them.
 proof fn turn_is_earliest(
   capacities: [Seats],
   spare: [Seats],
@@ -44,6 +44,7 @@ proof fn turn_is_earliest(
 
   claim is_earliest(capacities, placements[..row] + kept[row..], asked, turns[row])
 
+  // Above this row, a week's fill is its bookings and its turns together.
   fills_add(placements[..row], kept[..row], turns[..row])
 }
 
