@@ -71,6 +71,25 @@ bookings counted in each week's fill.
 The whole list is held in memory. A million rows with names and addresses (a 50 MB file) take about
 0.6 seconds and 400 MB. With 22 columns (160 MB) they take 2 seconds and 1.9 GB.
 
+### Holding seats for late requests
+
+    tmp/deferrals update sample/weeks.csv sample/requests.csv --hold 1 > tmp/list.csv
+    echo 'Hal Reed,1,,' >> tmp/list.csv
+    tmp/deferrals update sample/weeks.csv tmp/list.csv > tmp/next.csv
+
+`--hold K` holds back K of each week's seats from the jurors who take turns, and is 0 by default. A
+week of 20 with `--hold 3` has 17 on offer, less those already taken, and a week of K seats or fewer
+offers none. A juror who finds no seat on offer goes on to the next week, or is left without one.
+
+- The hold isn't remembered. To seat late requests, add their rows and update with a smaller K, or
+  without the option.
+- Anyone else who's waiting may get those seats too, in the list's order. Above, Dee Novak had no
+  week, so she gets the seat that was held in week 1, and Hal Reed gets the one in week 3. To give a
+  late request the first pick, put its row at the top.
+- A hold never takes a booking away. Bookings stand up to the week's whole capacity, so a late
+  request keeps its seat when you go back to the usual K.
+- In the report, Capacity is the number in the weeks file, and an empty held seat counts as Spare.
+
 ## Timing the two versions
 
     tmp/deferrals bench
@@ -140,18 +159,23 @@ These start from the rows that the reader found, and are about runs that don't c
 ### `update`
 
 These start from the rows that the reader found. With either version, any capacities, any requests
-and bookings, and any `--from` (src/bookings.stet):
+and bookings, and any `--from` and `--hold` (src/bookings.stet):
 
-- A juror keeps the week that they've been told if their booking stands, and only then.
-- Everyone else gets the earliest week open to them, after all the standing bookings and the turns
-  above them, and is left without one only if there was none.
+- A juror keeps the week that they've been told if their booking stands, and only then. Whether it
+  stands doesn't depend on the hold.
+- Everyone else gets the earliest week open to them with a seat on offer, after all the standing
+  bookings and the turns above them, and is left without one only if there was none. With a hold of
+  0, every empty seat is on offer.
+- Nobody is handed a held seat: a week that gains a juror ends with at least K seats empty.
 - No week is over capacity, nobody is before their `week` or past the horizon, and nobody is sent to
   a week that's over. A week's fill is the number of jurors who have it.
 - Placing refuses a list just when a booking before `--from` neither lapses nor stands. Otherwise it
   finishes without a crash.
-- Both versions give the same weeks, and it uses the one that `--method` names.
-- Updating again, with those weeks as the bookings, is never refused and changes nobody's week. That
-  the printed list is read back as those bookings is only tested.
+- Both versions give the same weeks, and it uses the one that `--method` names and the hold that
+  `--hold` gives.
+- Updating again, with those weeks as the bookings, is never refused, and never moves or drops a
+  juror who has a week. Unless the hold is smaller, it gives nobody else a week either. That the
+  printed list is read back as those bookings is only tested.
 
 And for runs that don't crash (src/updated_list.stet):
 
@@ -193,4 +217,4 @@ list for the answers are built. No command as a whole is free of allocation.
 The whole report, or the refusal, is compared with a plain version's (src/plain.tests) on generated
 files. It's also compared with a simple model's, and with known answers for 500,000 jurors, and for
 10 million by each method. The updated list and its report are compared with a plain version's too,
-and with known answers for a million jurors.
+and with known answers for a million jurors, with and without a hold.
