@@ -120,12 +120,14 @@ the reader of a pipe goes away, as `head` does, it ends quietly with 141.
 
 ## What's proved
 
-Every proof assumes that memory doesn't run out.
+The proofs start from the options, rows and numbers as the program read them. Reading those
+correctly is only tested, and so is that a good file gets as far as being printed. Every proof
+assumes that memory doesn't run out.
 
 ### The court's rules, in `place` and `bench`
 
-`place` places jurors a batch at a time (src/roll.stet), and `bench` a whole list at once
-(src/schedule.stet). For each of them, with either version, any capacities and any requests:
+With either version, any capacities and any requests (src/roll.stet for `place`, and
+src/schedule.stet for `bench`):
 
 - No week receives more jurors than its capacity.
 - No juror is placed before the week they asked for, or past the horizon.
@@ -135,31 +137,28 @@ Every proof assumes that memory doesn't run out.
 - A week's fill is the number of jurors who were placed in it.
 - Both versions give the same placement, and placing always finishes without a crash.
 
-In `place` these are about all the batches together, however the list is cut into them, and about
-the weeks as they're packed in memory. It's also proved to use the version that `--method` names.
+`place` works through a long list in batches. These rules hold for the whole list, however it's cut.
+It's also proved to ask for the version that `--method` names.
 
 ### The rest of `place`
 
-These start from the rows that the reader found, and are about runs that don't crash.
+In any run that doesn't crash:
 
-- A report is printed only if no juror is listed twice. The search for repeats reports one
-  only if there is one, and then gives the first, with the lines that the reader gave its two rows
-  (src/repeats.stet).
-- Each juror's name comes back from storage byte for byte (src/jurors.stet).
-- Each batch is laid out with one row for each of its jurors, in order, in the placed table or the
-  unplaced one as they were placed or not. The row has the week they asked for and any week they
-  were given, numbered from 1 and with no digit cut off, and then their own name, either as it is or
-  cleaned (src/report/rows.stet).
-- Each batch's placed rows are printed, with no more writes than there are batches. The unplaced
-  rows are printed once and in order (src/report.stet).
+- A report is printed only if no juror is listed twice. A juror is refused as a repeat only if they
+  are one, and it's the first repeat that's reported (src/repeats.stet).
+- Each juror gets one row, in the placed table if they were placed and in the unplaced one if not.
+  It has the week they asked for, any week they were given, and their own name, either exactly or
+  cleaned for display (src/report/rows.stet).
+- Every batch's rows are printed, and the unplaced jurors come out in the list's order. That the
+  placed ones do is proved only within a batch (src/report.stet).
 - The counts for those two tables' titles are the numbers of placed and unplaced jurors.
-- The table of weeks is printed with each week's number, capacity, fill and spare seats, once and in
-  order (src/report/weeks.stet).
+- The table of weeks has each week's number, capacity, fill and spare seats, once and in order
+  (src/report/weeks.stet).
 
 ### `update`
 
-These start from the rows that the reader found. With either version, any capacities, any requests
-and bookings, and any `--from` and `--hold` (src/bookings.stet):
+With either version, any capacities, any requests and bookings, and any `--from` and `--hold`
+(src/bookings.stet):
 
 - A juror keeps the week that they've been told if their booking stands, and only then. Whether it
   stands doesn't depend on the hold.
@@ -169,22 +168,21 @@ and bookings, and any `--from` and `--hold` (src/bookings.stet):
 - Nobody is handed a held seat: a week that gains a juror ends with at least K seats empty.
 - No week is over capacity, nobody is before their `week` or past the horizon, and nobody is sent to
   a week that's over. A week's fill is the number of jurors who have it.
-- Placing refuses a list just when a booking before `--from` neither lapses nor stands. Otherwise it
-  finishes without a crash.
-- Both versions give the same weeks, and it uses the one that `--method` names and the hold that
-  `--hold` gives.
-- Updating again, with those weeks as the bookings, is never refused, and never moves or drops a
-  juror who has a week. Unless the hold is smaller, it gives nobody else a week either. That the
-  printed list is read back as those bookings is only tested.
+- Placing fails if a juror has already served in a week that has no seat for them. Otherwise it
+  always finishes without a crash.
+- Both versions give the same weeks, and it asks for the one that `--method` names.
+- Updating the result again, unedited and with the same capacities and `--from`, is never refused,
+  and never moves or drops a juror who has a week. Unless the hold is smaller, it gives nobody else a
+  week either. That the printed list is read back correctly is only tested.
 
-And for runs that don't crash (src/updated_list.stet):
+In any run that doesn't crash (src/updated_list.stet):
 
-- Nothing is printed if the reader found a juror twice.
-- The list is printed with its headings, and then each row once and in order. A row has its own
-  cells, and a `given` and an `outcome` that are worked out from its own booking and week. Their
-  wording is only tested.
-- A cell is quoted just if it has a comma, a quote or a line break, or is a first heading that
-  starts with U+FEFF.
+- No list is printed if a juror is listed twice.
+- The list is printed with its headings, and then each row once and in order, with its own cells.
+- A row's `given` and `outcome` come from that juror's own booking and week. That `given` shows the
+  right number, and that `outcome` is the right one of the five, is only tested.
+- A cell is quoted if it has a comma, a quote or a line break, or is a first heading that starts
+  with U+FEFF, and not otherwise.
 - `--report` gets these same weeks, and what's proved above of `place`'s tables holds for it too.
 
 ### Memory
@@ -200,17 +198,19 @@ list for the answers are built. No command as a whole is free of allocation.
 
 ## What's only tested
 
+- **Reading the options,** such as the numbers after `--from` and `--hold`.
 - **Reading the files:** finding each row's cells and line number, turning them into weeks and
   capacities, refusing other mistakes, and passing each piece on once and in order. In `update`,
   also finding the two extra columns, reading the bookings, and which mistake is reported first.
 - **Printing the jurors:** that the batches of placed rows come out in order, the titles and
   headings (with those that `update` adds), that a column is no wider than it needs to be, and which
-  names are cleaned, and how.
+  names are cleaned, and how. In `update`, also the number in `given` and the choice of `outcome`.
 - **That reading, the search for repeats and printing don't crash.** Their indexes and sums are
   checked as they run, so a slip there stops the program.
 - **A file that changes while it's read.** The change is seen by the file's size and times, including
-  the one that `cp -p` can't put back. So it's missed only if it leaves them all as they were, as
-  one within the same tick of the disk's clock can.
+  the one that `cp -p` can't put back. It's missed if it leaves them all as they were, as a write
+  that's already under way can, or one within the same tick of the disk's clock. The answer may then
+  mix old rows with new ones, so don't save a file during a run.
 - **The bench's calendars, times and check,** which is tested with a faulty tree, **the exit codes
   and the speed.**
 
