@@ -36,3 +36,43 @@ Each of these is as documented, and exits with 0 and no warning. The worst comes
    `unplaced`, with no sign that she was ever told week 1. Should a lost booking stay marked?
 5. **Names that look alike get a seat each,** as `Ana` does with and without a no-break space after
    it. The owner has already settled this one.
+
+## 2027-01-07, a second review, at 2ee4cd9
+
+**No bug found.** The code is the same as above, so this looked elsewhere. It was tried on:
+
+- 100 years of weekly updates, each output read back as the next list, against a model. Between
+  updates, rows were added, excused, deferred, rebooked and sorted, and capacities and holds changed.
+- 30,000 small files and 6,000 large ones, about a third of them broken, against a CSV parser written
+  for this review. The large ones had odd rows and mistakes right where `place` cuts a file in pieces.
+- 29 kinds of awkward file, such as UTF-16, CR endings, two lists joined, 30 million blank lines and
+  a million columns. None took over 2 seconds. A 4.5 GB `place` and a 2.3 GB `update` were right too.
+- Pipes that stall for over five minutes at either end, named pipes, a terminal, a non-blocking or
+  closed output, signals, a deleted file, limits on files, and other values of `STET_CORES`.
+- Misspelled and repeated options, swapped files, the README's examples of `place` and `--hold`, and
+  the bench's extreme seeds and peak memory.
+
+### For the owner to decide
+
+These are new. Each follows the documented rules, and exits with 0 and no warning. The worst comes
+first. The examples have one seat in each of three weeks.
+
+1. **Two ditto marks swallow a juror.** Under `juror,week,given,address`, type the rows `Bo,1,2,"`,
+   `Cy,1,1,"` and `Dee,1,,7 Mill Ln`. That's valid CSV, in which Cy's row is part of Bo's address.
+   So Cy is gone from the list, and Dee is given Cy's seat in week 1. `place` loses a juror in the
+   same way. One stray quote is refused, but such a pair isn't. Should a cell of several lines draw
+   a warning if one of them looks like a row?
+2. **Forgetting `--from` books jurors into weeks that are over, for good.** Update `Ana,1` with
+   `--from 3`, add `Bo,1,,` and update without the option. Bo is `new` in week 1. Running that list
+   with `--from 3` calls him `kept`, as if he'd served. Should `--from` be required once a list has
+   bookings?
+3. **A weeks file that's cut short, or an old one, takes bookings away.** With week 3's row missing,
+   `Ana,1,3` is `moved` to week 1, and updating that list with the whole file keeps her there. Should
+   `update` say on standard error how many jurors it moved or dropped?
+4. **A court's own `outcome` column is overwritten.** Under `juror,week,Outcome`, `Ana,1,denied`
+   comes back as `Ana,1,new,1`. Should a cell there be refused unless it's empty or one of the five?
+5. **`place` ignores a running list's bookings.** Given `Ana,1,3` under `juror,week,given`, its report
+   shows her in week 1, in just the form of `update --report`. Should it refuse a `given` column?
+6. **The updated list isn't cleaned, as the report is.** An escape code in a name reaches the
+   terminal, and a cell such as `=1+1` comes back as it is, for a spreadsheet to run. Can any of a
+   list's text come from the jurors themselves?
