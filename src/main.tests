@@ -564,3 +564,43 @@ test "update refuses a bad option or a missing file" with scenarios {
     expect run_command("update weeks absent") == refusal("absent: no such file or folder")
   })
 }
+
+const three_weeks = "week,capacity\n1,1\n2,1\n3,1\n"
+
+fn joined_rows(file: Str, line: Int) -> CommandResult {
+  refusal("{file}: line {line}: a stray quote may have joined this row to the ones below it")
+}
+
+test "two ditto marks can't hide a juror" with scenarios {
+  list = "juror,week,address,given\nAna,1,4 Elm St,3\nBo,1,\",2\nCy,1,\",1\nDee,1,7 Mill Ln,\n"
+  command = each("update weeks requests --from 1", "place weeks requests")
+  with_files(three_weeks, list, () => { expect run_command(command) == joined_rows("requests", 3) })
+}
+
+test "two stray quotes can't hide several jurors and a blank line" with scenarios {
+  list = "juror,week,address\nAna,1,4 Elm St\nBo,1,9 Oak Rd\nCy,1,\"2 Ash Ct\nDee,2,7 Mill Ln\n\n"
+    + "Eli,3,1 High St\"\nFay,1,\n"
+  with_files(three_weeks, list, () => {
+    expect run_command("place weeks requests") == joined_rows("requests", 4)
+  })
+}
+
+test "two ditto marks can't hide a week" with scenarios {
+  with_files("week,capacity,note\n1,1,\n2,1,\"\n3,1,\"\n", "juror,week\nAna,3\n", () => {
+    expect run_command("{each("place", "update")} weeks requests") == joined_rows("weeks", 3)
+  })
+}
+
+test "an address of several lines is one cell, and Given name is an ordinary column"
+    with scenarios {
+  (diaz, chen) = (
+    "Diaz,1,Ana,\"4 Elm St\nApt 2, Springfield, IL, 62704\"",
+    "Chen,1,Bo,\"9 Oak Rd, Rear\nFlat B, 14, Mill Ln, Dover\"",
+  )
+
+  expect_update([1, 1, 1], "juror,week,Given name,address\n{diaz}\n{chen}\n", "", printed([
+    "juror,week,Given name,address,given,outcome",
+    "{diaz},1,new",
+    "{chen},2,new",
+  ]))
+}
