@@ -20,6 +20,7 @@ pub data Invalid { line: Int, problem: Problem }
 pub type Problem =
   | not_utf8
   | not_csv(csv.ErrorKind)
+  | joined_rows
   | missing_column(Text)
   | unexpected_week(expected: Int)
   | bad_capacity
@@ -35,6 +36,7 @@ Invalid is Shown {
     reason = match @problem {
       :not_utf8 => "the text isn't UTF-8"
       :not_csv(kind) => "{kind.message()}"
+      :joined_rows => "a stray quote may have joined this row to the ones below it"
       :missing_column(name) => "the header needs a column named {name}"
       :unexpected_week(expected) => "expected week {expected}, since the weeks go 1, 2, 3 and so on"
       :bad_capacity => "the capacity must be a whole number from 0 to {most}"

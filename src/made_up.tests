@@ -93,12 +93,13 @@ fn Writer.file(edit self, rows: [(Text, Text)]) -> Text {
 
 fn Writer.maybe_spoiled(edit self) -> Text {
   if @rng.below(4) == 0 { _ = @text.pop() }
-  while @rng.below(5) == 0 {
-    at = @text.first_bytes(@rng.below(@text.size + 1)).size
-    @text.insert(at, mistakes[@rng.below(mistakes.size)])
-  }
-
+  while @rng.below(5) == 0 { @add_mistake() }
   @text
+}
+
+fn Writer.add_mistake(edit self) {
+  at = @text.first_bytes(@rng.below(@text.size + 1)).size
+  @text.insert(at, mistakes[@rng.below(mistakes.size)])
 }
 
 pub fn weeks_file(seed: Int) -> Text {
@@ -166,6 +167,68 @@ fn Writer.add_line(edit self, values: [Text]) {
   var cells = List<Text>()
   for value in values { cells.push(@cell(value)) }
   @text.add(cells.join(",") + @ending)
+}
+
+// A file with a pair of stray quotes, and the line of the row that has the first.
+pub data Joined { text: Text, line: Int }
+
+// Writes rows that would do as weeks or as jurors. Then a quote is typed at the start of a cell,
+// and another at the end of a cell in a later row, in any columns but `week`.
+pub fn joined_file(seed: Int) -> Joined {
+  var writer = Writer.new(seed), headings: List<Text> = ["juror", "week", "capacity"]
+  for _ in 0..writer.rng.below(3) { headings.push("note") }
+  writer.rng.shuffle(edit headings)
+  columns = List.filled_by(headings.size, column => column).filter(at => headings[at] != "week")
+  first = 1 + writer.rng.below(4)
+  opening = (first, columns[writer.rng.below(columns.size)])
+  closing = (first + 1 + writer.rng.below(4), columns[writer.rng.below(columns.size)])
+
+  writer.add_line(headings)
+  var line = 0
+  for row in 1..=closing.0 + writer.rng.below(3) {
+    if writer.is_odd() {
+      writer.text.add(["", " \t", "\"\""][writer.rng.below(3)] + writer.ending)
+    }
+
+    if row == first { line = writer.text.count("\n") + 1 }
+
+    var cells = List<Text>()
+    for column, heading in headings {
+      place = (row, column)
+      value = writer.joined_value(heading, row, opening <= place <= closing)
+      cells.push(
+        if place == opening {
+          "{writer.spaces()}\"{value}"
+        } else if place == closing {
+          "{value}\"{writer.spaces()}"
+        } else if opening < place < closing {
+          "{writer.spaces()}{value}{writer.spaces()}"
+        } else {
+          writer.cell(value)
+        }
+      )
+    }
+
+    writer.text.add(cells.join(",") + writer.ending)
+  }
+
+  Joined { text: writer.text, line }
+}
+
+// A cell that needs quotes of its own can't be between the stray ones, since it would close them.
+fn Writer.joined_value(edit self, heading: Str, row: Int, is_between: Bool) -> Text {
+  if heading != "note" { return @number(row) }
+  notes: List<Text> = if is_between { ["", "4 Elm St", "7"] } else { ["", "7,7", "a \"b\"\nc"] }
+  notes[@rng.below(3)]
+}
+
+// Writes such a file with slips in it, after which its quotes may or may not look as if they're
+// stray.
+pub fn nearly_joined_file(seed: Int) -> Text {
+  var writer = Writer.new(seed + 1)
+  writer.text = joined_file(seed).text
+  for _ in 0..=writer.rng.below(2) { writer.add_mistake() }
+  writer.text
 }
 
 // A file with bytes on one line that aren't UTF-8, and the same file with U+FFFD in their place.

@@ -604,3 +604,16 @@ test "an address of several lines is one cell, and Given name is an ordinary col
     "{chen},2,new",
   ]))
 }
+
+test "no pair of stray quotes hides a row, in either file or for either command" (seed: u32)
+    with scenarios {
+  joined = made_up.joined_file(seed)
+  with_files(three_weeks, "juror,week\n", () => {
+    for file in ["requests", "weeks"] {
+      write_file(file, joined.text)
+      for command in ["place", "update", "update --report"] {
+        expect run_command("{command} weeks requests") == joined_rows(file, joined.line)
+      }
+    }
+  })
+}

@@ -64,14 +64,16 @@ fn each_row(
   visit: fn(Int, Str, Str, [Text]) fails Problem,
 ) {
   strict = csv.repair(text, ',', csv.Leniency { trim_around_quotes: true })
-  var reader = csv.reader(strict, ','), columns: (Size, Size)? = none
+  var reader = csv.reader(strict, ','), columns: (Size, Size)? = none, headings = List<Text>()
   {
-    while reader.next() {
+    loop {
+      if columns is not none { refuse_joined_row(reader, headings) }
+      if not reader.next() { break }
       cells = reader.row.map(cell => Text(cell.trim()))
       if cells == [""] { continue }
       (first, second) = columns else {
         columns = (column(cells, first_name), column(cells, second_name))
-        reader.max_cells = cells.size
+        (reader.max_cells, headings) = (cells.size, cells)
         visit_header(cells)
         continue
       }
@@ -83,12 +85,33 @@ fn each_row(
     if columns is none { fail Problem.missing_column(first_name) }
   } catch failure {
     fail match failure {
+      Invalid(invalid) => invalid
       Problem(problem) => Invalid { line: reader.line, problem }
       csv.ParseError(e) => if e.kind is :too_many_cells {
         Invalid { line: reader.line, problem: :not_csv(:wrong_cell_count) }
       } else {
         Invalid { line: e.line, problem: :not_csv(e.kind) }
       }
+    }
+  }
+}
+
+// Looks ahead at the next row, however many cells it has. For each cell with a line break, the row
+// is written out with apostrophes for that cell's outer quotes, and read again.
+fn refuse_joined_row(take reader: csv.Reader, headings: [Text]) {
+  reader.max_cells = Int.max_value()
+  if not (reader.next() catch _ { false }) { return }
+  week = column(headings, "week")
+  for at, cell in reader.row {
+    if not cell.has('\n') { continue }
+    var written = reader.row.map(other => csv_cell(other))
+    written[at] = "'{cell.replace("\"", "\"\"")}'"
+    strict = csv.repair(written.join(","), ',', csv.Leniency { trim_around_quotes: true })
+    all_rows = csv.rows(strict, ',') catch _ { continue }
+    rows = all_rows.filter(row => row.size > 1 or row[0].trim() != "")
+    if rows.size >= 2
+        and rows.all(row => row.size == headings.size and (row[week].trim().to_int() else 0) >= 1) {
+      fail Invalid { line: reader.line, problem: :joined_rows }
     }
   }
 }

@@ -119,18 +119,30 @@ test "made-up files are read as the plain version reads them, in pieces of any s
   size: u8,
 ) {
   for number in 0..10 {
-    text = made_up.requests_file(10 * Int(seed) + number)
-    expected = plain.read_requests(text) catch plain_mistake {
-      _ = requests_in(text, size) catch Invalid(mistake) {
-        expect mistake == plain_mistake
-        continue
-      }
+    expect_plain_reading(made_up.requests_file(10 * Int(seed) + number), size)
+  }
+}
 
-      panic("a mistake was missed: {plain_mistake}")
+test "rows are refused as joined just when the plain version says so, in pieces of any size" (
+  seed: u32,
+  size: u8,
+) {
+  for number in 20 * Int(seed)..20 * Int(seed) + 20 {
+    expect_plain_reading(made_up.nearly_joined_file(number), size)
+  }
+}
+
+fn expect_plain_reading(text: Str, size: Size) {
+  expected = plain.read_requests(text) catch plain_mistake {
+    _ = requests_in(text, size) catch Invalid(mistake) {
+      expect mistake == plain_mistake
+      return
     }
 
-    expect requests_in(text, size) == expected
+    panic("a mistake was missed: {plain_mistake}")
   }
+
+  expect requests_in(text, size) == expected
 }
 
 test "however a list is written, the same requests are read" (seed: u32, size: u8) {
