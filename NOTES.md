@@ -1,7 +1,10 @@
 # Notes
 
 ## Open questions
-None.
+- Should a list that `update` printed be spared the rule on stray quotes? Adding `given` and
+  `outcome` changes the header's number of cells, so a cell that passed can be refused next time.
+  Under `juror,week,address`, that happens to `4 Elm St, Rear, Dover` with `Flat B, 14, Mill Ln` on a
+  second line. Today it's refused, since the same text could come from stray quotes.
 
 ## Rules that must always hold
 1. No week receives more jurors than its capacity.
@@ -27,8 +30,10 @@ None.
 - A request for a week past the horizon is valid, and its juror is listed as unplaced.
 - The first mistake in either file stops the run, with its line number, and nothing is placed. Text
   that isn't UTF-8 is such a mistake, and so is a booking before `--from` that doesn't fit.
-- Of several mistakes in one row, a blank or repeated juror is reported first, then a bad `week`,
-  and then the booking.
+- Of several mistakes in one row, stray quotes that join rows are reported first, then the wrong
+  number of cells, a blank or repeated juror, a bad `week`, and last the booking.
+- In the rule on stray quotes, a number counts as a week if `week` would accept it. Doubled quotes
+  inside the cell are still read as CSV, so `""` is an empty cell, and `a ""b""` isn't part of a row.
 - A file that changes while it's read is read again, and is refused if it changes five times running.
 - Columns may be in any order and their names in any case. Other columns, blank lines and spaces
   around a cell are ignored, inside its quotes or outside them. A line is blank if it has only

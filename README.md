@@ -32,6 +32,20 @@ to use fewer. Three things cost more:
 - Jurors who start with the same number and a space, as `2027 1` and `2027 2` do, are checked for
   repeats by their whole names. Ten million of them take about nine times as long, and 870 MB.
 
+### Stray quotes
+
+Two stray quotes, such as ditto marks, make one cell of all that's between them, which would hide
+jurors or weeks. So `place` and `update` refuse a row in either file if it has a quoted cell with a
+line break, and with that cell's two outer quotes read as plain text, it would be two or more rows,
+each with the header's number of cells and a whole number from 1 under `week`. Blank lines are
+skipped. The message gives the row's first line. Any other cell of several lines is read as one cell.
+
+- It can't catch a pair of quotes if one of the rows that they join has a mistake of its own: too
+  few cells or too many, a bad `week`, or `""` or a lone CR in a cell's text. Nor can it catch a
+  pair that starts in the header.
+- It can't tell stray quotes from a real cell whose lines happen to look like rows. Put such a cell
+  on one line. Rarely, a cell only looks like that once `update` has added its two columns.
+
 ## Updating a running list
 
     tmp/deferrals update sample/weeks.csv sample/requests.csv > tmp/list.csv
@@ -173,7 +187,8 @@ With either version, any capacities, any requests and bookings, and any `--from`
 - Both versions give the same weeks, and it asks for the one that `--method` names.
 - Updating the result again, unedited and with the same capacities and `--from`, is never refused,
   and never moves or drops a juror who has a week. Unless the hold is smaller, it gives nobody else a
-  week either. That the printed list is read back correctly is only tested.
+  week either. That the printed list is read back correctly is only tested, and the rule on
+  [stray quotes](#stray-quotes) can refuse it.
 
 In any run that doesn't crash (src/updated_list.stet):
 
@@ -200,8 +215,9 @@ list for the answers are built. No command as a whole is free of allocation.
 
 - **Reading the options,** such as the numbers after `--from` and `--hold`.
 - **Reading the files:** finding each row's cells and line number, turning them into weeks and
-  capacities, refusing other mistakes, and passing each piece on once and in order. In `update`,
-  also finding the two extra columns, reading the bookings, and which mistake is reported first.
+  capacities, refusing stray quotes and other mistakes, and passing each piece on once and in order.
+  In `update`, also finding the two extra columns, reading the bookings, and which mistake is
+  reported first.
 - **Printing the jurors:** that the batches of placed rows come out in order, the titles and
   headings (with those that `update` adds), that a column is no wider than it needs to be, and which
   names are cleaned, and how. In `update`, also the number in `given` and the choice of `outcome`.

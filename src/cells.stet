@@ -45,13 +45,12 @@ pub simd fn Cells.find(lines: Lines, column_count: Size) -> Cells? {
   for at in lines.start..lines.end by run_size * block_size {
     line_count += marks.advance(text[at..], lines.end - at)
     marks.separate(edit separators, edit oddities)
+    if oddities.misplaced != 0 { return none }
     if count + (run_size + 1) * block_size > starts.size { starts.grow_to(2 * starts.size, 0) }
     count += list_starts(separators, u32(at), edit starts[count..])
   }
 
-  if oddities.misplaced != 0 or (oddities.crs != 0 and oddities.unpaired_endings != 0) {
-    return none
-  }
+  if oddities.crs != 0 and oddities.unpaired_endings != 0 { return none }
 
   // If every row ends at a line break, and those are all the breaks, no row has too few cells.
   if count - 1 != line_count * column_count { return none }

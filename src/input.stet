@@ -13,6 +13,7 @@ pub data Header {
   headings: List<Text>,
   first: Size,
   second: Size,
+  week_column: Size,  // This is one of those two.
 }
 
 pub data Invalid { line: Int, problem: Problem }
@@ -36,7 +37,7 @@ Invalid is Shown {
     reason = match @problem {
       :not_utf8 => "the text isn't UTF-8"
       :not_csv(kind) => "{kind.message()}"
-      :joined_rows => "a stray quote may have joined this row to the ones below it"
+      :joined_rows => "a stray quote may have joined rows, starting with this one"
       :missing_column(name) => "the header needs a column named {name}"
       :unexpected_week(expected) => "expected week {expected}, since the weeks go 1, 2, 3 and so on"
       :bad_capacity => "the capacity must be a whole number from 0 to {most}"
@@ -95,6 +96,7 @@ pub fn Header.parse(text: [u8], first_name: Str, second_name: Str) -> Header {
       line_count: source.count_lines(text),
       first: column(headings, first_name, reader.line),
       second: column(headings, second_name, reader.line),
+      week_column: column(headings, "week", reader.line),
       headings,
     }
   })
@@ -108,16 +110,89 @@ pub fn trimmed(cells: [Text]) -> List<Text> { cells.map(cell => Text(cell.trim()
 pub fn Header.each_row(self, rows: [u8], visit: fn(Int, Str, Str, [Text]) fails Problem) {
   read_csv(concat([@text, rows]), (edit reader, good_lines) => {
     reader.max_cells = @headings.size
+    start = copy reader
     _ = next_row(edit reader)  // This is the header.
-    while next_row(edit reader) and reader.line <= good_lines {
-      if reader.row.size != @headings.size { fail not_csv(reader.line, :wrong_cell_count) }
-      cells = reader.row[..]
-      visit(reader.line, cells[@first].trim(), cells[@second].trim(), cells) catch problem {
-        fail Invalid { line: reader.line, problem }
+    {
+      while next_row(edit reader) and reader.line <= good_lines {
+        cells = reader.row[..]
+        if cells.size != @headings.size { fail not_csv(reader.line, :wrong_cell_count) }
+        if @is_joined(cells) { fail Invalid { line: reader.line, problem: :joined_rows } }
+        visit(reader.line, cells[@first].trim(), cells[@second].trim(), cells) catch problem {
+          fail Invalid { line: reader.line, problem }
+        }
       }
+    } catch Invalid { line, problem: :not_csv(:wrong_cell_count) } {
+      fail @uneven_row(start, line)
     }
   })
 }
+
+// Returns the mistake in a row with too few cells or too many, as stray quotes in different columns
+// leave it. A reader gives up on a row that's too long, so this reads from the start with more
+// room.
+fn Header.uneven_row(self, take reader: csv.Reader, line: Int) -> Invalid {
+  reader.max_cells = 2 * @headings.size  // A joined row has parts of just two rows as its cells.
+  while next_row(edit reader) catch _ { false } {
+    if reader.line < line { continue }
+    if @is_joined(reader.row) { return Invalid { line, problem: :joined_rows } }
+    break
+  }
+
+  not_csv(line, :wrong_cell_count)
+}
+
+// Whether the row would be several whole rows, each with a week, if the outer quotes of one of its
+// cells were plain text.
+inline fn Header.is_joined(self, cells: [Text]) -> Bool {
+  // Such a cell has a separator for each cell that the row lacks to make two, so few are searched.
+  least_size = 2 * @headings.size - cells.size
+  for at, cell in cells {
+    if cell.size < least_size { continue }
+    (_, some(last_line)) = cell.cut_last('\n') else continue
+
+    // The quotes can't be under `week`, since a number has none.
+    if @is_whole_row([], last_line, cells[at + 1..])
+        and @is_whole_row(cells[..at], cell.cut('\n').0, [])
+        and @week_column != at
+        and @week_column != last_line.count(",")
+        and @has_whole_rows_inside(cell) {
+      return true
+    }
+  }
+
+  false
+}
+
+// Whether a line with no quoted commas, between these cells, makes a whole row with a week.
+fn Header.is_whole_row(self, before: [Text], line: Str, after: [Text]) -> Bool {
+  after_start = @headings.size - after.size
+  week: Str = if @week_column < before.size {
+    before[@week_column]
+  } else if @week_column >= after_start {
+    after[@week_column - after_start]
+  } else {
+    line.split(',').get(@week_column - before.size) else return false
+  }
+
+  is_week(week) and before.size + line.count(",") + 1 == after_start
+}
+
+// Whether the cell is valid CSV once its outer quotes are plain text, and each of its lines but the
+// first and the last is then blank, or a whole row with a week.
+fn Header.has_whole_rows_inside(self, cell: Str) -> Bool {
+  text = without_spaces_around_quotes("'{cell.replace("\"", "\"\"")}'")
+  last_line = text.count("\n") + 1
+  var reader = csv.reader(text, ',')
+  reader.max_cells = @headings.size
+  while next_row(edit reader) catch _ { return false } {
+    if reader.line == 1 or reader.line == last_line { continue }
+    if reader.row.size != @headings.size or not is_week(reader.row[@week_column]) { return false }
+  }
+
+  true
+}
+
+fn is_week(cell: Str) -> Bool { cell.trim().to_int() is some(number) and number >= 1 }
 
 // Passes `read` a reader, and the number of lines before any that isn't UTF-8. Such a line is the
 // mistake, unless `read` finds an earlier one.

@@ -568,7 +568,7 @@ test "update refuses a bad option or a missing file" with scenarios {
 const three_weeks = "week,capacity\n1,1\n2,1\n3,1\n"
 
 fn joined_rows(file: Str, line: Int) -> CommandResult {
-  refusal("{file}: line {line}: a stray quote may have joined this row to the ones below it")
+  refusal("{file}: line {line}: a stray quote may have joined rows, starting with this one")
 }
 
 test "two ditto marks can't hide a juror" with scenarios {
@@ -616,4 +616,13 @@ test "no pair of stray quotes hides a row, in either file or for either command"
       }
     }
   })
+}
+
+// NOTES.md asks the owner about this.
+test "the two added columns can make a cell look like joined rows to the next update"
+    with scenarios {
+  row = "Ana,1,\"4 Elm St, Rear, Dover\nFlat B, 14, Mill Ln\""
+  updated = printed(["juror,week,address,given,outcome", "{row},1,new"])
+  expect_update([1], "juror,week,address\n{row}\n", "", updated)
+  expect_update([1], updated.stdout, "--from 1", joined_rows("requests", 2))
 }

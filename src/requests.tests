@@ -164,3 +164,38 @@ test "a character can't be split between two jurors, or be bad in another cell" 
 
   expect requests_in(text) fails Invalid { line: 2, problem: :not_utf8 }
 }
+
+test "a row is joined if the quotes of any one of its cells hide whole rows" {
+  rows = each(
+    ",,1,\",\n,,2,\",",  // Ditto marks.
+    "\",,1,,\n\",,2,,",
+    ",,1,,\"\n\",,2,,",                    // The row has too many cells.
+    "\",,1,,\n,,2,,\"",                    // It has too few.
+    "\"a,\nb\",,1,\",\n,,2,\",\"c,\nd\"",  // Its other cells keep their quotes.
+    ",,1, \" ,\r\n\r\n \t\r\n\"\"\r\n\"\", \"\" , +02 ,,\r\n,,3,\" ,",
+  )
+
+  expect requests_in("juror,a,week,b,c\nAna,,1,,\n{rows}\n") fails Invalid {
+    line: 3,
+    problem: :joined_rows,
+  }
+}
+
+test "a cell of several lines is one cell, unless every line would be a row with a week" {
+  note = each(
+    "a,b\nBo,2,c",
+    "a\nBo,2",
+    "a\nBo,2,c,d",
+    "a\nBo,{each("0", "-1", "1.5", "", "two")},c",
+    "a\n{each("Bo,2", "Bo,2,b,c", "Bo,0,b", ",,", "Bo,2,said \"\"no\"\"", "Bo,2,b\rc")}\nCy,3,c",
+    "a\nBo,2,c\n",
+    "\n\n",
+  )
+
+  expect requests_in("juror,week,note\nAna,1,\"{note}\"\n")
+    == Requests { jurors: ["Ana"], weeks: [0] }
+}
+
+test "a quote under week isn't part of a number, so that row isn't joined" {
+  expect requests_in("juror,week\nAna,\"1\nBo,2\"\n") fails Invalid { line: 2, problem: :bad_week }
+}

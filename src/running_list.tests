@@ -43,6 +43,7 @@ test "of any two mistakes, the one on the earlier line is reported" {
     (concat(["Cy,1,x"]), :bad_booking),
     (concat(["Dee,1,1"]), :already_served),
     (concat(["Eli,1"]), :not_csv(:wrong_cell_count)),
+    (concat(["\"Fay,1,\nGus\",1,"]), :joined_rows),
     (concat(["Jos", [0xe9], ",1,1"]), :not_utf8),
   ]
 

@@ -29,10 +29,21 @@ fi
 # A pipe can't be read in pieces at once, and has to give the same report.
 cat requests.csv | "$PROGRAM" place weeks.csv /dev/stdin | cmp - report
 
-# A repeat is found across pieces, and its lines count a cell that runs over many of them.
-awk 'BEGIN { printf "\""; for (n = 0; n < 300000; n++) print "J7,1"; print "\",1\nJ7,2" }' >> requests.csv
-status=0
-"$PROGRAM" place weeks.csv requests.csv > report 2> error || status=$?
-test "$status" = 2
-test ! -s report
-grep -qx 'deferrals: requests.csv: line 800003: this juror already has a request, on line 8' error
+# Adds rows to the requests, and expects them to be refused with this message.
+refuses() {
+  status=0
+  cat requests.csv - > longer.csv
+  "$PROGRAM" place weeks.csv longer.csv > report 2> error || status=$?
+  test "$status" = 2
+  test ! -s report
+  grep -qx "deferrals: longer.csv: $1" error
+}
+
+# A repeat is found across pieces, and its lines count a cell that runs over many of them. One of the
+# cell's lines isn't a row, or the cell would be the mistake.
+awk 'BEGIN { printf "\""; for (n = 1; n < 300000; n++) print "J7,1"; print "J7\n\",1\nJ7,2" }' |
+  refuses 'line 800003: this juror already has a request, on line 8'
+
+# Stray quotes are found however many pieces apart they are.
+awk 'BEGIN { printf "\""; for (n = 0; n < 300000; n++) print "J7,1"; print "\",1\nJ7,2" }' |
+  refuses 'line 500002: a stray quote may have joined rows, starting with this one'
