@@ -626,3 +626,14 @@ test "the two added columns can make a cell look like joined rows to the next up
   expect_update([1], "juror,week,address\n{row}\n", "", updated)
   expect_update([1], updated.stdout, "--from 1", joined_rows("requests", 2))
 }
+
+fn misspelled_given(line: Int, column: Int) -> CommandResult {
+  refusal(
+    "requests: line {line}: the heading of column {column} is nearly given, so correct it if it "
+      + "has the bookings, or else rename it"
+  )
+}
+
+test "a no-break space after given can't lose the bookings" with scenarios {
+  expect_update([1, 1, 1], "juror,week,given\u{a0}\nAna,1,3\nBo,1,1\n", "", misspelled_given(1, 3))
+}
