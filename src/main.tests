@@ -1,5 +1,6 @@
 // These tests run the real main on a simulated machine.
 import file_details
+import random
 import sim
 import server/scenarios { CommandResult, main_host, run_command, start_command, write_file }
 import ./made_up
@@ -629,11 +630,46 @@ test "the two added columns can make a cell look like joined rows to the next up
 
 fn misspelled_given(line: Int, column: Int) -> CommandResult {
   refusal(
-    "requests: line {line}: the heading of column {column} is nearly given, so correct it if it "
-      + "has the bookings, or else rename it"
+    "requests: line {line}: the heading of column {column} looks like given but isn't, so "
+      + "retype it if the column has the bookings, or else rename it"
   )
 }
 
 test "a no-break space after given can't lose the bookings" with scenarios {
   expect_update([1, 1, 1], "juror,week,given\u{a0}\nAna,1,3\nBo,1,1\n", "", misspelled_given(1, 3))
+}
+
+// Spells a word in a mix of cases, with characters from `others` here and there.
+fn disguised(word: Str, others: [Char], seed: Int) -> Text {
+  var rng = random.new(seed), pieces = List<Text>()
+  for letter in word.chars {
+    pieces.push(["{letter}", "{letter}".upper_ascii()][rng.below(2)])
+  }
+
+  for other in others { pieces.insert(rng.below(pieces.size + 1), "{other}") }
+  pieces.join("")
+}
+
+type NonLetter = Char where not (it is 'a'..='z' | 'A'..='Z')
+
+test "however given is spelled, its booking is kept or the list is refused" (
+  others: List<NonLetter>,
+  seed: u32,
+) with scenarios {
+  heading = disguised("given", others.map(other => Char(other)), seed)
+  column = each(0..3)
+  var headings: List<Text> = ["juror", "week"], cells: List<Text> = ["Ana", "1"]
+  headings.insert(column, "\"{heading.replace("\"", "\"\"")}\"")
+  cells.insert(column, "3")
+
+  with_files(three_weeks, "\n{headings.join(",")}\n{cells.join(",")}\n", () => {
+    outcome = run_command("update weeks requests --from 1 --report")
+    if heading.trim().lower_ascii() == "given" {
+      expect outcome.stdout.contains("\n    1      3  Ana\n")
+    } else {
+      expect outcome == misspelled_given(2, column + 1)
+    }
+
+    expect run_command("place weeks requests") == plain_result(three_weeks, "juror,week\nAna,1\n")
+  })
 }
