@@ -85,6 +85,17 @@ bookings counted in each week's fill.
 The whole list is held in memory. A million rows with names and addresses (a 50 MB file) take about
 0.6 seconds and 400 MB. With 22 columns (160 MB) they take 2 seconds and 1.9 GB.
 
+### Lists that are refused
+
+A list with no `given` column has no bookings, so `update` looks for signs that it once had some.
+`place` ignores these columns.
+
+- **A heading that's nearly `given`.** With no `given` column, a heading is refused if it spells
+  `given`, in any case, once all but the letters A to Z are left out. `Given:` does, and so does
+  `given` with a no-break space. The message has the header's line and the column's number, from 1.
+  This can't catch a heading with other letters, such as `Given week` or `givn`, or with a letter
+  from another alphabet in place of one of its own. Those are ordinary columns, as `Given name` is.
+
 ### Holding seats for late requests
 
     tmp/deferrals update sample/weeks.csv sample/requests.csv --hold 1 > tmp/list.csv
@@ -216,8 +227,8 @@ list for the answers are built. No command as a whole is free of allocation.
 - **Reading the options,** such as the numbers after `--from` and `--hold`.
 - **Reading the files:** finding each row's cells and line number, turning them into weeks and
   capacities, refusing stray quotes and other mistakes, and passing each piece on once and in order.
-  In `update`, also finding the two extra columns, reading the bookings, and which mistake is
-  reported first.
+  In `update`, also finding the two extra columns, refusing a heading that's nearly `given`,
+  reading the bookings, and which mistake is reported first.
 - **Printing the jurors:** that the batches of placed rows come out in order, the titles and
   headings (with those that `update` adds), that a column is no wider than it needs to be, and which
   names are cleaned, and how. In `update`, also the number in `given` and the choice of `outcome`.

@@ -23,6 +23,7 @@ pub type Problem =
   | not_csv(csv.ErrorKind)
   | joined_rows
   | missing_column(Text)
+  | misspelled_given(column_number: Int)
   | unexpected_week(expected: Int)
   | bad_capacity
   | bad_week
@@ -39,6 +40,9 @@ Invalid is Shown {
       :not_csv(kind) => "{kind.message()}"
       :joined_rows => "a stray quote may have joined rows, starting with this one"
       :missing_column(name) => "the header needs a column named {name}"
+      :misspelled_given(number) =>
+        "the heading of column {number} looks like given but isn't, so retype it if the column has "
+          + "the bookings, or else rename it"
       :unexpected_week(expected) => "expected week {expected}, since the weeks go 1, 2, 3 and so on"
       :bad_capacity => "the capacity must be a whole number from 0 to {most}"
       :bad_week => "the week must be a whole number from 1 to {most}"

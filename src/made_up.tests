@@ -140,6 +140,7 @@ pub fn list_file(seed: Int) -> Text {
     if writer.rng.below(4) > 0 { headings.push(name) }
   }
 
+  if writer.rng.below(4) == 0 { headings.push(["given?", "Given name"][writer.rng.below(2)]) }
   writer.rng.shuffle(edit headings)
   if writer.is_odd() { writer.text.add("\u{feff}") }
   writer.add_line(headings)

@@ -139,7 +139,10 @@ pub fn update(capacities: [Seats], text: Str, from: Int, hold: Seats = 0) -> Upd
   var table: List<List<Text>> = [headings], spare = copy capacities, weeks = List<Week?>()
   requests = read_rows(
     text,
-    _ => { _ = (column(headings, "given"), column(headings, "outcome")) },
+    own_headings => {
+      _ = (column(headings, "given"), column(headings, "outcome"))
+      check_for_lost_bookings(own_headings)
+    },
     (asked, cells) => {
       row = List.filled_by(headings.size, at => Text(cells.get(at) else ""))
       weeks.push(take_booked_seat(edit spare, row[given_at], asked, from))
@@ -165,6 +168,16 @@ pub fn update(capacities: [Seats], text: Str, from: Int, hold: Seats = 0) -> Upd
   Updated {
     list: table.map(row => row.map(cell => csv_cell(cell)).join(",") + "\n").join(""),
     report: report_of(capacities, requests, Schedule { placements: weeks, spare }),
+  }
+}
+
+fn check_for_lost_bookings(headings: [Text]) {
+  names = headings.map(heading => heading.lower_ascii())
+  if names.has("given") { return }
+  for at, name in names {
+    if name.char_list().filter(char => char is 'a'..='z') == "given".char_list() {
+      fail Problem.misspelled_given(at + 1)
+    }
   }
 }
 

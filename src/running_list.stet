@@ -66,6 +66,9 @@ fn read(text: [u8]) -> (RunningList, Invalid?) {
   (header, body) = input.split_header(text, "juror", "week")
   given_column = input.find_column(header.headings, "given", header.line)
   outcome_column = input.find_column(header.headings, "outcome", header.line)
+  if given_column is none and header.headings.find_where(spells_given) is some(column) {
+    fail Invalid { line: header.line, problem: :misspelled_given(column + 1) }
+  }
 
   var rows = List<List<Text>>(), booked = List<Week?>()
   (batch, mistake) = requests.parse_any_rows(header, body, cells => {
@@ -80,6 +83,10 @@ fn read(text: [u8]) -> (RunningList, Invalid?) {
     RunningList { headings: header.headings, given_column, outcome_column, rows, entries, batch },
     mistake,
   )
+}
+
+fn spells_given(heading: Text) -> Bool {
+  heading.bytes.filter(byte => byte.is_letter()).equals_no_case_ascii("given")
 }
 
 fn parse_booking(cell: Str) -> Week? {

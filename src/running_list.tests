@@ -21,6 +21,14 @@ test "a list with no given column has no bookings" {
   expect updated("juror,week,outcome\nAna,1,1\n").0.entries == [Entry { asked: 0, booked: none }]
 }
 
+test "a heading is nearly given only if it has just those letters, and given is missing" {
+  expect first_mistake("juror,week,note,{each("Given:", "gi ven", "(GIVEN 2)", "givené")},given!\n")
+    == Invalid { line: 1, problem: :misspelled_given(4) }
+  expect first_mistake(
+    "juror,week,{each("Given name", "forgiven", "give", "gíven", "given:,given")}\n"
+  ) is none
+}
+
 test "each extra column may appear only once" {
   expect first_mistake("\njuror,week,{each("given,Given", "outcome, OUTCOME")}\n")
     == Invalid { line: 2, problem: :not_csv(:duplicate_column) }
