@@ -673,3 +673,41 @@ test "however given is spelled, its booking is kept or the list is refused" (
     expect run_command("place weeks requests") == plain_result(three_weeks, "juror,week\nAna,1\n")
   })
 }
+
+fn outcome_without_given(line: Int) -> CommandResult {
+  refusal(
+    "requests: line {line}: the header has outcome but not given, so restore the given column, "
+      + "or else rename the outcome column"
+  )
+}
+
+test "a court's own outcome column isn't overwritten" with scenarios {
+  expect_update([1, 1, 1], "juror,week,Outcome\nAna,1,denied\n", "", outcome_without_given(1))
+}
+
+test "renaming a printed list's given column can't lose the bookings" with scenarios {
+  expect_update(
+    [1, 1, 1],
+    "juror,week,Given week,outcome\nAna,1,3,kept\nBo,1,1,new\n",
+    "--from 1 {each("", "--report")}",
+    outcome_without_given(1),
+  )
+}
+
+test "place ignores an outcome column, and a heading that's nearly given" with scenarios {
+  with_files(three_weeks, "juror,week,Given:,Outcome\nAna,1,3,denied\n", () => {
+    expect run_command("place weeks requests") == printed([
+      "Placed jurors: 1",
+      "Asked  Given  Juror",
+      "    1      1  Ana",
+      "",
+      "Unplaced jurors: 0",
+      "",
+      "Weeks: 3",
+      "Week  Capacity  Filled  Spare",
+      "   1         1       1      0",
+      "   2         1       0      1",
+      "   3         1       0      1",
+    ])
+  })
+}
