@@ -711,3 +711,17 @@ test "place ignores an outcome column, and a heading that's nearly given" with s
     ])
   })
 }
+
+test "whatever a printed list's given is renamed to, its booking is kept or the list is refused" (
+  heading: Text,
+) with scenarios {
+  list = "juror,week,\"{heading.replace("\"", "\"\"")}\",outcome\nAna,1,3,new\n"
+  with_files(three_weeks, list, () => {
+    outcome = run_command("update weeks requests --from 1")
+    if heading.trim().lower_ascii() == "given" {
+      expect outcome.stdout.ends_with("\nAna,1,3,kept\n")
+    } else {
+      expect outcome.exit_code == 2 and outcome.stdout == "" and outcome.stderr.contains("line 1")
+    }
+  })
+}

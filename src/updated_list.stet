@@ -77,6 +77,14 @@ fn fill_in(take list: RunningList, placements: [Week?]) -> (List<Text>, List<Lis
       }
   }
 
+  // Only a list that has `given` can be one that `update` printed. Any other's cells are the
+  // court's.
+  claim if list.given_column is none {
+    every row, cells in result.1 {
+      every column, cell in list.rows[row] { cells[column] == cell }
+    }
+  }
+
   var headings = take list.headings, rows = take list.rows
   given_column = list.given_column else add_column(edit headings, "given")
   outcome_column = list.outcome_column else add_column(edit headings, "outcome")
