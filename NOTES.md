@@ -32,6 +32,8 @@
   that isn't UTF-8 is such a mistake, and so is a booking before `--from` that doesn't fit.
 - Of several mistakes in one row, stray quotes that join rows are reported first, then the wrong
   number of cells, a blank or repeated juror, a bad `week`, and last the booking.
+- If a list has both a heading that's nearly `given` and `outcome` without `given`, it's the heading
+  that's reported, and of several such headings, the first.
 - In the rule on stray quotes, a number counts as a week if `week` would accept it. Doubled quotes
   inside the cell are still read as CSV, so `""` is an empty cell, and `a ""b""` isn't part of a row.
 - A file that changes while it's read is read again, and is refused if it changes five times running.

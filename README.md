@@ -68,8 +68,9 @@ that isn't over, and is 1 by default. `--method` is as for `place`.
    earliest week with room that's at or after both their `week` and N, or is left without one.
 
 Every other cell comes back as it was read, less the spaces around it. `given` and `outcome` are
-added at the end if they're missing. `outcome` is never read, and tells only of this run, so write
-to the jurors whose weeks changed before you update the list again.
+added at the end if both are missing, and so is `outcome` if it alone is. `outcome` is never read,
+and tells only of this run, so write to the jurors whose weeks changed before you update the list
+again.
 
 | `outcome` | Had a booking | Has now |
 |-|-|-|
@@ -95,6 +96,10 @@ A list with no `given` column has no bookings, so `update` looks for signs that 
   `given` with a no-break space. The message has the header's line and the column's number, from 1.
   This can't catch a heading with other letters, such as `Given week` or `givn`, or with a letter
   from another alphabet in place of one of its own. Those are ordinary columns, as `Given name` is.
+- **`outcome` without `given`.** Either `given` was renamed or removed, so restore it, or `outcome`
+  is the court's own column, so rename that. This can't catch a list that has lost both columns,
+  whose jurors are all placed afresh. Nor can it catch a court's own `outcome` in a list that has
+  `given`, where it's overwritten.
 
 ### Holding seats for late requests
 
@@ -205,6 +210,8 @@ In any run that doesn't crash (src/updated_list.stet):
 
 - No list is printed if a juror is listed twice.
 - The list is printed with its headings, and then each row once and in order, with its own cells.
+  If no `given` column was found, no cell at all is overwritten. That rests on a check, made in
+  every run, that such a list has no `outcome`.
 - A row's `given` and `outcome` come from that juror's own booking and week. That `given` shows the
   right number, and that `outcome` is the right one of the five, is only tested.
 - A cell is quoted if it has a comma, a quote or a line break, or is a first heading that starts

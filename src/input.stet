@@ -24,6 +24,7 @@ pub type Problem =
   | joined_rows
   | missing_column(Text)
   | misspelled_given(column_number: Int)
+  | outcome_without_given
   | unexpected_week(expected: Int)
   | bad_capacity
   | bad_week
@@ -43,6 +44,9 @@ Invalid is Shown {
       :misspelled_given(number) =>
         "the heading of column {number} looks like given but isn't, so retype it if the column has "
           + "the bookings, or else rename it"
+      :outcome_without_given =>
+        "the header has outcome but not given, so restore the given column, or else rename the "
+          + "outcome column"
       :unexpected_week(expected) => "expected week {expected}, since the weeks go 1, 2, 3 and so on"
       :bad_capacity => "the capacity must be a whole number from 0 to {most}"
       :bad_week => "the week must be a whole number from 1 to {most}"

@@ -513,8 +513,8 @@ test "U+FEFF is quoted only where it would be a byte order mark" with scenarios 
 }
 
 test "an empty list keeps its header, and a missing column goes last" with scenarios {
-  expect_update([], "juror,outcome,week", "--from 9223372036854775807", printed([
-    "juror,outcome,week,given",
+  expect_update([], "juror,given,week", "--from 9223372036854775807", printed([
+    "juror,given,week,outcome",
   ]))
 }
 

@@ -179,6 +179,8 @@ fn check_for_lost_bookings(headings: [Text]) {
       fail Problem.misspelled_given(at + 1)
     }
   }
+
+  if names.has("outcome") { fail Problem.outcome_without_given }
 }
 
 // Ignores any mistake, which reading the rows will find again in its turn.

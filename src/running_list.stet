@@ -19,7 +19,7 @@ pub data RunningList {
   where entries.size == rows.size
     and (given_column else -1) < headings.size
     and (outcome_column else -1) < headings.size
-    and (given_column is none or given_column != outcome_column)
+    and (outcome_column is none or (given_column is not none and given_column != outcome_column))
     and every cells in rows { cells.size == headings.size }
 
 // Whether the batch has the same weeks as the entries, as far as those go.
@@ -66,8 +66,14 @@ fn read(text: [u8]) -> (RunningList, Invalid?) {
   (header, body) = input.split_header(text, "juror", "week")
   given_column = input.find_column(header.headings, "given", header.line)
   outcome_column = input.find_column(header.headings, "outcome", header.line)
-  if given_column is none and header.headings.find_where(spells_given) is some(column) {
-    fail Invalid { line: header.line, problem: :misspelled_given(column + 1) }
+  if given_column is none {
+    if header.headings.find_where(spells_given) is some(column) {
+      fail Invalid { line: header.line, problem: :misspelled_given(column + 1) }
+    }
+
+    if outcome_column is not none {
+      fail Invalid { line: header.line, problem: :outcome_without_given }
+    }
   }
 
   var rows = List<List<Text>>(), booked = List<Week?>()

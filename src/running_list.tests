@@ -18,7 +18,14 @@ test "the two extra columns are found in any case, and every cell is kept less i
 }
 
 test "a list with no given column has no bookings" {
-  expect updated("juror,week,outcome\nAna,1,1\n").0.entries == [Entry { asked: 0, booked: none }]
+  expect updated("juror,week,note\nAna,1,1\n").0.entries == [Entry { asked: 0, booked: none }]
+}
+
+test "outcome needs given, even with no rows, and a heading that's nearly given is reported first" {
+  expect first_mistake("\njuror,OUTCOME,week\n")
+    == Invalid { line: 2, problem: :outcome_without_given }
+  expect first_mistake("juror,outcome,week,given.\n")
+    == Invalid { line: 1, problem: :misspelled_given(4) }
 }
 
 test "a heading is nearly given only if it has just those letters, and given is missing" {
