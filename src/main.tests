@@ -725,3 +725,17 @@ test "whatever a printed list's given is renamed to, its booking is kept or the 
     }
   })
 }
+
+fn with_reminder(take outcome: CommandResult) -> CommandResult {
+  CommandResult {
+    ..outcome,
+    stderr: "deferrals: --from was left out, so no week was taken to be over\n",
+  }
+}
+
+test "forgetting --from on a list with a booking brings a reminder" with scenarios {
+  list = "juror,week,given,outcome\nAna,1,3,new\nBo,1,,\n"
+  updated = printed(["juror,week,given,outcome", "Ana,1,3,kept", "Bo,1,1,new"])
+  expect_update([1, 1, 1], list, "", with_reminder(updated))
+  expect_update([1, 1, 1], list, "--from 1", updated)
+}
