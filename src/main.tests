@@ -739,3 +739,24 @@ test "forgetting --from on a list with a booking brings a reminder" with scenari
   expect_update([1, 1, 1], list, "", with_reminder(updated))
   expect_update([1, 1, 1], list, "--from 1", updated)
 }
+
+test "leaving out --from adds only the reminder, and just if the run succeeds on a booking" (
+  rows: List<(NearWeek, NearWeek?)>,
+  is_spoiled: Bool,
+) with scenarios {
+  var list = "juror,week,given\n"
+  for turn, (asked, given) in rows {
+    list.add("J{turn},{asked},{given.map(week => "{week}") else ""}\n")
+  }
+
+  if is_spoiled { list.add("Late,soon,\n") }
+  has_booking = rows.any(row => row.1 is not none)
+  with_files(three_weeks, list, () => {
+    for option in ["", "--report", "--hold 1"] {
+      named = run_command("update weeks requests {option} --from 1")
+      expect if is_spoiled { named.exit_code == 2 } else { named.stderr == "" }
+      expect run_command("update weeks requests {option}")
+        == if has_booking and not is_spoiled { with_reminder(named) } else { named }
+    }
+  })
+}
