@@ -59,6 +59,11 @@ The files are as for `place`, and the list may also have the columns `given` and
 is the juror's booking: the week that they've been told, or empty. `--from N` names the first week
 that isn't over, and is 1 by default. `--method` is as for `place`.
 
+If you leave out `--from` and any row has a booking, a run that succeeds writes one line to standard
+error, to say that no week was taken to be over. Its output and exit code are the same as with
+`--from 1`, which brings no such line. The program doesn't know the date, so it can't catch a
+`--from` that's too low, or a missing one when the list has no bookings yet.
+
 1. Bookings come first, down the whole list. One that's before the juror's `week` lapses. Any other
    stands if it's within the horizon, and the bookings that stand above it haven't filled that week.
    It stands even if an earlier week has room.
@@ -105,7 +110,7 @@ A list with no `given` column has no bookings, so `update` looks for signs that 
 
     tmp/deferrals update sample/weeks.csv sample/requests.csv --hold 1 > tmp/list.csv
     echo 'Hal Reed,1,,' >> tmp/list.csv
-    tmp/deferrals update sample/weeks.csv tmp/list.csv > tmp/next.csv
+    tmp/deferrals update sample/weeks.csv tmp/list.csv --from 1 > tmp/next.csv
 
 `--hold K` holds back K of each week's seats from the jurors who take turns, and is 0 by default. A
 week of 20 with `--hold 3` has 17 on offer, less those already taken, and a week of K seats or fewer
@@ -231,7 +236,8 @@ list for the answers are built. No command as a whole is free of allocation.
 
 ## What's only tested
 
-- **Reading the options,** such as the numbers after `--from` and `--hold`.
+- **Reading the options,** such as the numbers after `--from` and `--hold`, and the reminder when
+  `--from` is left out.
 - **Reading the files:** finding each row's cells and line number, turning them into weeks and
   capacities, refusing stray quotes and other mistakes, and passing each piece on once and in order.
   In `update`, also finding the two extra columns, refusing a heading that's nearly `given`,

@@ -28,7 +28,7 @@ data PlaceOptions {
 type WeekNumber = Int where it >= 1
 
 data UpdateOptions {
-  from: WeekNumber = 1,    // the first week that isn't over
+  from: WeekNumber?,       // the first week that isn't over (default: 1)
   hold: Seats = 0,         // how many of each week's seats to hold back
   report: Bool,            // print the schedule as place does, and not the list
   method: Method = :tree,  // how to find a week with room
@@ -64,7 +64,7 @@ fn place(weeks_file: cli.File, requests_file: cli.File, method: Method) {
 fn update(weeks_file: cli.File, list_file: cli.File, options: UpdateOptions) {
   claim before bookings.update(method, capacities, _, from, hold) {
     method == options.method
-      and from + 1 == options.from
+      and from + 1 == (options.from else 1)
       and hold == options.hold
       and any input.read_capacities(_) returned read { read == capacities }
   }
@@ -89,15 +89,21 @@ fn update(weeks_file: cli.File, list_file: cli.File, options: UpdateOptions) {
       read_whole(path),
       options.method,
       capacities,
-      options.from - 1,
+      (options.from else 1) - 1,
       options.hold,
     )
   })
 
+  needs_reminder = options.from is none and list.entries.any(entry => entry.booked is not none)
   if options.report {
     updated_list.print_report(list, capacities, updated) catch e { fail incomplete(e) }
   } else {
     updated_list.print(list, updated.placements) catch e { fail incomplete(e) }
+  }
+
+  // This comes last, so that a run whose output is lost reports only that.
+  if needs_reminder {
+    Log.line("deferrals: --from was left out, so no week was taken to be over")
   }
 }
 

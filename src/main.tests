@@ -256,6 +256,13 @@ fn expect_update(capacities: [Seats], list: Str, options: Str, expected: Command
 
 fn printed(lines: [Str]) -> CommandResult { CommandResult { stdout: lines.join("\n") + "\n" } }
 
+fn with_reminder(take outcome: CommandResult) -> CommandResult {
+  CommandResult {
+    ..outcome,
+    stderr: "deferrals: --from was left out, so no week was taken to be over\n",
+  }
+}
+
 test "a first update adds the two columns, and keeps the addresses" with scenarios {
   expect_update(
     [2, 0, 1, 1],
@@ -278,9 +285,9 @@ test "jurors who've been told keep their weeks" with scenarios {
     [2, 1, 1],
     "juror,week,given,outcome\nAna,2,,unplaced\nBo,1,2,new\nCy,1,3,moved\nDee,1,,\n",
     "",
-    printed([
+    with_reminder(printed([
       "juror,week,given,outcome", "Ana,2,,unplaced", "Bo,1,2,kept", "Cy,1,3,kept", "Dee,1,1,new",
-    ]),
+    ])),
   )
 }
 
@@ -289,7 +296,7 @@ test "a juror whose booking is lost is moved or dropped" with scenarios {
     [1, 1, 2, 1],
     "juror,week,given\nAna,3,\nBo,1,2\nCy,1,2\nDee,2,2\nEli,2,5\nFay,4,4\n",
     "",
-    printed([
+    with_reminder(printed([
       "juror,week,given,outcome",
       "Ana,3,3,new",
       "Bo,1,2,kept",
@@ -297,7 +304,7 @@ test "a juror whose booking is lost is moved or dropped" with scenarios {
       "Dee,2,3,moved",
       "Eli,2,,dropped",
       "Fay,4,4,kept",
-    ]),
+    ])),
   )
 }
 
@@ -383,7 +390,7 @@ test "without the hold, its seats go to whoever is waiting, in the list's order"
     "juror,week,given,outcome\nAna,1,1,new\nBo,1,1,new\nCy,1,4,new\nDee,2,,unplaced\n"
       + "Eli,1,,unplaced\nFay,1,,\n",
     each("--hold 0", ""),
-    printed([
+    with_reminder(printed([
       "juror,week,given,outcome",
       "Ana,1,1,kept",
       "Bo,1,1,kept",
@@ -391,7 +398,7 @@ test "without the hold, its seats go to whoever is waiting, in the list's order"
       "Dee,2,2,new",
       "Eli,1,1,new",
       "Fay,1,4,new",
-    ]),
+    ])),
   )
 }
 
@@ -400,14 +407,14 @@ test "bookings use up the seats on offer" with scenarios {
     [4, 4, 3],
     "juror,week,given\nAna,1,\nBo,1,\nCy,1,1\nDee,2,2\nEli,1,\n",
     "--hold 2",
-    printed([
+    with_reminder(printed([
       "juror,week,given,outcome",
       "Ana,1,1,new",
       "Bo,1,2,new",
       "Cy,1,1,kept",
       "Dee,2,2,kept",
       "Eli,1,3,new",
-    ]),
+    ])),
   )
 }
 
@@ -496,20 +503,23 @@ test "a spreadsheet's export comes back as plain CSV, with its own cells" with s
     "\u{feff}Outcome, Note ,GIVEN,Juror,week\r\nanything,\"said \"\"no\"\"\nthen yes\", 02 ,\"Zoë\",01"
       + "\r\n\r\n,\"  plain \",  ,Bo\tChen , 1\r\n",
     "",
-    printed([
+    with_reminder(printed([
       "Outcome,Note,GIVEN,Juror,week",
       "kept,\"said \"\"no\"\"\nthen yes\",2,Zoë,01",
       "new,plain,1,Bo\tChen,1",
-    ]),
+    ])),
   )
 }
 
 test "U+FEFF is quoted only where it would be a byte order mark" with scenarios {
   rest = "juror,week,given,outcome\n\u{feff}a,\u{feff}Ana,1,1,kept\n"
   expected = "\"\u{feff}given\",{rest}"
-  expect_update([1], each("\u{feff}\u{feff}given,{rest}", expected), "", CommandResult {
-    stdout: expected,
-  })
+  expect_update(
+    [1],
+    each("\u{feff}\u{feff}given,{rest}", expected),
+    "",
+    with_reminder(CommandResult { stdout: expected }),
+  )
 }
 
 test "an empty list keeps its header, and a missing column goes last" with scenarios {
@@ -724,13 +734,6 @@ test "whatever a printed list's given is renamed to, its booking is kept or the 
       expect outcome.exit_code == 2 and outcome.stdout == "" and outcome.stderr.contains("line 1")
     }
   })
-}
-
-fn with_reminder(take outcome: CommandResult) -> CommandResult {
-  CommandResult {
-    ..outcome,
-    stderr: "deferrals: --from was left out, so no week was taken to be over\n",
-  }
 }
 
 test "forgetting --from on a list with a booking brings a reminder" with scenarios {

@@ -65,13 +65,21 @@ for hold in 0 6; do
   awk '$1 ~ /^[0-9]/ { $1 = $1; print }' report | cmp rows -
 done
 
-# A list that can't be written is an error.
+# Without --from, the bookings bring one reminder, and the list is as it is with --from 1.
+"$PROGRAM" update weeks.csv list.csv --from 1 > expected 2> error
+test ! -s error
+"$PROGRAM" update weeks.csv list.csv > updated.csv 2> error
+cmp expected updated.csv
+echo 'deferrals: --from was left out, so no week was taken to be over' | cmp - error
+
+# A list that can't be written is an error, and brings no reminder.
 if [ -w /dev/full ]; then
   for option in "" --report; do
     status=0
     "$PROGRAM" update weeks.csv list.csv $option > /dev/full 2> error || status=$?
     test "$status" = 3
     grep -q '^deferrals: the output is incomplete: .*the disk is full' error
+    test "$(wc -l < error)" -eq 1
   done
 fi
 
