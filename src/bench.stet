@@ -44,14 +44,10 @@ pub fn run(
 
       (scan, tree) = workload.time()
       juror_count = workload.request_lists[0].size
-      rows.push([
-        week_count.with_commas(),
-        "{load}%",
-        juror_count.with_commas(),
-        time_per_juror(scan, juror_count),
-        time_per_juror(tree, juror_count),
-        "{tree.compare(scan)}",
-      ])
+      rows.push(
+        [week_count.with_commas(), "{load}%", juror_count.with_commas()]
+          + timing_cells(scan, tree, juror_count)
+      )
     }
   }
 
@@ -96,6 +92,11 @@ fn Workload.time(self) -> (timing.Case, timing.Case) {
   })
 
   (report.cases[0], report.cases[1])
+}
+
+// Returns the scan's time, the tree's, and how they compare.
+fn timing_cells(scan: timing.Case, tree: timing.Case, juror_count: Int) -> List<Text> {
+  [time_per_juror(scan, juror_count), time_per_juror(tree, juror_count), "{tree.compare(scan)}"]
 }
 
 fn time_per_juror(case: timing.Case, juror_count: Int) -> Text {

@@ -34,3 +34,19 @@ test "a time is the median round's, shared among the jurors" {
   expect time_per_juror(timing.Case { name: "scan", samples_ns: [900.0, 10.0, 50.0] }, 20)
     == "2.5 ns"
 }
+
+fn cells_for(scan_rounds: [F64], tree_rounds: [F64], juror_count: Int = 1) -> List<Text> {
+  timing_cells(
+    timing.Case { name: "scan", samples_ns: scan_rounds },
+    timing.Case { name: "tree", samples_ns: tree_rounds },
+    juror_count,
+  )
+}
+
+// Returns 21 rounds, which go through these three times in turn.
+fn rounds(times: [F64; 3]) -> List<F64> { List.filled_by(21, round => times[round % 3]) }
+
+test "the ratio is that of the row's times, even if the machine's speed varied" {
+  expect cells_for(rounds([527.6, 383.2, 600.0]), rounds([7.0, 7.5, 12.0]))
+    == ["527.6 ns", "7.5 ns", "70.35x faster"]
+}
