@@ -50,3 +50,32 @@ test "the ratio is that of the row's times, even if the machine's speed varied" 
   expect cells_for(rounds([527.6, 383.2, 600.0]), rounds([7.0, 7.5, 12.0]))
     == ["527.6 ns", "7.5 ns", "70.35x faster"]
 }
+
+test "a row never contradicts itself" (seed: u32) {
+  var rng = random.new(seed)
+  for _ in 0..50 {
+    // The machine is slow for about half the rounds, and now and then for just one version's turn.
+    (scan_ns, tree_ns) = (F64(1 + rng.below(1000)), F64(1 + rng.below(1000)))
+    var scan_rounds = List<F64>(), tree_rounds = List<F64>()
+    for _ in 0..20 {
+      slowdown = [1.0, 3.0][rng.below(2)]
+      scan_rounds.push(scan_ns * if rng.below(10) == 0 { 3.0 } else { slowdown })
+      tree_rounds.push(tree_ns * if rng.below(10) == 0 { 3.0 } else { slowdown })
+    }
+
+    expect_consistent(cells_for(scan_rounds, tree_rounds, 10.pow(rng.below(5))))
+  }
+}
+
+// Reads a row's cells as a person would.
+fn expect_consistent(cells: [Text]) {
+  (scan, tree) = (leading_number(cells[0], ' '), leading_number(cells[1], ' '))
+  if cells[2] is "not clear" | "too short to tell" { return }
+  verdict = cells[2].trim_prefix("not clear (").trim_suffix(")")
+  expect scan != tree and verdict.ends_with(if tree < scan { "x faster" } else { "x slower" })
+  expect (leading_number(verdict, 'x') - max(scan, tree) / min(scan, tree)).abs() < 0.00501
+}
+
+fn leading_number(text: Str, end: Ascii) -> F64 {
+  text.cut(end).0.to_float() else panic("it starts with a number")
+}

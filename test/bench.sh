@@ -12,6 +12,12 @@ grep -q 'Both versions gave the same placement' report
 awk '$1 == "5,000" && $2 == "120%" { exit !($6 > 0 && $4 > 5 * $6) }' report || { cat report; exit 1; }
 awk '$1 == "5,000" && $2 == "120%" { exit $9 != "faster" }' report || { cat report; exit 1; }
 
+# Each ratio is its row's larger time over its smaller, and says which way that goes.
+awk '$2 ~ /%$/ && match($0, /[0-9.]+x /) {
+  gap = substr($0, RSTART, RLENGTH - 2) - ($4 > $6 ? $4 / $6 : $6 / $4)
+  if (gap > 0.00501 || gap < -0.00501 || ($4 > $6) != /faster/) exit 1
+}' report || { cat report; exit 1; }
+
 # Another seed gives other capacities, and so another number of jurors.
 "$PROGRAM" bench --weeks 5000 --load 50 --seed 2 > reseeded
 jurors() { awk '$1 == "5,000" && $2 == "50%" { print $3 }' "$1"; }
