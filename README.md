@@ -135,12 +135,16 @@ give the same placement, and times them. The tree's time includes building it. T
 takes about 5 seconds, and these are some of its rows, with the time per juror:
 
      Weeks  Load   Jurors      Scan    Tree  The tree is
-        52   50%      476    1.2 ns  3.2 ns  2.69x slower
-    13,312   50%  122,466    1.8 ns  2.7 ns  1.52x slower
-        52  100%      952    5.8 ns  3.8 ns  1.50x faster
-    13,312  100%  244,931   10.4 ns  3.7 ns  2.91x faster
-        52  120%    1,143    7.9 ns  4.3 ns  1.85x faster
-    13,312  120%  293,918  339.1 ns  3.6 ns  88.53x faster
+        52   50%      476    1.0 ns  2.8 ns  2.80x slower
+    13,312   50%  122,466    1.6 ns  2.3 ns  1.44x slower
+        52  100%      952    5.6 ns  3.5 ns  1.60x faster
+    13,312  100%  244,931    9.9 ns  3.3 ns  3.00x faster
+        52  120%    1,143    7.3 ns  3.7 ns  1.97x faster
+    13,312  120%  293,918  319.9 ns  3.4 ns  94.09x faster
+
+Each time is the median of 20 rounds, and the ratio is the row's larger time over its smaller, as
+they're printed. A row says `not clear` if its times are the same or the rounds don't bear the
+difference out, and `too short to tell` if a time is too small to measure.
 
 The scan wins when there are few full weeks to skip. Above 100% load its total time grows with the
 square of the length, so 100,000 weeks at 120% take about 45 seconds to bench. The bench needs
@@ -251,7 +255,7 @@ list for the answers are built. No command as a whole is free of allocation.
   the one that `cp -p` can't put back. It's missed if it leaves them all as they were, as a write
   that's already under way can, or one within the same tick of the disk's clock. The answer may then
   mix old rows with new ones, so don't save a file during a run.
-- **The bench's calendars, times and check,** which is tested with a faulty tree, **the exit codes
+- **The bench's calendars, times, ratios and check,** which is tested with a faulty tree, **the exit codes
   and the speed.**
 
 The whole report, or the refusal, is compared with a plain version's (src/plain.tests) on generated

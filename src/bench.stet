@@ -96,9 +96,31 @@ fn Workload.time(self) -> (timing.Case, timing.Case) {
 
 // Returns the scan's time, the tree's, and how they compare.
 fn timing_cells(scan: timing.Case, tree: timing.Case, juror_count: Int) -> List<Text> {
-  [time_per_juror(scan, juror_count), time_per_juror(tree, juror_count), "{tree.compare(scan)}"]
+  (scan_ns, tree_ns) = (time_per_juror(scan, juror_count), time_per_juror(tree, juror_count))
+  [
+    "{scan_ns.to_fixed(1)} ns",
+    "{tree_ns.to_fixed(1)} ns",
+    verdict(scan_ns, tree_ns, tree.compare(scan)),
+  ]
 }
 
-fn time_per_juror(case: timing.Case, juror_count: Int) -> Text {
-  "{(case.median() / F64(juror_count)).to_fixed(1)} ns"
+// This is in nanoseconds, and is rounded as it's printed, so that the ratio is of what's shown.
+fn time_per_juror(case: timing.Case, juror_count: Int) -> F64 {
+  (10.0 * case.median() / F64(juror_count)).round() / 10.0
+}
+
+// The rounds decide only whether the difference is clear. Their own ratio is a median of ratios,
+// which can be far from the ratio of the two times.
+fn verdict(scan_ns: F64, tree_ns: F64, by_rounds: timing.Comparison) -> Text {
+  if by_rounds is :too_short or scan_ns == 0.0 or tree_ns == 0.0 { return "too short to tell" }
+  if scan_ns == tree_ns { return "not clear" }
+
+  speedup = scan_ns / tree_ns
+  by_times: timing.Comparison = match by_rounds {
+    :faster(_) if tree_ns < scan_ns => :faster(speedup)
+    :slower(_) if tree_ns > scan_ns => :slower(speedup)
+    else => :inconclusive(speedup)
+  }
+
+  "{by_times}"
 }

@@ -31,8 +31,7 @@ test "the versions have to agree on every list of requests" {
 }
 
 test "a time is the median round's, shared among the jurors" {
-  expect time_per_juror(timing.Case { name: "scan", samples_ns: [900.0, 10.0, 50.0] }, 20)
-    == "2.5 ns"
+  expect cells_for([900.0, 10.0, 50.0], [7.0, 21.0, 20.0], 20)[..2] == ["2.5 ns", "1.0 ns"]
 }
 
 fn cells_for(scan_rounds: [F64], tree_rounds: [F64], juror_count: Int = 1) -> List<Text> {
@@ -49,6 +48,19 @@ fn rounds(times: [F64; 3]) -> List<F64> { List.filled_by(21, round => times[roun
 test "the ratio is that of the row's times, even if the machine's speed varied" {
   expect cells_for(rounds([527.6, 383.2, 600.0]), rounds([7.0, 7.5, 12.0]))
     == ["527.6 ns", "7.5 ns", "70.35x faster"]
+}
+
+test "a steady difference is clear, either way" {
+  expect cells_for(rounds([1.24; 3]), rounds([3.16; 3])) == ["1.2 ns", "3.2 ns", "2.67x slower"]
+  expect cells_for(rounds([3.16; 3]), rounds([1.24; 3])) == ["3.2 ns", "1.2 ns", "2.67x faster"]
+}
+
+test "a difference isn't clear if the rounds point the other way, or the times look the same" {
+  usually_slower = List.filled(11, 100.0) + List.filled(10, 1000.0)
+  usually_faster = List.filled(10, 90.0) + List.filled(11, 900.0)
+  expect cells_for(usually_slower, usually_faster)[2] == "not clear (9.00x slower)"
+  expect cells_for(usually_faster, usually_slower)[2] == "not clear (9.00x faster)"
+  expect cells_for(rounds([1.04; 3]), rounds([0.96; 3])) == ["1.0 ns", "1.0 ns", "not clear"]
 }
 
 test "a row never contradicts itself" (seed: u32) {
