@@ -43,7 +43,7 @@
 - Two jurors are the same only if their cells match exactly, apart from those spaces.
 - A juror whose cell has only white space of any kind, or marks of text direction, is refused as blank.
 - The spaces around a cell include tabs and line breaks, so the updated list leaves those out too.
-- For the reminder about `--from`, a booking is any week under `given`, even one that lapses or is lost.
+- For the reminder about `--from`, any week under `given` is a booking, even one that doesn't stand.
 - `--hold` goes up to 9,223,372,036,854,775,807, as a capacity does, so it can hold any week whole.
 - In the report, a control character in a juror's name is printed as U+FFFD, and a mark of text
   direction is left out.

@@ -38,7 +38,7 @@ Two stray quotes, such as ditto marks, make one cell of all that's between them,
 jurors or weeks. So `place` and `update` refuse a row in either file if it has a quoted cell with a
 line break, and with that cell's two outer quotes read as plain text, it would be two or more rows,
 each with the header's number of cells and a whole number from 1 under `week`. Blank lines are
-skipped. The message gives the row's first line. Any other cell of several lines is read as one cell.
+skipped. The message gives the row's first line. Other cells may still have several lines.
 
 - It can't catch a pair of quotes if one of the rows that they join has a mistake of its own: too
   few cells or too many, a bad `week`, or `""` or a lone CR in a cell's text. Nor can it catch a
@@ -58,11 +58,6 @@ It never writes a file. Don't redirect it to the list that it reads, which the s
 The files are as for `place`, and the list may also have the columns `given` and `outcome`. `given`
 is the juror's booking: the week that they've been told, or empty. `--from N` names the first week
 that isn't over, and is 1 by default. `--method` is as for `place`.
-
-If you leave out `--from` and any row has a booking, a run that succeeds writes one line to standard
-error, to say that no week was taken to be over. Its output and exit code are the same as with
-`--from 1`, which brings no such line. The program doesn't know the date, so it can't catch a
-`--from` that's too low, or a missing one when the list has no bookings yet.
 
 1. Bookings come first, down the whole list. One that's before the juror's `week` lapses. Any other
    stands if it's within the horizon, and the bookings that stand above it haven't filled that week.
@@ -88,13 +83,18 @@ again.
 `--report` prints the updated schedule in the form of `place`'s report instead, with the standing
 bookings counted in each week's fill.
 
+If you leave out `--from` and any row has a booking, a run that succeeds writes one line to standard
+error, to say that no week was taken to be over. Its output and exit code are the same as with
+`--from 1`, which brings no such line. The program doesn't know the date, so it can't catch a
+`--from` that's too low, or a missing one when the list has no bookings yet.
+
 The whole list is held in memory. A million rows with names and addresses (a 50 MB file) take about
 0.6 seconds and 400 MB. With 22 columns (160 MB) they take 2 seconds and 1.9 GB.
 
 ### Lists that are refused
 
-A list with no `given` column has no bookings, so `update` looks for signs that it once had some.
-`place` ignores these columns.
+A list with no `given` column has no bookings, so `update` refuses one that seems to have had some,
+or that would lose a column. `place` ignores these columns.
 
 - **A heading that's nearly `given`.** With no `given` column, a heading is refused if it spells
   `given`, in any case, once all but the letters A to Z are left out. `Given:` does, and so does
@@ -210,10 +210,10 @@ With either version, any capacities, any requests and bookings, and any `--from`
 - Placing fails if a juror has already served in a week that has no seat for them. Otherwise it
   always finishes without a crash.
 - Both versions give the same weeks, and it asks for the one that `--method` names.
-- Updating the result again, unedited and with the same capacities and `--from`, is never refused,
-  and never moves or drops a juror who has a week. Unless the hold is smaller, it gives nobody else a
-  week either. That the printed list is read back correctly is only tested, and the rule on
-  [stray quotes](#stray-quotes) can refuse it.
+- Placing the result again, unedited and with the same capacities and `--from`, never fails, and
+  never moves or drops a juror who has a week. Unless the hold is smaller, it gives nobody else a
+  week either. That the printed list is read back correctly is only tested, and in rare cases the
+  rule on [stray quotes](#stray-quotes) refuses it.
 
 In any run that doesn't crash (src/updated_list.stet):
 
@@ -255,8 +255,8 @@ list for the answers are built. No command as a whole is free of allocation.
   the one that `cp -p` can't put back. It's missed if it leaves them all as they were, as a write
   that's already under way can, or one within the same tick of the disk's clock. The answer may then
   mix old rows with new ones, so don't save a file during a run.
-- **The bench's calendars, times, ratios and check,** which is tested with a faulty tree, **the exit codes
-  and the speed.**
+- **The bench's calendars, times, ratios and check,** which is tested with a faulty tree, **the
+  exit codes and the speed.**
 
 The whole report, or the refusal, is compared with a plain version's (src/plain.tests) on generated
 files. It's also compared with a simple model's, and with known answers for 500,000 jurors, and for

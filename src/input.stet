@@ -152,7 +152,8 @@ fn Header.uneven_row(self, take reader: csv.Reader, line: Int) -> Invalid {
 // Whether the row would be several whole rows, each with a week, if the outer quotes of one of its
 // cells were plain text.
 inline fn Header.is_joined(self, cells: [Text]) -> Bool {
-  // Such a cell has a separator for each cell that the row lacks to make two, so few are searched.
+  // Two rows need this many more separators than the row has, and the cell must hold them all. That
+  // spares most cells the search for a line break.
   least_size = 2 * @headings.size - cells.size
   for at, cell in cells {
     if cell.size < least_size { continue }
