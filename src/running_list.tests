@@ -77,6 +77,16 @@ test "in one row, the juror's mistake comes first, and then the week's" {
     == Invalid { line: 3, problem: :bad_week }
 }
 
+test "a mistake in the extra columns comes before a later line of the header that isn't UTF-8" {
+  (start, problem) = each(
+    ("\"G\nive", Problem.misspelled_given(1)),
+    ("outcome,\"a\n", Problem.outcome_without_given),
+    ("given,given,\"a\n", Problem.not_csv(:duplicate_column)),
+  )
+
+  expect first_mistake(concat([start, [0xe9], "n\",week,juror\n"])) == Invalid { line: 1, problem }
+}
+
 test "a garbled list is refused at its first mistake" (seed: u32) {
   garbled = made_up.garble(made_up.list_file(seed), seed)
   expect first_mistake(garbled.bytes).map(mistake => "{mistake}")
