@@ -62,7 +62,7 @@ Invalid is Shown {
 }
 
 pub fn read_capacities(text: [u8]) -> List<Seats> {
-  (header, rows) = split_header(text, "week", "capacity")
+  (header, rows) = split_header(text, "week", "capacity", _ => {})
   if read_ordinary_capacities(header, Lines.of(rows)) is some(capacities) { return capacities }
 
   var capacities = List<Seats>()
@@ -89,16 +89,28 @@ fn read_ordinary_capacities(header: Header, lines: Lines) -> List<Seats>? {
 }
 
 // Returns a whole file's header, and the rows after it.
-pub fn split_header(text: [u8], first_name: Str, second_name: Str) -> (Header, [u8]) {
+pub fn split_header(
+  text: [u8],
+  first_name: Str,
+  second_name: Str,
+  visit: fn(Header) fails Invalid,
+) -> (Header, [u8]) {
   header_size = source.first_row_end(text) else text.size
-  (Header.parse(text[..header_size], first_name, second_name), text[header_size..])
+  (Header.parse(text[..header_size], first_name, second_name, visit), text[header_size..])
 }
 
-pub fn Header.parse(text: [u8], first_name: Str, second_name: Str) -> Header {
+// `visit` looks for any other columns. A mistake that it finds is reported before a later line of
+// the header that isn't UTF-8.
+pub fn Header.parse(
+  text: [u8],
+  first_name: Str,
+  second_name: Str,
+  visit: fn(Header) fails Invalid,
+) -> Header {
   read_csv(text, (edit reader, _) => {
     headings = if next_row(edit reader) { trimmed(reader.row) } else { [] }
 
-    Header {
+    header = Header {
       text,
       line: reader.line,
       line_count: source.count_lines(text),
@@ -107,6 +119,9 @@ pub fn Header.parse(text: [u8], first_name: Str, second_name: Str) -> Header {
       week_column: column(headings, "week", reader.line),
       headings,
     }
+
+    visit(header)
+    header
   })
 }
 

@@ -66,7 +66,7 @@ fn open(path: Path, file_size: Size?) -> Source {
 
 fn read_pieces(source: Source, least_size: Size, method: Method, capacities: [Seats]) -> Progress {
   roll = Roll.new(method, capacities)
-  header = Header.parse(source.header(), "juror", "week")
+  header = Header.parse(source.header(), "juror", "week", _ => {})
 
   // The header may be parsed again with each piece, so it mustn't be the larger part of the work.
   (start, size) = (header.text.size, max(least_size, header.text.size))

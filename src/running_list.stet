@@ -3,7 +3,7 @@
 import ./batch { Batch }
 import ./bookings { Entry }
 import ./calendar { Seats, Week }
-import ./input { Invalid, Problem }
+import ./input { Header, Invalid, Problem }
 import ./repeats
 import ./requests
 import ./schedule { Method, Schedule }
@@ -63,18 +63,10 @@ pub fn update(
 fn read(text: [u8]) -> (RunningList, Invalid?) {
   claim if succeeds { result.0.has_same_weeks() }
 
-  (header, body) = input.split_header(text, "juror", "week")
-  given_column = input.find_column(header.headings, "given", header.line)
-  outcome_column = input.find_column(header.headings, "outcome", header.line)
-  if given_column is none {
-    if header.headings.find_where(spells_given) is some(column) {
-      fail Invalid { line: header.line, problem: :misspelled_given(column + 1) }
-    }
-
-    if outcome_column is not none {
-      fail Invalid { line: header.line, problem: :outcome_without_given }
-    }
-  }
+  var given_column: Size? = none, outcome_column: Size? = none
+  (header, body) = input.split_header(text, "juror", "week", parsed => {
+    (given_column, outcome_column) = find_extra_columns(parsed)
+  })
 
   var rows = List<List<Text>>(), booked = List<Week?>()
   (batch, mistake) = requests.parse_any_rows(header, body, cells => {
@@ -89,6 +81,24 @@ fn read(text: [u8]) -> (RunningList, Invalid?) {
     RunningList { headings: header.headings, given_column, outcome_column, rows, entries, batch },
     mistake,
   )
+}
+
+// Returns the columns `given` and `outcome`. Fails if going on without `given` could lose bookings,
+// or overwrite the court's own cells.
+fn find_extra_columns(header: Header) -> (Size?, Size?) {
+  given_column = input.find_column(header.headings, "given", header.line)
+  outcome_column = input.find_column(header.headings, "outcome", header.line)
+  if given_column is none {
+    if header.headings.find_where(spells_given) is some(column) {
+      fail Invalid { line: header.line, problem: :misspelled_given(column + 1) }
+    }
+
+    if outcome_column is not none {
+      fail Invalid { line: header.line, problem: :outcome_without_given }
+    }
+  }
+
+  (given_column, outcome_column)
 }
 
 fn spells_given(heading: Text) -> Bool {
