@@ -629,7 +629,6 @@ test "no pair of stray quotes hides a row, in either file or for either command"
   })
 }
 
-// NOTES.md asks the owner about this.
 test "the two added columns can make a cell look like joined rows to the next update"
     with scenarios {
   row = "Ana,1,\"4 Elm St, Rear, Dover\nFlat B, 14, Mill Ln\""
