@@ -762,3 +762,79 @@ test "leaving out --from adds only the reminder, and just if the run succeeds on
     }
   })
 }
+
+test "a week far past the horizon widens only the table of unplaced jurors" with scenarios {
+  requests = "juror,week\nAna,2\nBo,1\nCy,3\nDee,1\nEli,2\nFay,100000\n"
+  with_files("week,capacity\n1,1\n2,0\n3,1\n4,2\n", requests, () => {
+    expect run_command("place weeks requests --method scan") == printed([
+      "Placed jurors: 4",
+      "Asked  Given  Juror",
+      "    2      3  Ana",
+      "    1      1  Bo",
+      "    3      4  Cy",
+      "    1      4  Dee",
+      "",
+      "Unplaced jurors: 2",
+      " Asked  Juror",
+      "     2  Eli",
+      "100000  Fay",
+      "",
+      "Weeks: 4",
+      "Week  Capacity  Filled  Spare",
+      "   1         1       1      0",
+      "   2         0       0      0",
+      "   3         1       1      0",
+      "   4         2       2      0",
+    ])
+  })
+}
+
+test "a week is read as a number, and a juror as text" with scenarios {
+  with_files("week,capacity\n1,5\n", "juror,week\n007,1\n7,+1\nBo\tChen,01\n", () => {
+    expect run_command("place weeks requests") == printed([
+      "Placed jurors: 3",
+      "Asked  Given  Juror",
+      "    1      1  007",
+      "    1      1  7",
+      "    1      1  Bo\u{fffd}Chen",
+      "",
+      "Unplaced jurors: 0",
+      "",
+      "Weeks: 1",
+      "Week  Capacity  Filled  Spare",
+      "   1         5       3      2",
+    ])
+  })
+}
+
+test "a repeat's line numbers count blank lines, and each line of a cell" with scenarios {
+  requests = "juror,week,note\nBo,1,\"two\nlines\"\n\nAna,1,\n\" Ana \",soon,\n"
+  with_files("week,capacity\n1,5\n", requests, () => {
+    expect run_command("place weeks requests")
+      == refusal("requests: line 6: this juror already has a request, on line 5")
+  })
+}
+
+test "a juror whose booking is lost is dropped, though a held seat is empty" with scenarios {
+  expect_update(
+    [2, 2],
+    "juror,week,given,outcome\nAna,1,,\nBo,1,1,kept\nLate,1,1,new\nCy,1,1,\n",
+    "--from 1 --hold 1",
+    printed([
+      "juror,week,given,outcome", "Ana,1,2,new", "Bo,1,1,kept", "Late,1,1,kept", "Cy,1,,dropped",
+    ]),
+  )
+}
+
+test "a heading that's nearly given is reported ahead of outcome without given" with scenarios {
+  expect_update([1], "\njuror,outcome,week,Given:\nAna,new,1,1\n", "", misspelled_given(2, 4))
+}
+
+test "given stays in its own column, and a formula comes back as it is" with scenarios {
+  expect_update(
+    [1, 1, 1],
+    "juror,given,week,note\nAna,1,3,=1+1\nBo,,1,\n",
+    "",
+    with_reminder(printed(["juror,given,week,note,outcome", "Ana,3,3,=1+1,moved", "Bo,1,1,,new"])),
+  )
+}

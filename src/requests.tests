@@ -1,3 +1,4 @@
+import csv
 import ./input { read_capacities }
 import ./made_up
 import ./plain { Requests }
@@ -100,6 +101,16 @@ test "a file needs its header, and has to be CSV" {
     line: 1,
     problem: :not_csv(:duplicate_column),
   }
+}
+
+test "a row's first mistake is reported, whether that's a cell too many or a bad quote" {
+  (row, line, kind) = each(
+    ("\"Ana\nDiaz\",1\"", 4, csv.ErrorKind.bare_quote),
+    ("\"Ana\nDiaz\",1,x\"", 3, csv.ErrorKind.wrong_cell_count),
+    ("\"Ana\nDiaz\",1,,,,,x\"", 3, csv.ErrorKind.wrong_cell_count),
+  )
+
+  expect requests_in("juror,week\n \n{row}\n") fails Invalid { line, problem: :not_csv(kind) }
 }
 
 test "a garbled list is refused at its first mistake, in pieces of any size" (seed: u32, size: u8) {
