@@ -1,9 +1,7 @@
-// What the two CSV files share, and the reader of the weeks. The files number the weeks from 1, and
-// the rest of the program from 0.
+// What the two CSV files share.
 import csv
-import ./calendar { Seats }
-import ./cells { Cells }
-import ./source { Lines }
+import ./problems { Invalid, Problem }
+import ./source
 
 // A file up to the end of its header, and the positions of the two columns that are wanted.
 pub data Header {
@@ -14,78 +12,6 @@ pub data Header {
   first: Size,
   second: Size,
   week_column: Size,  // This is one of those two.
-}
-
-pub data Invalid { line: Int, problem: Problem }
-
-pub type Problem =
-  | not_utf8
-  | not_csv(csv.ErrorKind)
-  | joined_rows
-  | missing_column(Text)
-  | misspelled_given(column_number: Int)
-  | outcome_without_given
-  | unexpected_week(expected: Int)
-  | bad_capacity
-  | bad_week
-  | bad_booking
-  | already_served
-  | blank_juror
-  | repeated_juror(first_line: Int)
-
-Invalid is Shown {
-  fn text(self) -> Text {
-    most = Int.max_value()
-    reason = match @problem {
-      :not_utf8 => "the text isn't UTF-8"
-      :not_csv(kind) => "{kind.message()}"
-      :joined_rows => "a stray quote may have joined rows, starting with this one"
-      :missing_column(name) => "the header needs a column named {name}"
-      :misspelled_given(number) =>
-        "the heading of column {number} looks like given but isn't, so retype it if the column has "
-          + "the bookings, or else rename it"
-      :outcome_without_given =>
-        "the header has outcome but not given, so restore the given column, or else rename the "
-          + "outcome column"
-      :unexpected_week(expected) => "expected week {expected}, since the weeks go 1, 2, 3 and so on"
-      :bad_capacity => "the capacity must be a whole number from 0 to {most}"
-      :bad_week => "the week must be a whole number from 1 to {most}"
-      :bad_booking => "the given week must be empty or a whole number from 1 to {most}"
-      :already_served =>
-        "this juror's given week is over, but the calendar has no seat for them in it"
-      :blank_juror => "the juror is blank"
-      :repeated_juror(first_line) => "this juror already has a request, on line {first_line}"
-    }
-
-    "line {@line}: {reason}"
-  }
-}
-
-pub fn read_capacities(text: [u8]) -> List<Seats> {
-  (header, rows) = split_header(text, "week", "capacity", _ => {})
-  if read_ordinary_capacities(header, Lines.of(rows)) is some(capacities) { return capacities }
-
-  var capacities = List<Seats>()
-  header.each_row(rows, (_, week, capacity, _) => {
-    expected = capacities.size + 1
-    if week.to_int() != expected { fail Problem.unexpected_week(expected) }
-    number = capacity.to_int() else fail Problem.bad_capacity
-    capacities.push(Seats.of(number) else fail Problem.bad_capacity)
-  })
-
-  capacities
-}
-
-// Returns none if the rows aren't ordinary, have a mistake or aren't UTF-8.
-fn read_ordinary_capacities(header: Header, lines: Lines) -> List<Seats>? {
-  if lines.text().utf8() is none { return none }
-  cells = try Cells.find(lines, header.headings.size)
-  for row, week in cells.numbers(lines.bytes, header.first) {
-    if week != row + 1 { return none }
-  }
-
-  capacities = cells.numbers(lines.bytes, header.second)
-  if capacities.all(seats => seats >= 0) { capacities.map(seats => Seats(seats)) } else { none }
 }
 
 // Returns a whole file's header, and the rows after it.

@@ -2,7 +2,7 @@
 // mistakes that one can have. A seed decides how often a file does each odd thing, so that some
 // files are wholly ordinary.
 import random { Rng }
-import ./input { Invalid }
+import ./problems { Invalid }
 
 const names: List<Text> = [
   "Ana",

@@ -5,15 +5,16 @@ import system
 import ./bench
 import ./bookings
 import ./calendar { Seats, Week }
-import ./input
-import ./report
+import ./problems { Invalid }
 import ./repeats
+import ./report
 import ./requests
 import ./roll { Roll }
 import ./running_list
 import ./schedule { Method, Schedule }
 import ./unchanged
 import ./updated_list
+import ./weeks_reader
 
 // Places deferred jurors, each in the earliest week with room, from the week they asked for.
 type Command =
@@ -50,12 +51,12 @@ type Failure = methods_differ(Text) | bad_input(Text) | write_failed(Text)
 
 fn place(weeks_file: cli.File, requests_file: cli.File, method: Method) {
   claim before report.print(printed, _) {
-    any input.read_capacities(_) returned capacities { printed.capacities == capacities }
+    any weeks_reader.read_capacities(_) returned capacities { printed.capacities == capacities }
       and repeats.are_distinct(repeats.listing(printed.batches))
       and any requests.place_file(_, _, _) returned placed { identical(printed, placed.roster) }
   }
 
-  capacities = read_file(weeks_file, path => input.read_capacities(read_whole(path)))
+  capacities = read_file(weeks_file, path => weeks_reader.read_capacities(read_whole(path)))
   placed = read_file(requests_file, path => requests.place_file(path, method, capacities))
   filled = placed.filled()
   report.print(placed.into_roster(), filled) catch e { fail incomplete(e) }
@@ -66,7 +67,7 @@ fn update(weeks_file: cli.File, list_file: cli.File, options: UpdateOptions) {
     method == options.method
       and from + 1 == (options.from else 1)
       and hold == options.hold
-      and any input.read_capacities(_) returned read { read == capacities }
+      and any weeks_reader.read_capacities(_) returned read { read == capacities }
   }
 
   claim before updated_list.print(list, placements) {
@@ -83,7 +84,7 @@ fn update(weeks_file: cli.File, list_file: cli.File, options: UpdateOptions) {
       }
   }
 
-  capacities = read_file(weeks_file, path => input.read_capacities(read_whole(path)))
+  capacities = read_file(weeks_file, path => weeks_reader.read_capacities(read_whole(path)))
   (list, updated) = read_file(list_file, path => {
     running_list.update(
       read_whole(path),
@@ -122,11 +123,11 @@ fn run_bench(options: BenchOptions, make: fn(Method, [Seats], [Week]) -> Schedul
   report.write(results) catch e { fail incomplete(e) }
 }
 
-fn read_file<T: Owned>(file: cli.File, read: fn(Path) -> T fails io.Error | input.Invalid) -> T {
+fn read_file<T: Owned>(file: cli.File, read: fn(Path) -> T fails io.Error | Invalid) -> T {
   read(file.path()) catch e {
     fail Failure.bad_input(match e {
       io.Error(error) => error.unquoted()
-      input.Invalid(invalid) => "{file.text()}: {invalid}"
+      Invalid(invalid) => "{file.text()}: {invalid}"
     })
   }
 }

@@ -4,7 +4,7 @@
 import csv
 import unicode
 import ./calendar { Seats, Week }
-import ./input { Invalid, Problem }
+import ./problems { Invalid, Problem }
 import ./schedule { Schedule }
 
 pub data Requests { jurors: List<Text> = [], weeks: List<Week> = [] }

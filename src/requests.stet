@@ -9,10 +9,11 @@ import io
 import ./batch { Batch }
 import ./calendar { Seats, Week }
 import ./cells { Cells }
-import ./input { Header, Invalid, Problem }
+import ./input { Header }
 import ./jurors { Jurors }
 import ./packed { Packed }
 import ./printable
+import ./problems { Invalid, Problem }
 import ./repeats
 import ./roll { Roll }
 import ./schedule { Method }

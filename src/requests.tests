@@ -1,8 +1,8 @@
 import csv
-import ./input { read_capacities }
 import ./made_up
 import ./plain { Requests }
 import ./printable
+import ./weeks_reader { read_capacities }
 
 fn requests_in(text: [u8], size: Size = piece_size) -> Requests {
   var requests = Requests {}

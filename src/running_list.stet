@@ -3,7 +3,8 @@
 import ./batch { Batch }
 import ./bookings { Entry }
 import ./calendar { Seats, Week }
-import ./input { Header, Invalid, Problem }
+import ./input { Header }
+import ./problems { Invalid, Problem }
 import ./repeats
 import ./requests
 import ./schedule { Method, Schedule }

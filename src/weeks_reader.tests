@@ -1,5 +1,6 @@
 import ./made_up
 import ./plain
+import ./problems { Invalid }
 
 test "capacities are read in the order of the weeks" {
   expect read_capacities("week,capacity\n1,40\n2,0\n3,9223372036854775807\n")
