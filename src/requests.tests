@@ -108,9 +108,11 @@ test "a row's first mistake is reported, whether that's a cell too many or a bad
     ("\"Ana\nDiaz\",1\"", 4, csv.ErrorKind.bare_quote),
     ("\"Ana\nDiaz\",1,x\"", 3, csv.ErrorKind.wrong_cell_count),
     ("\"Ana\nDiaz\",1,,,,,x\"", 3, csv.ErrorKind.wrong_cell_count),
+    ("\u{feff}\"Ana\",1,x", 3, csv.ErrorKind.bare_quote),
   )
 
-  expect requests_in("juror,week\n \n{row}\n") fails Invalid { line, problem: :not_csv(kind) }
+  start = each("juror,week\n \n", "\njuror,week\n")
+  expect requests_in("{start}{row}\n") fails Invalid { line, problem: :not_csv(kind) }
 }
 
 test "a garbled list is refused at its first mistake, in pieces of any size" (seed: u32, size: u8) {
