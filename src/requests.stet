@@ -26,6 +26,11 @@ const piece_size = 512 * 1024
 // From this size, huge pages save enough time to be worth the few megabytes that they waste.
 const huge_file_size = 32 * 1024 * 1024
 
+pub data RequestColumns { juror: Size, week: Size }
+
+// A file whose header has been read.
+data RequestsFile { source: Source, header: Header, columns: RequestColumns }
+
 data BadJuror {}
 
 // Its line numbers are those that it would have if it came straight after the header.
@@ -65,32 +70,42 @@ fn open(path: Path, file_size: Size?) -> Source {
   :bytes(io.read(path))
 }
 
-fn read_pieces(source: Source, least_size: Size, method: Method, capacities: [Seats]) -> Progress {
+fn read_pieces(
+  take source: Source,
+  least_size: Size,
+  method: Method,
+  capacities: [Seats],
+) -> Progress {
   roll = Roll.new(method, capacities)
-  header = Header.parse(source.header(), "juror", "week", _ => {})
+  (header, columns) = Header.parse(source.header(), find_columns)
 
   // The header may be parsed again with each piece, so it mustn't be the larger part of the work.
   (start, size) = (header.text.size, max(least_size, header.text.size))
+  (end, file) = (source.size(), RequestsFile { source, header, columns })
   cores.fold(
-    List.filled_by((source.size() - start).ceil_div(size), number => start + number * size),
+    List.filled_by((end - start).ceil_div(size), number => start + number * size),
     :in_order,
     Progress { roll },
-    from => read_piece(source, header, from, min(from + size, source.size())),
-    (edit progress, take piece) => progress.add(source, header, piece),
+    from => file.read_piece(from, min(from + size, end)),
+    (edit progress, take piece) => progress.add(file, piece),
   )
 }
 
-fn Progress.add(edit self, source: Source, header: Header, take guess: Piece) {
+pub fn find_columns(header: Header) -> RequestColumns {
+  RequestColumns { juror: header.column("juror"), week: header.column("week") }
+}
+
+fn Progress.add(edit self, file: RequestsFile, take guess: Piece) {
   if @mistake is not none { return }
 
   @is_in_quotes = @is_in_quotes != guess.has_odd_quotes
-  if @is_in_quotes and guess.until < source.size() {
+  if @is_in_quotes and guess.until < file.source.size() {
     @unfinished_from = @unfinished_from else guess.from
     return
   }
 
   var piece = guess
-  if @unfinished_from.take() is some(from) { piece = read_piece(source, header, from, piece.until) }
+  if @unfinished_from.take() is some(from) { piece = file.read_piece(from, piece.until) }
   @mistake = piece.mistake.map(invalid => Invalid { ..invalid, line: invalid.line + @line_count })
   piece.batch.first_line += @line_count
   @line_count += piece.line_count
@@ -108,9 +123,9 @@ fn finish(take progress: Progress) -> Roll {
   take progress.roll
 }
 
-fn read_piece(source: Source, header: Header, from: Size, until: Size) -> Piece {
-  lines = source.lines(from, until)
-  if parse_ordinary_rows(header, lines) is some(batch) {
+fn RequestsFile.read_piece(self, from: Size, until: Size) -> Piece {
+  lines = @source.lines(from, until)
+  if parse_ordinary_rows(@header, @columns, lines) is some(batch) {
     return Piece {
       from,
       until,
@@ -122,7 +137,7 @@ fn read_piece(source: Source, header: Header, from: Size, until: Size) -> Piece 
   }
 
   text = lines.text()
-  (batch, mistake) = parse_any_rows(header, text, _ => {})
+  (batch, mistake) = parse_any_rows(@header, @columns, text, _ => {})
   Piece {
     from,
     until,
@@ -134,16 +149,16 @@ fn read_piece(source: Source, header: Header, from: Size, until: Size) -> Piece 
 }
 
 // Returns none if the rows aren't ordinary, have a mistake or aren't UTF-8.
-simd fn parse_ordinary_rows(header: Header, lines: Lines) -> Batch? {
+simd fn parse_ordinary_rows(header: Header, columns: RequestColumns, lines: Lines) -> Batch? {
   cells = try Cells.find(lines, header.headings.size)
   text = lines.bytes[..]
-  var weeks = cells.numbers(text, header.second)
+  var weeks = cells.numbers(text, columns.week)
   if (try weeks.min()) < 1 { return none }
   for edit week in weeks { week -= 1 }
   asked = Packed.of(weeks)
 
   jurors = Jurors.from_spans(text, cells.row_count, row => {
-    (start, end) = cells.span(text, row, header.first)
+    (start, end) = cells.span(text, row, columns.juror)
     if start < end and text[start] is '!'..='~' and text[end - 1] > ' ' { return (start, end) }
     trim_juror(text, start, end)
   }) catch BadJuror(_) {
@@ -178,15 +193,17 @@ fn trim_juror(text: [u8], start: Int, end: Int) -> (Int, Int) {
 // Returns the rows up to any mistake. `visit` gets the cells of each that has a juror and a week.
 pub fn parse_any_rows(
   header: Header,
+  columns: RequestColumns,
   text: [u8],
   visit: fn([Text]) fails Problem,
 ) -> (Batch, Invalid?) {
   var names = List<Text>(), weeks = List<Week>(), lines = List<Int>(), mistake: Invalid? = none
-  header.each_row(text, (line, juror, week, cells) => {
+  header.each_row(text, columns.week, (line, cells) => {
+    juror = cells[columns.juror].trim()
     if printable.is_blank(juror) { fail Problem.blank_juror }
 
     // A row with a bad week is kept, since a repeated juror is the mistake to report first.
-    number = week.to_int() else 0
+    number = cells[columns.week].trim().to_int() else 0
     names.push(juror)
     weeks.push(max(number, 1) - 1)
     lines.push(line)

@@ -6,7 +6,7 @@ import ./calendar { Seats, Week }
 import ./input { Header }
 import ./problems { Invalid, Problem }
 import ./repeats
-import ./requests
+import ./requests { RequestColumns }
 import ./schedule { Method, Schedule }
 
 pub data RunningList {
@@ -22,6 +22,8 @@ pub data RunningList {
     and (outcome_column else -1) < headings.size
     and (outcome_column is none or (given_column is not none and given_column != outcome_column))
     and every cells in rows { cells.size == headings.size }
+
+data ListColumns { request: RequestColumns, given: Size?, outcome: Size? }
 
 // Whether the batch has the same weeks as the entries, as far as those go.
 pub spec fn RunningList.has_same_weeks(self) -> Bool {
@@ -64,42 +66,42 @@ pub fn update(
 fn read(text: [u8]) -> (RunningList, Invalid?) {
   claim if succeeds { result.0.has_same_weeks() }
 
-  var given_column: Size? = none, outcome_column: Size? = none
-  (header, body) = input.split_header(text, "juror", "week", parsed => {
-    (given_column, outcome_column) = find_extra_columns(parsed)
-  })
-
+  (head, body) = input.split_header(text)
+  (header, columns) = Header.parse(head, find_columns)
   var rows = List<List<Text>>(), booked = List<Week?>()
-  (batch, mistake) = requests.parse_any_rows(header, body, cells => {
+  (batch, mistake) = requests.parse_any_rows(header, columns.request, body, cells => {
     row = input.trimmed(cells)
-    booked.push(if given_column is some(column) { parse_booking(row[column]) } else { none })
+    booked.push(if columns.given is some(column) { parse_booking(row[column]) } else { none })
     rows.push(row)
   })
 
   entries =
     List.filled_by(rows.size, row => Entry { asked: batch.asked.at(row), booked: booked[row] })
-  (
-    RunningList { headings: header.headings, given_column, outcome_column, rows, entries, batch },
-    mistake,
-  )
-}
-
-// Returns the columns `given` and `outcome`. Fails if going on without `given` could lose bookings,
-// or overwrite the court's own cells.
-fn find_extra_columns(header: Header) -> (Size?, Size?) {
-  given_column = input.find_column(header.headings, "given", header.line)
-  outcome_column = input.find_column(header.headings, "outcome", header.line)
-  if given_column is none {
-    if header.headings.find_where(spells_given) is some(column) {
-      fail Invalid { line: header.line, problem: :misspelled_given(column + 1) }
-    }
-
-    if outcome_column is not none {
-      fail Invalid { line: header.line, problem: :outcome_without_given }
-    }
+  list = RunningList {
+    headings: header.headings,
+    given_column: columns.given,
+    outcome_column: columns.outcome,
+    rows,
+    entries,
+    batch,
   }
 
-  (given_column, outcome_column)
+  (list, mistake)
+}
+
+// Fails if going on without `given` could lose bookings, or overwrite the court's own cells.
+fn find_columns(header: Header) -> ListColumns {
+  request = requests.find_columns(header)
+  (given, outcome) = (header.optional_column("given"), header.optional_column("outcome"))
+  if given is none {
+    if header.headings.find_where(spells_given) is some(column) {
+      fail header.mistake(:misspelled_given(column + 1))
+    }
+
+    if outcome is not none { fail header.mistake(:outcome_without_given) }
+  }
+
+  ListColumns { request, given, outcome }
 }
 
 fn spells_given(heading: Text) -> Bool {

@@ -5,29 +5,38 @@ import ./input { Header }
 import ./problems { Problem }
 import ./source { Lines }
 
+data WeekColumns { week: Size, capacity: Size }
+
 pub fn read_capacities(text: [u8]) -> List<Seats> {
-  (header, rows) = input.split_header(text, "week", "capacity", _ => {})
-  if read_ordinary_capacities(header, Lines.of(rows)) is some(capacities) { return capacities }
+  (head, body) = input.split_header(text)
+  (header, columns) = Header.parse(head, find_columns)
+  if read_ordinary_capacities(header, columns, Lines.of(body)) is some(capacities) {
+    return capacities
+  }
 
   var capacities = List<Seats>()
-  header.each_row(rows, (_, week, capacity, _) => {
+  header.each_row(body, columns.week, (_, cells) => {
     expected = capacities.size + 1
-    if week.to_int() != expected { fail Problem.unexpected_week(expected) }
-    number = capacity.to_int() else fail Problem.bad_capacity
+    if cells[columns.week].trim().to_int() != expected { fail Problem.unexpected_week(expected) }
+    number = cells[columns.capacity].trim().to_int() else fail Problem.bad_capacity
     capacities.push(Seats.of(number) else fail Problem.bad_capacity)
   })
 
   capacities
 }
 
+fn find_columns(header: Header) -> WeekColumns {
+  WeekColumns { week: header.column("week"), capacity: header.column("capacity") }
+}
+
 // Returns none if the rows aren't ordinary, have a mistake or aren't UTF-8.
-fn read_ordinary_capacities(header: Header, lines: Lines) -> List<Seats>? {
+fn read_ordinary_capacities(header: Header, columns: WeekColumns, lines: Lines) -> List<Seats>? {
   if lines.text().utf8() is none { return none }
   cells = try Cells.find(lines, header.headings.size)
-  for row, week in cells.numbers(lines.bytes, header.first) {
+  for row, week in cells.numbers(lines.bytes, columns.week) {
     if week != row + 1 { return none }
   }
 
-  capacities = cells.numbers(lines.bytes, header.second)
+  capacities = cells.numbers(lines.bytes, columns.capacity)
   if capacities.all(seats => seats >= 0) { capacities.map(seats => Seats(seats)) } else { none }
 }
