@@ -1,4 +1,4 @@
-// The terms that both ways of placing jurors share, and the court's rules, for claims to use.
+// Weeks, seats and waits, and the court's rules, for claims to use.
 //
 // A juror's turn is their position in the list of requests. `placements` has the week that each
 // turn was given, or none if that juror is unplaced.
@@ -8,6 +8,12 @@ part proofs/calendar
 pub type Week = Int where it >= 0
 
 pub type Seats = Int where it >= 0
+
+// Reads a week from a trimmed cell. The files number the weeks from 1.
+pub fn parse_week(cell: Str) -> Week? {
+  number = try cell.to_int()
+  if number >= 1 { number - 1 } else { none }
+}
 
 pub spec fn fill(placements: [Week?], week: Int) -> Int {
   placements.count(placed => placed is some(given) and given == week)
@@ -55,4 +61,14 @@ pub spec fn weeks_after(week_count: Size, requests: [Int], waits: [Int]) -> [Wee
 
   range_list(0, requests.size)
     .map(turn => week_after(week_count, requests.get(turn) else 0, waits.get(turn) else 0))
+}
+
+// Returns the wait that stands for a placement. An unplaced juror waits until the calendar ends,
+// which is no time at all if they asked for a week past the end.
+pub fn wait_for(week_count: Size, asked: Week, placed: Week?) -> Int {
+  proved require if placed is some(week) { asked <= week < week_count } else { true }
+
+  claim result >= 0 and week_after(week_count, asked, result) == placed
+
+  if placed is some(week) { week - asked } else { max(week_count - asked, 0) }
 }

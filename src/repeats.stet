@@ -4,6 +4,7 @@ part proofs/repeats
 import parallel
 import ./batch { Batch }
 import ./jurors { Bucket, bucket_count, in_bucket, key_of, keys_per_bucket }
+import ./problems { Invalid }
 
 pub data Repeat { line: Int, first_line: Int }
 
@@ -18,6 +19,10 @@ const few_jurors = 4096
 
 const buckets_per_job = 16
 const batches_at_once = 32
+
+pub fn Repeat.mistake(self) -> Invalid {
+  Invalid { line: @line, problem: :repeated_juror(@first_line) }
+}
 
 pub spec fn listing(batches: [Batch]) -> [Entry] { batches.flat_map(batch => batch.listing()) }
 

@@ -7,7 +7,7 @@
 import cores
 import io
 import ./batch { Batch }
-import ./calendar { Seats, Week }
+import ./calendar { Seats, Week, parse_week }
 import ./cells { Cells }
 import ./input { Header }
 import ./jurors { Jurors }
@@ -115,10 +115,7 @@ fn Progress.add(edit self, file: RequestsFile, take guess: Piece) {
 // Fails with the file's first mistake. No row after `progress.mistake` was kept, so a repeat is
 // earlier.
 fn finish(take progress: Progress) -> Roll {
-  if repeats.find_first(progress.roll.roster.batches) is some(repeat) {
-    fail Invalid { line: repeat.line, problem: :repeated_juror(repeat.first_line) }
-  }
-
+  if repeats.find_first(progress.roll.roster.batches) is some(repeat) { fail repeat.mistake() }
   if progress.mistake is some(invalid) { fail invalid }
   take progress.roll
 }
@@ -203,11 +200,11 @@ pub fn parse_any_rows(
     if printable.is_blank(juror) { fail Problem.blank_juror }
 
     // A row with a bad week is kept, since a repeated juror is the mistake to report first.
-    number = cells[columns.week].trim().to_int() else 0
+    week = parse_week(cells[columns.week].trim())
     names.push(juror)
-    weeks.push(max(number, 1) - 1)
+    weeks.push(week else 0)
     lines.push(line)
-    if number < 1 { fail Problem.bad_week }
+    if week is none { fail Problem.bad_week }
     visit(cells)
   }) catch invalid {
     mistake = invalid

@@ -139,7 +139,7 @@ fn place_by_scan(edit spare: [Seats], asked: Packed, edit waits: [Int]) {
   var placements = List<Week?>.filled(weeks.size, none)
   scan.place_all(edit spare, weeks, edit placements)
   for row, edit wait in waits {
-    wait = max((placements[row] else spare.size) - weeks[row], 0)
+    wait = calendar.wait_for(spare.size, weeks[row], placements[row])
   }
 
   prove placements == weeks_after(spare.size, asked.numbers, waits)

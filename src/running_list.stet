@@ -2,7 +2,7 @@
 // brings it up to date.
 import ./batch { Batch }
 import ./bookings { Entry }
-import ./calendar { Seats, Week }
+import ./calendar { Seats, Week, parse_week }
 import ./input { Header }
 import ./problems { Invalid, Problem }
 import ./repeats
@@ -49,8 +49,7 @@ pub fn update(
 
   // Whether a booking stands depends only on the rows above it, so those that were read will do.
   (list, unreadable) = read(text)
-  repeated = repeats.find_first([list.batch])
-    .map(repeat => Invalid { line: repeat.line, problem: :repeated_juror(repeat.first_line) })
+  repeated = repeats.find_first([list.batch]).map(repeat => repeat.mistake())
   updated = bookings.update(method, capacities, list.entries, from, hold) catch served {
     line = list.batch.line(served.row)
     if repeated is some(mistake) and mistake.line <= line { fail mistake }
@@ -110,7 +109,6 @@ fn spells_given(heading: Text) -> Bool {
 
 fn parse_booking(cell: Str) -> Week? {
   if cell.is_empty() { return none }
-  number = cell.to_int() else fail Problem.bad_booking
-  if number < 1 { fail Problem.bad_booking }
-  number - 1
+  week = parse_week(cell) else fail Problem.bad_booking
+  week
 }

@@ -1,5 +1,6 @@
 // The rule on stray quotes. Two of them, such as ditto marks, make one valid cell of all that's
 // between them, which would hide jurors or weeks.
+import ./calendar { parse_week }
 import ./csv_rows { CsvRows, without_spaces_around_quotes }
 
 // What a whole row of a file looks like.
@@ -60,4 +61,4 @@ fn RowShape.has_whole_rows_inside(self, cell: Str) -> Bool {
   true
 }
 
-fn is_week(cell: Str) -> Bool { cell.trim().to_int() is some(number) and number >= 1 }
+fn is_week(cell: Str) -> Bool { parse_week(cell.trim()) is not none }

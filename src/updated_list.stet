@@ -48,7 +48,7 @@ pub fn print_report(take list: RunningList, capacities: [Seats], updated: Schedu
 
   waits = List.filled_by(
     list.entries.size,
-    row => max((updated.placements[row] else capacities.size) - list.entries[row].asked, 0),
+    row => calendar.wait_for(capacities.size, list.entries[row].asked, updated.placements[row]),
   )
   prove weeks_after(capacities.size, list.batch.asked.numbers, waits) == updated.placements
   var roster = Roster.new(capacities)

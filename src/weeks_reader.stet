@@ -1,5 +1,5 @@
 // Reads the file of weeks and their capacities.
-import ./calendar { Seats }
+import ./calendar { Seats, parse_week }
 import ./cells { Cells }
 import ./input { Header }
 import ./problems { Problem }
@@ -16,8 +16,10 @@ pub fn read_capacities(text: [u8]) -> List<Seats> {
 
   var capacities = List<Seats>()
   header.each_row(body, columns.week, (_, cells) => {
-    expected = capacities.size + 1
-    if cells[columns.week].trim().to_int() != expected { fail Problem.unexpected_week(expected) }
+    if parse_week(cells[columns.week].trim()) != capacities.size {
+      fail Problem.unexpected_week(capacities.size + 1)
+    }
+
     number = cells[columns.capacity].trim().to_int() else fail Problem.bad_capacity
     capacities.push(Seats.of(number) else fail Problem.bad_capacity)
   })
