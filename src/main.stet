@@ -73,14 +73,14 @@ fn update(weeks_file: cli.File, list_file: cli.File, options: UpdateOptions) {
   claim before updated_list.print(list, placements) {
     repeats.are_distinct(list.batch.listing())
       and any bookings.update(_, _, entries, _, _) returned updated {
-        entries == list.entries and updated.placements == placements
+        entries == list.entries() and updated.placements == placements
       }
   }
 
   claim before updated_list.print_report(list, capacities, printed) {
     repeats.are_distinct(list.batch.listing())
       and any bookings.update(_, its_capacities, entries, _, _) returned updated {
-        its_capacities == capacities and entries == list.entries and updated == printed
+        its_capacities == capacities and entries == list.entries() and updated == printed
       }
   }
 
@@ -95,7 +95,7 @@ fn update(weeks_file: cli.File, list_file: cli.File, options: UpdateOptions) {
     )
   })
 
-  needs_reminder = options.from is none and list.entries.any(entry => entry.booked is not none)
+  needs_reminder = options.from is none and list.booked.any(week => week is not none)
   if options.report {
     updated_list.print_report(list, capacities, updated) catch e { fail incomplete(e) }
   } else {

@@ -14,10 +14,11 @@ pub data RunningList {
   given_column: Size?,
   outcome_column: Size?,
   rows: List<List<Text>>,  // The cells, less the spaces around them.
-  entries: List<Entry>,
-  batch: Batch,
+  batch: Batch,            // Each row's juror, line and week, as `place` would read them.
+  booked: List<Week?>,     // Each row's booking.
 }
-  where entries.size == rows.size
+  where booked.size == rows.size
+    and rows.size <= batch.asked.size
     and (given_column else -1) < headings.size
     and (outcome_column else -1) < headings.size
     and (outcome_column is none or (given_column is not none and given_column != outcome_column))
@@ -25,10 +26,17 @@ pub data RunningList {
 
 data ListColumns { request: RequestColumns, given: Size?, outcome: Size? }
 
-// Whether the batch has the same weeks as the entries, as far as those go.
-pub spec fn RunningList.has_same_weeks(self) -> Bool {
-  @entries.size <= @batch.asked.size
-    and every row, entry in @entries { entry.asked == @batch.asked.numbers[row] }
+// Returns what placing needs to know about each row.
+pub fn RunningList.entries(self) -> List<Entry> {
+  claim result.size == @rows.size
+  claim every row, entry in result {
+    entry.asked == @batch.asked.numbers[row] and entry.booked == @booked[row]
+  }
+
+  claim never panics
+  claim terminates
+
+  List.filled_by(@rows.size, row => Entry { asked: @batch.asked.at(row), booked: @booked[row] })
 }
 
 // Returns the list as it was read, and its jurors' weeks now. Fails with its first mistake.
@@ -39,18 +47,15 @@ pub fn update(
   from: Week,
   hold: Seats,
 ) -> (RunningList, Schedule) {
+  claim if succeeds { repeats.are_distinct(result.0.batch.listing()) }
   claim if succeeds {
-    repeats.are_distinct(result.0.batch.listing()) and result.0.has_same_weeks()
-  }
-
-  claim if succeeds {
-    bookings.is_within_limits(capacities, result.0.entries, result.1)
+    bookings.is_within_limits(capacities, result.0.entries(), result.1)
   }
 
   // Whether a booking stands depends only on the rows above it, so those that were read will do.
   (list, unreadable) = read(text)
   repeated = repeats.find_first([list.batch]).map(repeat => repeat.mistake())
-  updated = bookings.update(method, capacities, list.entries, from, hold) catch served {
+  updated = bookings.update(method, capacities, list.entries(), from, hold) catch served {
     line = list.batch.line(served.row)
     if repeated is some(mistake) and mistake.line <= line { fail mistake }
     fail Invalid { line, problem: :already_served }
@@ -63,8 +68,6 @@ pub fn update(
 // Returns the rows before any mistake. The batch may have the mistake's row too, since a repeated
 // juror there is reported first.
 fn read(text: [u8]) -> (RunningList, Invalid?) {
-  claim if succeeds { result.0.has_same_weeks() }
-
   (head, body) = input.split_header(text)
   (header, columns) = Header.parse(head, find_columns)
   var rows = List<List<Text>>(), booked = List<Week?>()
@@ -74,15 +77,13 @@ fn read(text: [u8]) -> (RunningList, Invalid?) {
     rows.push(row)
   })
 
-  entries =
-    List.filled_by(rows.size, row => Entry { asked: batch.asked.at(row), booked: booked[row] })
   list = RunningList {
     headings: header.headings,
     given_column: columns.given,
     outcome_column: columns.outcome,
     rows,
-    entries,
     batch,
+    booked,
   }
 
   (list, mistake)

@@ -18,7 +18,7 @@ test "the two extra columns are found in any case, and every cell is kept less i
 }
 
 test "a list with no given column has no bookings" {
-  expect updated("juror,week,note\nAna,1,1\n").0.entries == [Entry { asked: 0, booked: none }]
+  expect updated("juror,week,note\nAna,1,1\n").0.entries() == [Entry { asked: 0, booked: none }]
 }
 
 test "outcome needs given, even with no rows, and a heading that's nearly given is reported first" {
@@ -42,7 +42,7 @@ test "each extra column may appear only once" {
 }
 
 test "a booking is written as a week is" {
-  expect updated("juror,week,given\nAna,1,{each("2", "+2", "002", "\" 2\"")}\n").0.entries
+  expect updated("juror,week,given\nAna,1,{each("2", "+2", "002", "\" 2\"")}\n").0.entries()
     == [Entry { asked: 0, booked: 1 }]
 
   cell = each("0", "-1", "-9223372036854775808", "1.5", "soon", "\u{a0}", "9223372036854775808")

@@ -36,9 +36,8 @@ pub fn print(take list: RunningList, placements: [Week?]) {
 }
 
 pub fn print_report(take list: RunningList, capacities: [Seats], updated: Schedule) {
-  proved require list.has_same_weeks()
-    and bookings.is_within_limits(capacities, list.entries, updated)
-  require list.batch.asked.size == list.entries.size
+  proved require bookings.is_within_limits(capacities, list.entries(), updated)
+  require list.batch.asked.size == list.rows.size
 
   claim before report.print(printed, _) {
     printed.capacities == capacities
@@ -47,8 +46,8 @@ pub fn print_report(take list: RunningList, capacities: [Seats], updated: Schedu
   }
 
   waits = List.filled_by(
-    list.entries.size,
-    row => calendar.wait_for(capacities.size, list.entries[row].asked, updated.placements[row]),
+    list.rows.size,
+    row => calendar.wait_for(capacities.size, list.batch.asked.at(row), updated.placements[row]),
   )
   prove weeks_after(capacities.size, list.batch.asked.numbers, waits) == updated.placements
   var roster = Roster.new(capacities)
@@ -71,7 +70,7 @@ fn fill_in(take list: RunningList, placements: [Week?]) -> (List<Text>, List<Lis
   claim every row, cells in result.1 {
     cells.size == result.0.size
       and cells[given_at] == given_cell(placements[row])
-      and cells[outcome_at] == outcome(list.entries[row].booked, placements[row]).name
+      and cells[outcome_at] == outcome(list.booked[row], placements[row]).name
       and every column, cell in list.rows[row] {
         column == given_at or column == outcome_at or cells[column] == cell
       }
@@ -91,7 +90,7 @@ fn fill_in(take list: RunningList, placements: [Week?]) -> (List<Text>, List<Lis
   for row, edit cells in rows {
     cells.grow_to(headings.size, "")
     cells[given_column] = given_cell(placements[row])
-    cells[outcome_column] = outcome(list.entries[row].booked, placements[row]).name
+    cells[outcome_column] = outcome(list.booked[row], placements[row]).name
   }
 
   (headings, rows)
