@@ -1,6 +1,5 @@
-// Brings a running list's weeks up to date. The bookings that stand keep their seats, and then the
-// other jurors take turns at the seats that are left, less any that are held back. The claims on
-// `update` are the court's rules.
+// How `update` places jurors. The bookings that stand keep their seats, and then the other jurors
+// take turns, through schedule.stet, at the seats that are left, less any that are held back.
 part proofs/bookings
 
 import ./calendar { Seats, Week, fill, has_room, is_earliest }

@@ -33,7 +33,29 @@ pub spec fn is_earliest(capacities: [Seats], earlier: [Week?], asked: Week, plac
     }
 }
 
+// The court's rules, for jurors who take turns at these seats.
+pub spec fn keeps_the_rules(capacities: [Seats], requests: [Week], placements: [Week?]) -> Bool {
+  placements.size == requests.size
+    // No week is overfilled.
+    and (every week, capacity in capacities { fill(placements, week) <= capacity })
+    // Nobody serves before the week they asked for, or outside the calendar.
+    and (every turn, placed in placements {
+      if placed is some(week) { requests[turn] <= week < capacities.size } else { true }
+    })
+    // Each juror gets the earliest week that had room at their turn, if there was one.
+    and (every turn, placed in placements {
+      is_earliest(capacities, placements[..turn], requests[turn], placed)
+    })
+    // Nobody waits, or is turned away, while a seat that they could have had stays empty.
+    and every turn, placed in placements {
+      every week in requests[turn]..(placed else capacities.size) {
+        not has_room(capacities, placements, week)
+      }
+    }
+}
+
 // Whether each juror in turn got their earliest week, and `spare` has the seats that they left.
+// This is what the placing loops keep true, and the rules above follow from it.
 pub spec fn is_schedule(
   capacities: [Seats],
   requests: [Week],

@@ -1,7 +1,7 @@
-// The requests that have been placed so far, and the seats that are left. This is how `place`
-// places jurors, and the claims here are the court's rules.
+// How `place` places jurors. It takes them a batch at a time as the file is read, and carries the
+// seats that are left from one batch to the next. `bench` and `update` use schedule.stet instead.
 import ./batch { Batch }
-import ./calendar { Seats, Week, fill, has_room, is_earliest, is_schedule, weeks_after }
+import ./calendar { Seats, Week, fill, is_schedule, weeks_after }
 import ./packed { Packed }
 import ./roster { Roster }
 import ./scan
@@ -26,30 +26,11 @@ spec fn Placer.all_spare(self) -> [Seats] {
 }
 
 pub proof fn keeps_the_rules(roll: Roll) {
-  (capacities, requests, placements) =
-    (roll.roster.capacities, roll.roster.requests(), roll.roster.placements())
-
-  claim placements.size == requests.size
-
-  // No week is overfilled.
-  claim every week, capacity in capacities { fill(placements, week) <= capacity }
-
-  // Nobody serves before the week they asked for, or outside the calendar.
-  claim every turn, placed in placements {
-    if placed is some(week) { requests[turn] <= week < capacities.size }
-  }
-
-  // Each juror gets the earliest week that had room at their turn, if there was one.
-  claim every turn, placed in placements {
-    is_earliest(capacities, placements[..turn], requests[turn], placed)
-  }
-
-  // Nobody waits, or is turned away, while a seat that they could have had stays empty.
-  claim every turn, placed in placements {
-    every week in requests[turn]..(placed else capacities.size) {
-      not has_room(capacities, placements, week)
-    }
-  }
+  claim calendar.keeps_the_rules(
+    roll.roster.capacities,
+    roll.roster.requests(),
+    roll.roster.placements(),
+  )
 }
 
 // Neither the method nor the way that the requests are cut into batches makes a difference.

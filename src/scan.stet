@@ -1,4 +1,5 @@
-// The plain version, which looks at one week after another.
+// The plain version, which looks at one week after another. `bench` times it, and the other two
+// commands use it with `--method scan`.
 import ./calendar { Seats, Week, fill, is_earliest }
 
 // Places each juror in turn, and takes their seat from `spare`.

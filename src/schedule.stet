@@ -1,5 +1,6 @@
-// Turns capacities and requests into a schedule. The claims on `make` are the court's rules.
-import ./calendar { Seats, Week, fill, has_room, is_earliest }
+// How `bench` and `update` place jurors: a whole list of requests at once, by either method.
+// `place` shares only `Method`, and uses roll.stet, which can start before the whole file is read.
+import ./calendar { Seats, Week, fill, keeps_the_rules }
 import ./scan
 import ./skip { Seating }
 
@@ -11,29 +12,12 @@ pub data Schedule {
 }
 
 pub fn make(method: Method, capacities: [Seats], requests: [Week]) -> Schedule {
-  claim result.placements.size == requests.size and result.spare.size == capacities.size
+  claim keeps_the_rules(capacities, requests, result.placements)
 
-  // No week is overfilled, and the seats that are said to be left are.
+  // The seats that are said to be left are.
+  claim result.spare.size == capacities.size
   claim every week, capacity in capacities {
-    fill(result.placements, week) <= capacity
-      and result.spare[week] == capacity - fill(result.placements, week)
-  }
-
-  // Nobody serves before the week they asked for, or outside the calendar.
-  claim every turn, placed in result.placements {
-    if placed is some(week) { requests[turn] <= week < capacities.size }
-  }
-
-  // Each juror gets the earliest week that had room at their turn, if there was one.
-  claim every turn, placed in result.placements {
-    is_earliest(capacities, result.placements[..turn], requests[turn], placed)
-  }
-
-  // Nobody waits, or is turned away, while a seat that they could have had stays empty.
-  claim every turn, placed in result.placements {
-    every week in requests[turn]..(placed else capacities.size) {
-      not has_room(capacities, result.placements, week)
-    }
+    result.spare[week] == capacity - fill(result.placements, week)
   }
 
   claim never panics

@@ -1,4 +1,8 @@
 // The fast version, which asks a tree for the next week with room.
+//
+// It has two loops around `Seating.place_group`, for two forms of list. `place_all` takes plain
+// lists as the scan does, so that `bench` can compare the two, and `update` uses it too.
+// `place_packed` works straight on one of `place`'s packed batches, which saves time and memory.
 part proofs/skip
 
 import ./calendar { Seats, Week, fill, is_earliest, is_schedule, weeks_after }
