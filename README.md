@@ -165,7 +165,7 @@ assumes that memory doesn't run out.
 
 ### The court's rules, in `place` and `bench`
 
-With either version, any capacities and any requests (src/roll.stet for `place`, and
+With either version, any capacities and any requests (src/roster_builder.stet for `place`, and
 src/schedule.stet for `bench`):
 
 - No week receives more jurors than its capacity.

@@ -9,7 +9,7 @@ import ./problems { Invalid }
 import ./repeats
 import ./report
 import ./requests
-import ./roll { Roll }
+import ./roster_builder { RosterBuilder }
 import ./running_list
 import ./schedule { Method, Schedule }
 import ./unchanged
@@ -147,7 +147,7 @@ fn main() -> u8 { run(schedule.make) }
 
 fn run(make: fn(Method, [Seats], [Week]) -> Schedule) -> u8 {
   // The methods print the same report, so no test could tell if the wrong one ran.
-  claim before Roll.new(method, _) {
+  claim before RosterBuilder.new(method, _) {
     any cli.read<Command>(_, _, _, _, _) returned :place(_, _, options) { options.method == method }
   }
 

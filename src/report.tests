@@ -1,4 +1,4 @@
-import ./roll { Roll }
+import ./roster_builder { RosterBuilder }
 import ./schedule
 
 // Places each list of weeks as a batch, in a calendar that has one seat in each of the `open`
@@ -6,14 +6,14 @@ import ./schedule
 fn layout_for(week_count: Size, open: [Int], batches: [List<Int>]) -> Layout {
   var capacities = List.filled(week_count, Seats(0))
   for week in open { capacities[week - 1] = 1 }
-  var roll = Roll.new(schedule.Method.tree, capacities)
+  var builder = RosterBuilder.new(schedule.Method.tree, capacities)
   for weeks in batches {
-    roll.add(
+    builder.add(
       Batch.of(weeks.map(_ => "J"), weeks.map(week => week - 1), List.filled_by(weeks.size, n => n))
     )
   }
 
-  Layout.of(roll.roster, roll.filled())
+  Layout.of(builder.roster, builder.filled())
 }
 
 test "each column is as wide as the widest number that's in its own table" {

@@ -15,7 +15,7 @@ import ./packed { Packed }
 import ./printable
 import ./problems { Invalid, Problem }
 import ./repeats
-import ./roll { Roll }
+import ./roster_builder { RosterBuilder }
 import ./schedule { Method }
 import ./source { Lines, Source, count_lines }
 import ./unchanged
@@ -44,14 +44,14 @@ data Piece {
 }
 
 data Progress {
-  roll: Roll,
+  builder: RosterBuilder,
   mistake: Invalid? = none,
   line_count: Int = 0,  // The lines between the header and the next piece.
   is_in_quotes: Bool = false,
   unfinished_from: Size? = none,  // Where the pieces start that are waiting to be joined.
 }
 
-pub fn place_file(path: Path, method: Method, capacities: [Seats]) -> Roll {
+pub fn place_file(path: Path, method: Method, capacities: [Seats]) -> RosterBuilder {
   claim if succeeds { result.roster.capacities == capacities }
   claim if succeeds { repeats.are_distinct(repeats.listing(result.roster.batches)) }
 
@@ -76,7 +76,7 @@ fn read_pieces(
   method: Method,
   capacities: [Seats],
 ) -> Progress {
-  roll = Roll.new(method, capacities)
+  builder = RosterBuilder.new(method, capacities)
   (header, columns) = Header.parse(source.header(), find_columns)
 
   // The header may be parsed again with each piece, so it mustn't be the larger part of the work.
@@ -85,7 +85,7 @@ fn read_pieces(
   cores.fold(
     List.filled_by((end - start).ceil_div(size), number => start + number * size),
     :in_order,
-    Progress { roll },
+    Progress { builder },
     from => file.read_piece(from, min(from + size, end)),
     (edit progress, take piece) => progress.add(file, piece),
   )
@@ -109,15 +109,15 @@ fn Progress.add(edit self, file: RequestsFile, take guess: Piece) {
   @mistake = piece.mistake.map(invalid => Invalid { ..invalid, line: invalid.line + @line_count })
   piece.batch.first_line += @line_count
   @line_count += piece.line_count
-  @roll.add(take piece.batch)
+  @builder.add(take piece.batch)
 }
 
 // Fails with the file's first mistake. No row after `progress.mistake` was kept, so a repeat is
 // earlier.
-fn finish(take progress: Progress) -> Roll {
-  if repeats.find_first(progress.roll.roster.batches) is some(repeat) { fail repeat.mistake() }
+fn finish(take progress: Progress) -> RosterBuilder {
+  if repeats.find_first(progress.builder.roster.batches) is some(repeat) { fail repeat.mistake() }
   if progress.mistake is some(invalid) { fail invalid }
-  take progress.roll
+  take progress.builder
 }
 
 fn RequestsFile.read_piece(self, from: Size, until: Size) -> Piece {

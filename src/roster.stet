@@ -1,4 +1,5 @@
-// The jurors and the weeks that they've been given, in batches, which is what a report shows.
+// The jurors and the weeks that they've been given, in batches, which is what a report shows. It
+// only records them: `place` gets its roster from a RosterBuilder, and `update` from its schedule.
 part proofs/roster
 
 import ./batch { Batch }

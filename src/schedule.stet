@@ -1,5 +1,6 @@
 // How `bench` and `update` place jurors: a whole list of requests at once, by either method.
-// `place` shares only `Method`, and uses roll.stet, which can start before the whole file is read.
+// `place` takes only `Method` from here. It uses roster_builder.stet, which can start before the
+// whole file is read.
 import ./calendar { Seats, Week, fill, keeps_the_rules }
 import ./scan
 import ./skip { Seating }

@@ -10,7 +10,8 @@ import ./skip { Seating }
 
 type Placer = tree(Seating) | scan(spare: List<Seats>)
 
-pub type Roll { pub readonly roster: Roster, placer: Placer }
+// A roster of the jurors so far, with the seats that are left for those to come.
+pub type RosterBuilder { pub readonly roster: Roster, placer: Placer }
   claim is_schedule(
     @roster.capacities,
     @roster.requests(),
@@ -25,32 +26,32 @@ spec fn Placer.all_spare(self) -> [Seats] {
   }
 }
 
-pub proof fn keeps_the_rules(roll: Roll) {
+pub proof fn keeps_the_rules(builder: RosterBuilder) {
   claim calendar.keeps_the_rules(
-    roll.roster.capacities,
-    roll.roster.requests(),
-    roll.roster.placements(),
+    builder.roster.capacities,
+    builder.roster.requests(),
+    builder.roster.placements(),
   )
 }
 
 // Neither the method nor the way that the requests are cut into batches makes a difference.
-pub proof fn methods_agree(roll: Roll, other: Roll) {
-  require roll.roster.capacities == other.roster.capacities,
-    roll.roster.requests() == other.roster.requests()
+pub proof fn methods_agree(builder: RosterBuilder, other: RosterBuilder) {
+  require builder.roster.capacities == other.roster.capacities,
+    builder.roster.requests() == other.roster.requests()
 
-  claim roll.roster.placements() == other.roster.placements()
+  claim builder.roster.placements() == other.roster.placements()
 
   calendar.one_schedule(
-    roll.roster.capacities,
-    roll.roster.requests(),
-    roll.roster.placements(),
-    roll.placer.all_spare(),
+    builder.roster.capacities,
+    builder.roster.requests(),
+    builder.roster.placements(),
+    builder.placer.all_spare(),
     other.roster.placements(),
     other.placer.all_spare(),
   )
 }
 
-pub fn Roll.new(method: Method, capacities: [Seats]) -> Roll {
+pub fn RosterBuilder.new(method: Method, capacities: [Seats]) -> RosterBuilder {
   claim result.roster.capacities == capacities and result.roster.batches.is_empty()
   claim (result.placer is :tree(_)) == (method is :tree)
   claim never panics
@@ -61,11 +62,11 @@ pub fn Roll.new(method: Method, capacities: [Seats]) -> Roll {
     :scan => Placer.scan(copy capacities)
   }
 
-  Roll { roster: Roster.new(capacities), placer }
+  RosterBuilder { roster: Roster.new(capacities), placer }
 }
 
 // Places the batch's jurors, after those of the batches before it.
-pub fn Roll.add(edit self, take batch: Batch) {
+pub fn RosterBuilder.add(edit self, take batch: Batch) {
   claim @roster.capacities == old @roster.capacities
   claim identical(@roster.batches, old @roster.batches + [batch])
   claim (old @roster).placements().is_prefix_of(@roster.placements())
@@ -127,7 +128,7 @@ fn place_by_scan(edit spare: [Seats], asked: Packed, edit waits: [Int]) {
 }
 
 // Returns the number of jurors who are placed in each week.
-pub fn Roll.filled(self) -> List<Int> {
+pub fn RosterBuilder.filled(self) -> List<Int> {
   claim result.size == @roster.capacities.size
   claim every week, count in result { count == fill(@roster.placements(), week) }
   claim never panics
@@ -142,7 +143,7 @@ pub fn Roll.filled(self) -> List<Int> {
   )
 }
 
-pub fn Roll.into_roster(take self) -> Roster {
+pub fn RosterBuilder.into_roster(take self) -> Roster {
   claim identical(result, @roster)
 
   take @roster

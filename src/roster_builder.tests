@@ -11,18 +11,18 @@ test "batches of any size match a model that hands out seats" (
   var seats = List<Week>(), rng = random.new(seed)
   for week, capacity in capacities { seats.grow_by(capacity, week) }
 
-  var roll = Roll.new(each(Method.all), capacities.map(n => Seats(n)))
+  var builder = RosterBuilder.new(each(Method.all), capacities.map(n => Seats(n)))
   for number in 0..6 {
     weeks =
       List.filled_by([0, 1, 3, 8, 64, 65][rng.below(6)], _ => Week(rng.below(capacities.size + 2)))
-    roll.add(Batch.of(weeks.map(_ => "J"), weeks, List.filled_by(weeks.size, row => row)))
+    builder.add(Batch.of(weeks.map(_ => "J"), weeks, List.filled_by(weeks.size, row => row)))
     for row, asked in weeks {
-      given = asked + roll.roster.waits[number].at(row)
+      given = asked + builder.roster.waits[number].at(row)
       expected = seats.find_where(week => week >= asked).map(at => seats.remove(at))
       expect if given < capacities.size { expected == given } else { expected is none }
     }
   }
 
-  expect roll.filled()
+  expect builder.filled()
     == List.filled_by(capacities.size, week => capacities[week] - seats.count(left => left == week))
 }
