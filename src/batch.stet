@@ -13,9 +13,9 @@ pub data Batch {
 // Each row's juror, and the line that it's on.
 pub spec fn Batch.listing(self) -> [(List<u8>, Int)] {
   claim result.size == @jurors.names.size
-  claim every row, entry in result {
-    entry.0 == @jurors.names[row]
-      and entry.1 == @first_line + row + (@extra_lines.numbers.get(row) else 0)
+  claim every row, juror in result {
+    juror.0 == @jurors.names[row]
+      and juror.1 == @first_line + row + (@extra_lines.numbers.get(row) else 0)
   }
 
   range_list(0, @jurors.names.size).map(
@@ -28,7 +28,7 @@ pub spec fn Batch.listing(self) -> [(List<u8>, Int)] {
 
 pub fn Batch.of(names: [Text], weeks: [Week], lines: [Int]) -> Batch {
   claim result.asked.numbers == weeks
-  claim every row, entry in result.listing() { entry.0 == names[row] and entry.1 == lines[row] }
+  claim every row, juror in result.listing() { juror.0 == names[row] and juror.1 == lines[row] }
 
   first_line = lines.first() else 0
   Batch {

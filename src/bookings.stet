@@ -155,9 +155,9 @@ pub fn update(
   }
 }
 
-// Updating the list again, with each juror's week as their booking, changes nobody's week. Only a
-// smaller hold makes a difference, and then just to those who had none.
-pub fn second_update_changes_nothing(
+// Updating the list again, with each juror's week as their booking, never moves or drops a juror
+// who has a week. Unless the hold is smaller, it gives nobody else a week either.
+pub fn second_update_moves_nobody(
   method: Method,
   again: Method,
   capacities: [Seats],

@@ -9,7 +9,7 @@ import ./problems { Invalid }
 pub data Repeat { line: Int, first_line: Int }
 
 // A juror's name, and the line that it's on.
-type Entry = (List<u8>, Int)
+type ListedJuror = (List<u8>, Int)
 
 // A bit for each value of a key's low bits, which is set if jurors with that key may be repeated.
 type Suspects { words: List<u64>, mask: u32 }
@@ -24,19 +24,21 @@ pub fn Repeat.mistake(self) -> Invalid {
   Invalid { line: @line, problem: :repeated_juror(@first_line) }
 }
 
-pub spec fn listing(batches: [Batch]) -> [Entry] { batches.flat_map(batch => batch.listing()) }
+pub spec fn listing(batches: [Batch]) -> [ListedJuror] {
+  batches.flat_map(batch => batch.listing())
+}
 
-pub spec fn are_distinct(entries: [Entry]) -> Bool {
-  every later in 0..entries.size {
-    every earlier in 0..later { entries[earlier].0 != entries[later].0 }
+pub spec fn are_distinct(listed: [ListedJuror]) -> Bool {
+  every later in 0..listed.size {
+    every earlier in 0..later { listed[earlier].0 != listed[later].0 }
   }
 }
 
 // Whether these are the lines of one juror, and nobody is listed twice before the second of them.
-pub spec fn is_first_repeat(entries: [Entry], line: Int, first_line: Int) -> Bool {
-  any later in 0..entries.size {
-    entries[later].1 == line and are_distinct(entries[..later]) and any earlier in 0..later {
-      entries[earlier].0 == entries[later].0 and entries[earlier].1 == first_line
+pub spec fn is_first_repeat(listed: [ListedJuror], line: Int, first_line: Int) -> Bool {
+  any later in 0..listed.size {
+    listed[later].1 == line and are_distinct(listed[..later]) and any earlier in 0..later {
+      listed[earlier].0 == listed[later].0 and listed[earlier].1 == first_line
     }
   }
 }
@@ -73,10 +75,10 @@ fn find_suspects(batches: [Batch]) -> Suspects? {
     prove find_shared_keys(batches, job * buckets_per_job).has(low_bits(key))
   }
 
-  prove every entry in listing(batches) {
-    if times_listed(listing(batches), entry.0) >= 2 { shared_keys.has(low_bits(key_of(entry.0))) }
+  prove every juror in listing(batches) {
+    if times_listed(listing(batches), juror.0) >= 2 { shared_keys.has(low_bits(key_of(juror.0))) }
   } by {
-    names_share_keys(batches, entry.0)
+    names_share_keys(batches, juror.0)
   }
 
   if shared_keys.is_empty() { return none }
@@ -185,21 +187,21 @@ fn compare_names(batches: [Batch], suspects: Suspects) -> Repeat? {
 
     first = round * batches_at_once
     several = batches[first..min(first + batches_at_once, batches.size)]
-    for number, entries in take parallel.map(several, batch => list_suspects(batch, suspects)) {
+    for number, listed in take parallel.map(several, batch => list_suspects(batch, suspects)) {
       invariant has_lines(first_lines, suspects.among(listing(batches[..first + number])))
 
-      spec (earlier, next) = (suspects.among(listing(batches[..first + number])), entries)
+      spec (earlier, next) = (suspects.among(listing(batches[..first + number])), listed)
       proof batch_is_next(batches, first + number, suspects)
-      proof later_entries_change_nothing(
+      proof later_jurors_change_nothing(
         earlier + next,
         suspects.among(listing(batches[first + number + 1..])),
       )
-      for at, (name, line) in take entries {
+      for at, (name, line) in take listed {
         invariant has_lines(first_lines, earlier + next[..at])
 
         prove earlier + next[..at + 1] == (earlier + next[..at]) + [next[at]]
         prove earlier + next == (earlier + next[..at + 1]) + next[at + 1..]
-        proof later_entries_change_nothing(earlier + next[..at + 1], next[at + 1..])
+        proof later_jurors_change_nothing(earlier + next[..at + 1], next[at + 1..])
         if first_lines.put(name, line) is some(first_line) { return Repeat { line, first_line } }
       }
     }
@@ -208,23 +210,23 @@ fn compare_names(batches: [Batch], suspects: Suspects) -> Repeat? {
   none
 }
 
-fn list_suspects(batch: Batch, suspects: Suspects) -> List<Entry> {
+fn list_suspects(batch: Batch, suspects: Suspects) -> List<ListedJuror> {
   claim result == suspects.among(batch.listing())
 
-  var entries = List<Entry>(), group = batch.jurors.before_first_group()
+  var listed = List<ListedJuror>(), group = batch.jurors.before_first_group()
   while batch.jurors.next_group(edit group) {
-    invariant entries == suspects.among(batch.listing()[..group.first + group.size])
+    invariant listed == suspects.among(batch.listing()[..group.first + group.size])
 
     for k in 0..group.size {
-      invariant entries == suspects.among(batch.listing()[..group.first + k])
+      invariant listed == suspects.among(batch.listing()[..group.first + k])
 
       if is_marked(suspects.words, group.keys[k] & suspects.mask) {
-        entries.push((batch.jurors.name(group, k), batch.line(group.first + k)))
+        listed.push((batch.jurors.name(group, k), batch.line(group.first + k)))
       }
     }
   }
 
-  entries
+  listed
 }
 
 inline fn is_marked(words: [u64], bit: u32) -> Bool {

@@ -9,10 +9,6 @@ pub proof fn fits_by_size(number: Int, width: Int) {
   if width > 1 and number >= 10 { fits_by_size(number / 10, width - 1) }
 }
 
-pub proof fn powers_grow(narrow: Int, wide: Int) {
-  claim if narrow <= wide { 10.power(narrow) <= 10.power(wide) }
-}
-
 proof fn narrow_word(number: Int, width: NarrowWidth, padded: u64) {
   require fits(number, width)
 

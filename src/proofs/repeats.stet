@@ -9,16 +9,16 @@ spec fn low_bits(key: u32) -> u32 { key & (bucket_count * keys_per_bucket - 1) }
 
 spec fn Suspects.includes(self, key: u32) -> Bool { is_set(@words, key & @mask) }
 
-spec fn Suspects.among(self, entries: [Entry]) -> [Entry] {
-  entries.filter(entry => @includes(key_of(entry.0)))
+spec fn Suspects.among(self, listed: [ListedJuror]) -> [ListedJuror] {
+  listed.filter(juror => @includes(key_of(juror.0)))
 }
 
 spec fn times_used(batches: [Batch], key: u32) -> Int {
   batches.sum(batch => batch.jurors.keys().count_of(key))
 }
 
-spec fn times_listed(entries: [Entry], name: [u8]) -> Int {
-  entries.count(entry => entry.0 == name)
+spec fn times_listed(listed: [ListedJuror], name: [u8]) -> Int {
+  listed.count(juror => juror.0 == name)
 }
 
 // Whether a key that has come up `count` times so far is known to be seen, or to be shared.
@@ -27,26 +27,26 @@ spec fn is_noted(key: u32, count: Int, seen: [u64], shared_keys: [u32]) -> Bool 
     and (count < 2 or shared_keys.has(low_bits(key)))
 }
 
-spec fn has_every_repeat(suspects: Suspects?, entries: [Entry]) -> Bool {
-  every entry in entries {
-    times_listed(entries, entry.0) < 2
-      or (suspects is some(found) and found.includes(key_of(entry.0)))
+spec fn has_every_repeat(suspects: Suspects?, listed: [ListedJuror]) -> Bool {
+  every juror in listed {
+    times_listed(listed, juror.0) < 2
+      or (suspects is some(found) and found.includes(key_of(juror.0)))
   }
 }
 
-spec fn first_line_of(entries: [Entry], name: [u8]) -> Int? {
-  claim (result is none) == (times_listed(entries, name) == 0)
+spec fn first_line_of(listed: [ListedJuror], name: [u8]) -> Int? {
+  claim (result is none) == (times_listed(listed, name) == 0)
 
-  last = entries.last() else return none
-  first_line_of(entries[..entries.size - 1], name)
+  last = listed.last() else return none
+  first_line_of(listed[..listed.size - 1], name)
     else (if last.0 == name { some(last.1) } else { none })
 }
 
 // The line of the first repeat, and that juror's first line.
-spec fn first_repeat(entries: [Entry]) -> (Int, Int)? {
-  last = entries.last() else return none
-  if first_repeat(entries[..entries.size - 1]) is some(lines) { return lines }
-  first_line = first_line_of(entries[..entries.size - 1], last.0) else return none
+spec fn first_repeat(listed: [ListedJuror]) -> (Int, Int)? {
+  last = listed.last() else return none
+  if first_repeat(listed[..listed.size - 1]) is some(lines) { return lines }
+  first_line = first_line_of(listed[..listed.size - 1], last.0) else return none
   (last.1, first_line)
 }
 
@@ -55,63 +55,59 @@ spec fn reports(repeat: Repeat?, lines: (Int, Int)?) -> Bool {
   lines is some((line, first_line)) and found.line == line and found.first_line == first_line
 }
 
-spec fn has_lines(first_lines: Map<List<u8>, Int>, entries: [Entry]) -> Bool {
-  first_repeat(entries) is none
-    and every name: List<u8> { first_lines.get(name) == first_line_of(entries, name) }
+spec fn has_lines(first_lines: Map<List<u8>, Int>, listed: [ListedJuror]) -> Bool {
+  first_repeat(listed) is none
+    and every name: List<u8> { first_lines.get(name) == first_line_of(listed, name) }
 }
 
-proof fn first_line_is_listed(entries: [Entry], name: [u8]) {
-  claim if first_line_of(entries, name) is some(line) {
-    any at in 0..entries.size { entries[at].0 == name and entries[at].1 == line }
+proof fn first_line_is_listed(listed: [ListedJuror], name: [u8]) {
+  claim if first_line_of(listed, name) is some(line) {
+    any at in 0..listed.size { listed[at].0 == name and listed[at].1 == line }
   } else {
-    every entry in entries { entry.0 != name }
+    every juror in listed { juror.0 != name }
   }
 
-  if entries.size > 0 { first_line_is_listed(entries[..entries.size - 1], name) }
+  if listed.size > 0 { first_line_is_listed(listed[..listed.size - 1], name) }
 }
 
-proof fn first_repeat_is_right(entries: [Entry]) {
-  claim (first_repeat(entries) is none) == are_distinct(entries)
-  claim if first_repeat(entries) is some((line, first_line)) {
-    is_first_repeat(entries, line, first_line)
+proof fn first_repeat_is_right(listed: [ListedJuror]) {
+  claim (first_repeat(listed) is none) == are_distinct(listed)
+  claim if first_repeat(listed) is some((line, first_line)) {
+    is_first_repeat(listed, line, first_line)
   }
 
-  if entries.last() is some(last) {
-    first_repeat_is_right(entries[..entries.size - 1])
-    first_line_is_listed(entries[..entries.size - 1], last.0)
-  }
-}
-
-proof fn later_entries_change_nothing(entries: [Entry], later: [Entry]) {
-  claim if first_repeat(entries) is not none {
-    first_repeat(entries + later) == first_repeat(entries)
-  }
-
-  if later.size > 0 {
-    later_entries_change_nothing(entries, later[..later.size - 1])
+  if listed.last() is some(last) {
+    first_repeat_is_right(listed[..listed.size - 1])
+    first_line_is_listed(listed[..listed.size - 1], last.0)
   }
 }
 
-proof fn suspect_keeps_first_line(entries: [Entry], suspects: Suspects, name: [u8]) {
+proof fn later_jurors_change_nothing(listed: [ListedJuror], later: [ListedJuror]) {
+  claim if first_repeat(listed) is not none { first_repeat(listed + later) == first_repeat(listed) }
+
+  if later.size > 0 { later_jurors_change_nothing(listed, later[..later.size - 1]) }
+}
+
+proof fn suspect_keeps_first_line(listed: [ListedJuror], suspects: Suspects, name: [u8]) {
   claim if suspects.includes(key_of(name)) {
-    first_line_of(suspects.among(entries), name) == first_line_of(entries, name)
+    first_line_of(suspects.among(listed), name) == first_line_of(listed, name)
   }
 
-  if entries.size > 0 {
-    suspect_keeps_first_line(entries[..entries.size - 1], suspects, name)
+  if listed.size > 0 {
+    suspect_keeps_first_line(listed[..listed.size - 1], suspects, name)
   }
 }
 
-proof fn only_suspects_matter(entries: [Entry], suspects: Suspects?) {
-  require has_every_repeat(suspects, entries)
+proof fn only_suspects_matter(listed: [ListedJuror], suspects: Suspects?) {
+  require has_every_repeat(suspects, listed)
 
-  claim first_repeat(entries)
-    == if suspects is some(found) { first_repeat(found.among(entries)) } else { none }
+  claim first_repeat(listed)
+    == if suspects is some(found) { first_repeat(found.among(listed)) } else { none }
 
-  if entries.last() is some(last) {
-    earlier = entries[..entries.size - 1]
-    prove every entry in entries {
-      times_listed(entries, entry.0) == times_listed(earlier, entry.0) + Int(entry.0 == last.0)
+  if listed.last() is some(last) {
+    earlier = listed[..listed.size - 1]
+    prove every juror in listed {
+      times_listed(listed, juror.0) == times_listed(earlier, juror.0) + Int(juror.0 == last.0)
     }
 
     only_suspects_matter(earlier, suspects)
@@ -124,17 +120,17 @@ proof fn names_share_keys(batches: [Batch], name: [u8]) {
 
   if batches.last() is some(last) {
     names_share_keys(batches[..batches.size - 1], name)
-    entries_share_keys(last.listing(), last.jurors.keys(), name)
+    jurors_share_keys(last.listing(), last.jurors.keys(), name)
   }
 }
 
-proof fn entries_share_keys(entries: [Entry], keys: [u32], name: [u8]) {
-  require keys.size == entries.size, every at, entry in entries { keys[at] == key_of(entry.0) }
+proof fn jurors_share_keys(listed: [ListedJuror], keys: [u32], name: [u8]) {
+  require keys.size == listed.size, every at, juror in listed { keys[at] == key_of(juror.0) }
 
-  claim times_listed(entries, name) <= keys.count_of(key_of(name))
+  claim times_listed(listed, name) <= keys.count_of(key_of(name))
 
   if keys.size > 0 {
-    entries_share_keys(entries[..keys.size - 1], keys[..keys.size - 1], name)
+    jurors_share_keys(listed[..keys.size - 1], keys[..keys.size - 1], name)
   }
 }
 
