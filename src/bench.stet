@@ -22,13 +22,13 @@ pub data TooLarge { week_count: Int, load: Int }
 
 data Workload { capacities: List<Seats>, request_lists: List<List<Week>> }
 
-// Returns a table with a row for each length at each load. `make` is `schedule.make`, except in the
-// test that makes the two methods differ.
+// Returns a table with a row for each length at each load. `make_schedule` is `schedule.make`,
+// except in the test that makes the two methods differ.
 pub fn run(
   lengths: [WeekCount],
   loads: [LoadPercent],
   seed: Int,
-  make: fn(Method, [Seats], [Week]) -> Schedule,
+  make_schedule: fn(Method, [Seats], [Week]) -> Schedule,
 ) -> Text {
   for load in loads {
     for week_count in lengths {
@@ -40,7 +40,7 @@ pub fn run(
   for load in loads {
     for week_count in lengths {
       workload = Workload.new(week_count, load, seed)
-      if not workload.methods_agree(make) { fail Disagreement { week_count, load } }
+      if not workload.methods_agree(make_schedule) { fail Disagreement { week_count, load } }
 
       (scan, tree) = workload.time()
       juror_count = workload.request_lists[0].size
@@ -77,9 +77,9 @@ fn Workload.new(week_count: WeekCount, load: LoadPercent, seed: Int) -> Workload
   Workload { capacities, request_lists }
 }
 
-fn Workload.methods_agree(self, make: fn(Method, [Seats], [Week]) -> Schedule) -> Bool {
+fn Workload.methods_agree(self, make_schedule: fn(Method, [Seats], [Week]) -> Schedule) -> Bool {
   @request_lists.all(requests => {
-    make(:tree, @capacities, requests) == make(:scan, @capacities, requests)
+    make_schedule(:tree, @capacities, requests) == make_schedule(:scan, @capacities, requests)
   })
 }
 

@@ -5,6 +5,7 @@ import system
 import ./bench
 import ./bookings
 import ./calendar { Seats, Week }
+import ./output
 import ./problems { Invalid }
 import ./repeats
 import ./report
@@ -108,10 +109,10 @@ fn update(weeks_file: cli.File, list_file: cli.File, options: UpdateOptions) {
   }
 }
 
-fn run_bench(options: BenchOptions, make: fn(Method, [Seats], [Week]) -> Schedule) {
+fn run_bench(options: BenchOptions, make_schedule: fn(Method, [Seats], [Week]) -> Schedule) {
   lengths = if options.weeks.is_empty() { bench.default_lengths } else { options.weeks }
   loads = if options.load.is_empty() { bench.default_loads } else { options.load }
-  results = bench.run(lengths, loads, options.seed, make) catch failure {
+  results = bench.run(lengths, loads, options.seed, make_schedule) catch failure {
     fail match failure {
       bench.Disagreement(e) =>
         Failure.methods_differ("the tree and the scan differ on {e.week_count} weeks at {e.load}%")
@@ -120,7 +121,7 @@ fn run_bench(options: BenchOptions, make: fn(Method, [Seats], [Week]) -> Schedul
     }
   }
 
-  report.write(results) catch e { fail incomplete(e) }
+  output.write(results) catch e { fail incomplete(e) }
 }
 
 fn read_file<T: Owned>(file: cli.File, read: fn(Path) -> T fails io.Error | Invalid) -> T {
@@ -145,7 +146,9 @@ fn report_error(exit_code: u8, message: Str) -> u8 {
 
 fn main() -> u8 { run(schedule.make) }
 
-fn run(make: fn(Method, [Seats], [Week]) -> Schedule) -> u8 {
+// The bench checks that `make_schedule` gives the same answer by both methods. The real one is
+// proved to, so it's a parameter here, to let a test pass a faulty one and see that check fail.
+fn run(make_schedule: fn(Method, [Seats], [Week]) -> Schedule) -> u8 {
   // The methods print the same report, so no test could tell if the wrong one ran.
   claim before RosterBuilder.new(method, _) {
     any cli.read<Command>(_, _, _, _, _) returned :place(_, _, options) { options.method == method }
@@ -156,7 +159,7 @@ fn run(make: fn(Method, [Seats], [Week]) -> Schedule) -> u8 {
     match command {
       :place(weeks_file, requests_file, options) => place(weeks_file, requests_file, options.method)
       :update(weeks_file, list_file, options) => update(weeks_file, list_file, options)
-      :bench(options) => run_bench(options, make)
+      :bench(options) => run_bench(options, make_schedule)
     }
   } catch failure {
     return match failure {

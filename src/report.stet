@@ -10,6 +10,7 @@ import ./calendar { Seats, Week, fill, weeks_after }
 import ./columns { NarrowWidth, Width, cell, fits, gap }
 import ./digits { aligned, group_size, word_starts_with }
 import ./jurors { Group, Jurors, padding }
+import ./output
 import ./packed { Packed }
 import ./printable
 import ./roster { Roster }
@@ -69,11 +70,11 @@ pub fn print(take roster: Roster, filled: [Int]) {
   layout = Layout.of(roster, filled)
 
   placed_headings = "{"Asked".pad_start(layout.asked)}  {"Given".pad_start(layout.given)}  Juror"
-  write(title("Placed jurors", placed_count, placed_headings))
+  output.write(title("Placed jurors", placed_count, placed_headings))
   unplaced_rows = print_placed(make_jobs(roster, layout))
 
   unplaced_headings = "{"Asked".pad_start(layout.unplaced_asked)}  Juror"
-  write("\n" + title("Unplaced jurors", unplaced_count, unplaced_headings))
+  output.write("\n" + title("Unplaced jurors", unplaced_count, unplaced_headings))
   print_unplaced(unplaced_rows)
 
   print_weeks(capacities, filled)
@@ -104,7 +105,8 @@ fn make_jobs(take roster: Roster, layout: Layout) -> Deque<Job> {
 fn print_placed(take jobs: Deque<Job>) -> List<List<u8>> {
   // The prover can't follow the order of writes from several cores, so that's left to the tests.
   claim if succeeds {
-    write.calls.size == jobs.size and every job in jobs { write(job.lay_out().placed) returned _ }
+    output.write.calls.size == jobs.size
+      and every job in jobs { output.write(job.lay_out().placed) returned _ }
   }
 
   claim if succeeds {
@@ -115,7 +117,7 @@ fn print_placed(take jobs: Deque<Job>) -> List<List<u8>> {
   // For a single batch, starting the other cores would take longer than the work.
   if jobs.size == 1 {
     rows = jobs[0].lay_out()
-    write(rows.placed)
+    output.write(rows.placed)
     return [rows.unplaced]
   }
 
@@ -126,7 +128,7 @@ fn print_placed(take jobs: Deque<Job>) -> List<List<u8>> {
     List<List<u8>>(),
     (take job) => job.lay_out(),
     (edit unplaced, take rows) => {
-      write(rows.placed)
+      output.write(rows.placed)
       unplaced.push(take rows.unplaced)
     },
   )
@@ -137,13 +139,7 @@ fn print_placed(take jobs: Deque<Job>) -> List<List<u8>> {
 fn print_unplaced(batches: [List<u8>]) {
   claim if succeeds { io.printed() == batches.flat_map(rows => rows) }
 
-  for rows in batches { write(rows) }
-}
-
-pub fn write(bytes: [u8]) {
-  claim if succeeds { io.printed() == bytes }
-
-  io.with_stdout(add => add(bytes))
+  for rows in batches { output.write(rows) }
 }
 
 fn title(name: Str, row_count: Int, headings: Str) -> Text {

@@ -2,6 +2,7 @@
 import io
 import ./bookings
 import ./calendar { Seats, Week, weeks_after }
+import ./output
 import ./packed { Packed }
 import ./report
 import ./roster { Roster }
@@ -32,7 +33,7 @@ pub fn print(take list: RunningList, placements: [Week?]) {
   }
 
   (headings, rows) = fill_in(list, placements)
-  report.write(csv_text(headings, rows))
+  output.write(csv_text(headings, rows))
 }
 
 pub fn print_report(take list: RunningList, capacities: [Seats], updated: Schedule) {

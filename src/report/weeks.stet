@@ -45,7 +45,7 @@ fn print_weeks(capacities: [Seats], filled: [Int]) {
   }
 
   widths = week_widths(capacities, filled)
-  write(weeks_title(capacities.size, widths))
+  output.write(weeks_title(capacities.size, widths))
   pieces = parallel.filled_by(capacities.size.ceil_div(weeks_per_piece), piece => {
     first = piece * weeks_per_piece
     lay_out_weeks(capacities, filled, widths, first, min(first + weeks_per_piece, capacities.size))
@@ -63,7 +63,7 @@ fn print_weeks(capacities: [Seats], filled: [Int]) {
       number * weeks_per_piece,
       min((number + 1) * weeks_per_piece, capacities.size),
     )
-    write(piece)
+    output.write(piece)
   }
 }
 
