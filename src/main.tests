@@ -7,17 +7,22 @@ pub const sample_weeks: Str = embed "../sample/weeks.csv"
 pub const sample_requests: Str = embed "../sample/requests.csv"
 pub const three_weeks = "week,capacity\n1,1\n2,1\n3,1\n"
 
-// Runs a test's commands on a machine that has these two files.
+// Runs a test's commands on a machine that has the files `weeks` and `requests`.
 pub fn with_files(weeks: Str, requests: Str, scene: fn()) {
   scenarios.run(main, autostart: false, files: [("weeks", weeks), ("requests", requests)], scene)
+}
+
+// The same, with the files `weeks` and `list`, for a running list.
+pub fn with_list(weeks: Str, list: Str, scene: fn()) {
+  scenarios.run(main, autostart: false, files: [("weeks", weeks), ("list", list)], scene)
 }
 
 // Runs `update` by each method, on a calendar with these capacities.
 pub fn expect_update(capacities: [Seats], list: Str, options: Str, expected: CommandResult) {
   weeks = List.filled_by(capacities.size, week => "{week + 1},{capacities[week]}\n").join("")
-  with_files("week,capacity\n{weeks}", list, () => {
+  with_list("week,capacity\n{weeks}", list, () => {
     for method in ["", "--method tree", "--method scan"] {
-      expect run_command("update weeks requests {options} {method}") == expected
+      expect run_command("update weeks list {options} {method}") == expected
     }
   })
 }

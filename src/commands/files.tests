@@ -6,7 +6,7 @@ import server/scenarios { CommandResult, main_host, run_command, write_file }
 import ../made_up
 import ../main {
   expect_update, large_requests, plain_result, printed, refusal, sample_requests, sample_weeks,
-  three_weeks, with_files,
+  three_weeks, with_files, with_list,
 }
 import ../plain
 
@@ -59,32 +59,32 @@ fn joined_rows(file: Str, line: Int) -> CommandResult {
 
 test "two ditto marks can't hide a juror" with scenarios {
   list = "juror,week,address,given\nAna,1,4 Elm St,3\nBo,1,\",2\nCy,1,\",1\nDee,1,7 Mill Ln,\n"
-  command = each("update weeks requests --from 1", "place weeks requests")
-  with_files(three_weeks, list, () => { expect run_command(command) == joined_rows("requests", 3) })
+  command = each("update weeks list --from 1", "place weeks list")
+  with_list(three_weeks, list, () => { expect run_command(command) == joined_rows("list", 3) })
 }
 
 test "two stray quotes can't hide several jurors and a blank line" with scenarios {
   list = "juror,week,address\nAna,1,4 Elm St\nBo,1,9 Oak Rd\nCy,1,\"2 Ash Ct\nDee,2,7 Mill Ln\n\n"
     + "Eli,3,1 High St\"\nFay,1,\n"
-  with_files(three_weeks, list, () => {
-    expect run_command("place weeks requests") == joined_rows("requests", 4)
+  with_list(three_weeks, list, () => {
+    expect run_command("place weeks list") == joined_rows("list", 4)
   })
 }
 
 test "two ditto marks can't hide a week" with scenarios {
-  with_files("week,capacity,note\n1,1,\n2,1,\"\n3,1,\"\n", "juror,week\nAna,3\n", () => {
-    expect run_command("{each("place", "update")} weeks requests") == joined_rows("weeks", 3)
+  with_list("week,capacity,note\n1,1,\n2,1,\"\n3,1,\"\n", "juror,week\nAna,3\n", () => {
+    expect run_command("{each("place", "update")} weeks list") == joined_rows("weeks", 3)
   })
 }
 
 test "no pair of stray quotes hides a row, in either file or for either command" (seed: u32)
     with scenarios {
   joined = made_up.joined_file(seed)
-  with_files(three_weeks, "juror,week\n", () => {
-    for file in ["requests", "weeks"] {
+  with_list(three_weeks, "juror,week\n", () => {
+    for file in ["list", "weeks"] {
       write_file(file, joined.text)
       for command in ["place", "update", "update --report"] {
-        expect run_command("{command} weeks requests") == joined_rows(file, joined.line)
+        expect run_command("{command} weeks list") == joined_rows(file, joined.line)
       }
     }
   })
@@ -109,7 +109,7 @@ test "the two added columns can make a cell look like joined rows to the next up
   row = "Ana,1,\"4 Elm St, Rear, Dover\nFlat B, 14, Mill Ln\""
   updated = printed(["juror,week,address,given,outcome", "{row},1,new"])
   expect_update([1], "juror,week,address\n{row}\n", "", updated)
-  expect_update([1], updated.stdout, "--from 1", joined_rows("requests", 2))
+  expect_update([1], updated.stdout, "--from 1", joined_rows("list", 2))
 }
 
 // A file that changes while it's read.
@@ -162,13 +162,13 @@ test "a file that changes while it's read is taken as it was, or as it is" with 
 test "a list that's overwritten while it's read is updated as it was, or as it is" with scenarios {
   (before, after) = (large_requests("J", 12), large_requests("K", 12))
   operation = each(1..=30)
-  with_files("week,capacity\n1,5\n", "", () => {
-    overwrite("requests", before, 1, true)
+  with_list("week,capacity\n1,5\n", "", () => {
+    overwrite("list", before, 1, true)
     (outcome, change) = sim.pause_at_file_operation(
       operation,
       1m,
-      () => run_command("update weeks requests --report"),
-      _ => overwrite("requests", after, 2, true),
+      () => run_command("update weeks list --report"),
+      _ => overwrite("list", after, 2, true),
     )
 
     if operation == 30 { expect change is none }  // So no operation was left out.

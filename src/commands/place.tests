@@ -3,6 +3,7 @@ import server/scenarios { CommandResult, run_command, start_command }
 import ../made_up
 import ../main {
   large_requests, plain_result, printed, sample_requests, sample_weeks, three_weeks, with_files,
+  with_list,
 }
 
 const sample_report: Str = embed "../../sample/report.txt"
@@ -145,8 +146,8 @@ test "made-up files get the plain version's report or refusal" (seed: u32) with 
 }
 
 test "place ignores an outcome column, and a heading that's nearly given" with scenarios {
-  with_files(three_weeks, "juror,week,Given:,Outcome\nAna,1,3,denied\n", () => {
-    expect run_command("place weeks requests") == printed([
+  with_list(three_weeks, "juror,week,Given:,Outcome\nAna,1,3,denied\n", () => {
+    expect run_command("place weeks list") == printed([
       "Placed jurors: 1",
       "Asked  Given  Juror",
       "    1      1  Ana",

@@ -5,7 +5,7 @@ import ../calendar { Seats }
 import ../made_up
 import ../main {
   expect_update, plain_result, printed, refusal, sample_requests, sample_weeks, three_weeks,
-  with_files,
+  with_files, with_list,
 }
 import ../plain
 
@@ -110,7 +110,7 @@ test "an update is refused if a juror served in a week with no seat for them" wi
     "juror,week,given\nAna,1,1\nBo,1,1\nAna,2,\n",
     "--from 2",
     refusal(
-      "requests: line 3: this juror's given week is over, but the calendar has no seat for them in it"
+      "list: line 3: this juror's given week is over, but the calendar has no seat for them in it"
     ),
   )
 }
@@ -128,12 +128,7 @@ test "made-up lists get the plain version's update, and a second one moves nobod
   (list, from, hold) = (made_up.list_file(seed), each(1, 3, 14), each(0, 1, 2))
   options = if hold == 0 { "--from {from}" } else { "--from {from} --hold {hold}" }
   expected = plain.update(capacities, list, from, hold) catch mistake {
-    expect_update(
-      capacities,
-      list,
-      "{options} {each("", "--report")}",
-      refusal("requests: {mistake}"),
-    )
+    expect_update(capacities, list, "{options} {each("", "--report")}", refusal("list: {mistake}"))
     return
   }
 
@@ -307,12 +302,11 @@ test "an empty list keeps its header, and a missing column goes last" with scena
 
 test "a bad booking is refused by update, and ignored by place" with scenarios {
   (weeks, list) = ("week,capacity\n1,1\n2,5\n", "juror,week,given\nAna,1,1\nBo,1,\nCy,1,soon\n")
-  with_files(weeks, list, () => {
-    expect run_command("update weeks requests") == refusal(
-      "requests: line 4: the given week must be empty or a whole number from 1 to {Int.max_value()}"
+  with_list(weeks, list, () => {
+    expect run_command("update weeks list") == refusal(
+      "list: line 4: the given week must be empty or a whole number from 1 to {Int.max_value()}"
     )
-    expect run_command("place weeks requests")
-      == plain_result(weeks, "juror,week\nAna,1\nBo,1\nCy,1\n")
+    expect run_command("place weeks list") == plain_result(weeks, "juror,week\nAna,1\nBo,1\nCy,1\n")
   })
 }
 
@@ -320,14 +314,14 @@ test "a bad booking is refused by update, and ignored by place" with scenarios {
 
 fn misspelled_given(line: Int, column: Int) -> CommandResult {
   refusal(
-    "requests: line {line}: the heading of column {column} looks like given but isn't, so "
+    "list: line {line}: the heading of column {column} looks like given but isn't, so "
       + "retype it if the column has the bookings, or else rename it"
   )
 }
 
 fn outcome_without_given(line: Int) -> CommandResult {
   refusal(
-    "requests: line {line}: the header has outcome but not given, so restore the given column, "
+    "list: line {line}: the header has outcome but not given, so restore the given column, "
       + "or else rename the outcome column"
   )
 }
@@ -359,15 +353,15 @@ test "however given is spelled, its booking is kept or the list is refused" (
   headings.insert(column, "\"{heading.replace("\"", "\"\"")}\"")
   cells.insert(column, "3")
 
-  with_files(three_weeks, "\n{headings.join(",")}\n{cells.join(",")}\n", () => {
-    outcome = run_command("update weeks requests --from 1 --report")
+  with_list(three_weeks, "\n{headings.join(",")}\n{cells.join(",")}\n", () => {
+    outcome = run_command("update weeks list --from 1 --report")
     if heading.trim().lower_ascii() == "given" {
       expect outcome.stdout.contains("\n    1      3  Ana\n")
     } else {
       expect outcome == misspelled_given(2, column + 1)
     }
 
-    expect run_command("place weeks requests") == plain_result(three_weeks, "juror,week\nAna,1\n")
+    expect run_command("place weeks list") == plain_result(three_weeks, "juror,week\nAna,1\n")
   })
 }
 
@@ -388,8 +382,8 @@ test "whatever a printed list's given is renamed to, its booking is kept or the 
   heading: Text,
 ) with scenarios {
   list = "juror,week,\"{heading.replace("\"", "\"\"")}\",outcome\nAna,1,3,new\n"
-  with_files(three_weeks, list, () => {
-    outcome = run_command("update weeks requests --from 1")
+  with_list(three_weeks, list, () => {
+    outcome = run_command("update weeks list --from 1")
     if heading.trim().lower_ascii() == "given" {
       expect outcome.stdout.ends_with("\nAna,1,3,kept\n")
     } else {
@@ -406,8 +400,8 @@ test "a heading that's nearly given is reported ahead of outcome without given" 
 
 test "update refuses a bad option or a missing file" with scenarios {
   option = each("--from 0", "--from -1", "--from 1.5", "--from soon", "--from", "--method guess")
-  with_files(sample_weeks, sample_requests, () => {
-    outcome = run_command("update weeks requests {option}")
+  with_list(sample_weeks, sample_requests, () => {
+    outcome = run_command("update weeks list {option}")
     expect outcome.exit_code == 2 and outcome.stdout == ""
     expect run_command("update weeks absent") == refusal("absent: no such file or folder")
   })
@@ -415,12 +409,12 @@ test "update refuses a bad option or a missing file" with scenarios {
 
 test "a hold has to be a whole number from 0, and only update takes one" with scenarios {
   command = each(
-    "update weeks requests --hold {each("-1", "1.5", "some", "9223372036854775808", "")}",
-    "place weeks requests --hold 0",
+    "update weeks list --hold {each("-1", "1.5", "some", "9223372036854775808", "")}",
+    "place weeks list --hold 0",
     "bench --hold 0",
   )
 
-  with_files("week,capacity\n1,3\n", "juror,week\nAna,1\n", () => {
+  with_list("week,capacity\n1,3\n", "juror,week\nAna,1\n", () => {
     outcome = run_command(command)
     expect outcome.exit_code == 2 and outcome.stdout == "" and outcome.stderr.contains("hold")
   })
@@ -446,11 +440,11 @@ test "leaving out --from adds only the reminder, and just if the run succeeds on
 
   if is_spoiled { list.add("Late,soon,\n") }
   has_booking = rows.any(row => row.1 is not none)
-  with_files(three_weeks, list, () => {
+  with_list(three_weeks, list, () => {
     for option in ["", "--report", "--hold 1"] {
-      named = run_command("update weeks requests {option} --from 1")
+      named = run_command("update weeks list {option} --from 1")
       expect if is_spoiled { named.exit_code == 2 } else { named.stderr == "" }
-      expect run_command("update weeks requests {option}")
+      expect run_command("update weeks list {option}")
         == if has_booking and not is_spoiled { with_reminder(named) } else { named }
     }
   })
