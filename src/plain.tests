@@ -2,6 +2,7 @@
 // reads a file whole with the CSV library, finds repeats with a Map, places with the scan and lays
 // out whole tables.
 import csv
+import io
 import unicode
 import ./calendar { Seats, Week }
 import ./problems { Invalid, Problem }
@@ -263,4 +264,21 @@ fn section(
   if rows.is_empty() { return title_line }
   rows.insert(0, headings)
   title_line + unicode.format_table(rows, alignments)
+}
+
+// Expects the real reader to give the plain one's answer, or to fail with the same mistake.
+pub fn expect_same_reading<T: Owned + Equal>(
+  read_plainly: fn() -> T fails Invalid,
+  read: fn() -> T fails io.Error | Invalid,
+) {
+  expected = read_plainly() catch plain_mistake {
+    _ = read() catch Invalid(mistake) {
+      expect mistake == plain_mistake
+      return
+    }
+
+    panic("a mistake was missed: {plain_mistake}")
+  }
+
+  expect read() == expected
 }

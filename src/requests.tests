@@ -132,7 +132,8 @@ test "made-up files are read as the plain version reads them, in pieces of any s
   size: u8,
 ) {
   for number in 0..10 {
-    expect_plain_reading(made_up.requests_file(10 * Int(seed) + number), size)
+    text = made_up.requests_file(10 * Int(seed) + number)
+    plain.expect_same_reading(() => plain.read_requests(text), () => requests_in(text, size))
   }
 }
 
@@ -141,21 +142,9 @@ test "rows are refused as joined just when the plain version says so, in pieces 
   size: u8,
 ) {
   for number in 20 * Int(seed)..20 * Int(seed) + 20 {
-    expect_plain_reading(made_up.nearly_joined_file(number), size)
+    text = made_up.nearly_joined_file(number)
+    plain.expect_same_reading(() => plain.read_requests(text), () => requests_in(text, size))
   }
-}
-
-fn expect_plain_reading(text: Str, size: Size) {
-  expected = plain.read_requests(text) catch plain_mistake {
-    _ = requests_in(text, size) catch Invalid(mistake) {
-      expect mistake == plain_mistake
-      return
-    }
-
-    panic("a mistake was missed: {plain_mistake}")
-  }
-
-  expect requests_in(text, size) == expected
 }
 
 test "however a list is written, the same requests are read" (seed: u32, size: u8) {

@@ -27,16 +27,7 @@ test "a capacity is a whole number that isn't negative" {
 test "made-up calendars are read as the plain version reads them" (seed: u32) {
   for number in 0..10 {
     text = made_up.weeks_file(10 * Int(seed) + number)
-    expected = plain.read_capacities(text) catch plain_mistake {
-      _ = read_capacities(text) catch mistake {
-        expect mistake == plain_mistake
-        continue
-      }
-
-      panic("a mistake was missed: {plain_mistake}")
-    }
-
-    expect read_capacities(text) == expected
+    plain.expect_same_reading(() => plain.read_capacities(text), () => read_capacities(text))
   }
 }
 

@@ -133,45 +133,48 @@ fn overwrite(path: Str, text: Str, second: Int, keeps_time: Bool) {
   })
 }
 
-test "a file that changes while it's read is taken as it was, or as it is" with scenarios {
-  set_time_limit(120s)
-  (weeks, requests) = (large_weeks(1, 12), large_requests("J", 12))
-  (count, keeps_time) = (each(7, 12, 13), each(false, true))
-  (path, new_weeks, new_requests) = each(
-    ("weeks", large_weeks(2, count), requests),
-    ("requests", weeks, large_requests("K", count)),
-  )
+data Files { weeks: Text, jurors: Text }
+
+// Overwrites the file that differs at each point in the command's run, and expects the report for
+// the files as they were, or as they are.
+fn expect_old_or_new(command: Str, before: Files, after: Files, keeps_time: Bool) {
+  (path, text) = if after.weeks != before.weeks {
+    ("weeks", after.weeks)
+  } else {
+    ("jurors", after.jurors)
+  }
 
   operation = each(1..=30)
   with_files("", "", () => {
-    overwrite("weeks", weeks, 1, keeps_time)
-    overwrite("requests", requests, 1, keeps_time)
+    overwrite("weeks", before.weeks, 1, keeps_time)
+    overwrite("jurors", before.jurors, 1, keeps_time)
     (outcome, change) = sim.pause_at_file_operation(
       operation,
       1m,
-      () => run_command("place weeks requests"),
-      _ => overwrite(path, if path == "weeks" { new_weeks } else { new_requests }, 2, keeps_time),
+      () => run_command("{command} weeks jurors"),
+      _ => overwrite(path, text, 2, keeps_time),
     )
 
     if operation == 30 { expect change is none }  // So no operation was left out.
-    expect outcome == plain_result(weeks, requests)
-      or outcome == plain_result(new_weeks, new_requests)
+    expect outcome == plain_result(before.weeks, before.jurors)
+      or outcome == plain_result(after.weeks, after.jurors)
   })
 }
 
-test "a list that's overwritten while it's read is updated as it was, or as it is" with scenarios {
-  (before, after) = (large_requests("J", 12), large_requests("K", 12))
-  operation = each(1..=30)
-  with_list("week,capacity\n1,5\n", "", () => {
-    overwrite("list", before, 1, true)
-    (outcome, change) = sim.pause_at_file_operation(
-      operation,
-      1m,
-      () => run_command("update weeks list --report"),
-      _ => overwrite("list", after, 2, true),
-    )
+test "a file that changes while it's read is taken as it was, or as it is" with scenarios {
+  set_time_limit(120s)
+  before = Files { weeks: large_weeks(1, 12), jurors: large_requests("J", 12) }
+  count = each(7, 12, 13)
+  after = each(
+    Files { ..before, weeks: large_weeks(2, count) },
+    Files { ..before, jurors: large_requests("K", count) },
+  )
 
-    if operation == 30 { expect change is none }  // So no operation was left out.
-    expect [before, after].any(list => outcome == plain_result("week,capacity\n1,5\n", list))
-  })
+  expect_old_or_new("place", before, after, keeps_time: each(false, true))
+}
+
+test "a list that's overwritten while it's read is updated as it was, or as it is" with scenarios {
+  before = Files { weeks: "week,capacity\n1,5\n", jurors: large_requests("J", 12) }
+  after = Files { ..before, jurors: large_requests("K", 12) }
+  expect_old_or_new("update --report", before, after, keeps_time: true)
 }
