@@ -1,3 +1,5 @@
+import ./made_up { FewSeats, NearWeek }
+
 fn booked(asked: Week, week: Week) -> Entry { Entry { asked, booked: week } }
 
 fn waiting(asked: Week) -> Entry { Entry { asked, booked: none } }
@@ -54,10 +56,6 @@ test "the largest week offers what the largest holds leave" {
   expect update(each(Method.all), [most], [waiting(0), waiting(0)], 0, hold: most - 1)
     == Schedule { placements: [0, none], spare: [most - 1] }
 }
-
-// Small numbers make jurors compete for the same weeks.
-type FewSeats = Int where 0 <= it <= 3
-type NearWeek = Int where 0 <= it <= 6
 
 type Seat { week: Week, is_held: Bool }
 

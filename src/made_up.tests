@@ -4,6 +4,10 @@
 import random { Rng }
 import ./problems { Invalid }
 
+// Small numbers make jurors compete for the same weeks. A NearWeek counts from 0, as a Week does.
+pub type FewSeats = Int where 0 <= it <= 3
+pub type NearWeek = Int where 0 <= it <= 8
+
 const names: List<Text> = [
   "Ana",
   "Müller, Ana",

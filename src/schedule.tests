@@ -1,4 +1,5 @@
 import random
+import ./made_up { FewSeats, NearWeek }
 
 test "a full week sends jurors on to the next one with room" {
   expect make(each(Method.all), [1, 0, 2, 1], [0, 0, 1, 0])
@@ -21,10 +22,6 @@ test "empty lists, and the largest numbers" {
   expect make(each(Method.all), [most], [most, 1, 0])
     == Schedule { placements: [none, none, 0], spare: [most - 1] }
 }
-
-// Small numbers make jurors compete for the same weeks.
-type FewSeats = Int where 0 <= it <= 3
-type NearWeek = Int where 0 <= it <= 8
 
 // The model lays out every seat in the order of the weeks, and hands them out one at a time.
 test "matches a model that hands out seats" (capacities: List<FewSeats>, requests: List<NearWeek>) {

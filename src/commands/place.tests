@@ -1,6 +1,6 @@
 // Runs `place`, and checks its report.
 import server/scenarios { CommandResult, run_command, start_command }
-import ../made_up
+import ../made_up { FewSeats, NearWeek }
 import ../main {
   large_requests, plain_result, printed, sample_requests, sample_weeks, three_weeks, with_files,
   with_list,
@@ -93,15 +93,12 @@ test "each method carries the seats that are left from one piece to the next" wi
   })
 }
 
-// Small numbers make jurors compete for the same weeks.
-type FewSeats = Int where 0 <= it <= 3
-type NearWeek = Int where 1 <= it <= 8
-
 test "the whole report matches a model" (capacities: List<FewSeats>, asked_weeks: List<NearWeek>)
     with scenarios {
   var weeks = "week,capacity\n", requests = "juror,week\n"
   var given = List<Int>(), placed = List<Text>(), unplaced = List<Text>(), fills = List<Text>()
-  for turn, asked in asked_weeks {
+  for turn, near_week in asked_weeks {
+    asked = near_week + 1
     requests.add("J{turn},{asked}\n")
     var week: Int = asked
     while week <= capacities.size and given.count(other => other == week) == capacities[week - 1] {

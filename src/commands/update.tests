@@ -2,7 +2,7 @@
 import random
 import server/scenarios { CommandResult, run_command }
 import ../calendar { Seats }
-import ../made_up
+import ../made_up { NearWeek }
 import ../main {
   expect_update, plain_result, printed, refusal, sample_requests, sample_weeks, three_weeks,
   with_files, with_list,
@@ -427,15 +427,13 @@ test "forgetting --from on a list with a booking brings a reminder" with scenari
   expect_update([1, 1, 1], list, "--from 1", updated)
 }
 
-type NearWeek = Int where 1 <= it <= 8
-
 test "leaving out --from adds only the reminder, and just if the run succeeds on a booking" (
   rows: List<(NearWeek, NearWeek?)>,
   is_spoiled: Bool,
 ) with scenarios {
   var list = "juror,week,given\n"
   for turn, (asked, given) in rows {
-    list.add("J{turn},{asked},{given.map(week => "{week}") else ""}\n")
+    list.add("J{turn},{asked + 1},{given.map(week => "{week + 1}") else ""}\n")
   }
 
   if is_spoiled { list.add("Late,soon,\n") }
