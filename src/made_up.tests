@@ -33,8 +33,16 @@ const odd_names: List<Text> = [
 
 const large_numbers = [255, 256, 99_999, 100_000, 99_999_999, 100_000_000, 9223372036854775807]
 const mistakes: List<Text> = ["\"", "\r", ",", "\n", "x", "-", " ", "0", "\"\"", ":", "/"]
+const blank_lines: List<Text> = ["", " ", " \t", "\t ", "\"\""]
 
-type Writer { rng: Rng, odd_percent: Int, quoted_percent: Int, ending: Text, text: Text = "" }
+type Writer {
+  rng: Rng,
+  odd_percent: Int,
+  quoted_percent: Int,
+  ending: Text,
+  text: Text = "",
+  row_start: Size = 0,  // Where the latest row starts in the text.
+}
 
 fn Writer.new(seed: Int) -> Writer {
   var rng = random.new(seed)
@@ -54,12 +62,29 @@ fn Writer.cell(edit self, value: Str) -> Text {
   "{@spaces()}\"{padded.replace("\"", "\"\"")}\"{@spaces()}"
 }
 
+fn Writer.cells(edit self, values: [Text]) -> List<Text> {
+  var cells = List<Text>()
+  for value in values { cells.push(@cell(value)) }
+  cells
+}
+
 fn Writer.spaces(edit self) -> Text {
   if @is_odd() { [" ", "\t "][@rng.below(2)] } else { "" }
 }
 
 fn Writer.number(edit self, number: Int) -> Text {
   if @is_odd() { "{["+", "0", "000000000"][@rng.below(3)]}{number}" } else { "{number}" }
+}
+
+// Writes a row, perhaps after a blank line. The cells already have any quotes.
+fn Writer.add_line(edit self, cells: [Text]) {
+  if @is_odd() {
+    @text.add(blank_lines[@rng.below(blank_lines.size)] + @ending)
+  }
+
+  @row_start = @text.size
+  @text.add(cells.join(","))
+  @text.add(if @is_odd() { "\r\n" } else { @ending })
 }
 
 // Writes rows of two cells, in either order and perhaps among other columns.
@@ -69,16 +94,14 @@ fn Writer.add_rows(edit self, rows: [(Text, Text)]) {
   while @rng.below(5) < 2 { extra_columns.push(@rng.below(3)) }
   if @is_odd() { @text.add("\u{feff}") }
   for (first, second) in rows {
-    if @is_odd() { @text.add(@spaces() + @ending) }
-    var cells: List<Text> = [@cell(first), @cell(second)]
+    var cells = @cells([first, second])
     if is_swapped { cells.reverse() }
     for column in extra_columns {
       note = if @is_odd() { "a\n\"note\"\n" } else { ["", "née"][@rng.below(2)] }
       cells.insert(column, @cell(note))
     }
 
-    @text.add(cells.join(","))
-    @text.add(if @is_odd() { "\r\n" } else { @ending })
+    @add_line(cells)
   }
 }
 
@@ -147,31 +170,24 @@ pub fn list_file(seed: Int) -> Text {
   if writer.rng.below(4) == 0 { headings.push(["given?", "Given name"][writer.rng.below(2)]) }
   writer.rng.shuffle(edit headings)
   if writer.is_odd() { writer.text.add("\u{feff}") }
-  writer.add_line(headings)
+  writer.add_line(writer.cells(headings))
   for _ in 0..writer.rng.below(25) {
     asked = 1 + writer.rng.below(10)
-    var cells = List<Text>()
-    for heading in headings { cells.push(writer.list_cell(heading, asked)) }
-    writer.add_line(cells)
+    var values = List<Text>()
+    for heading in headings { values.push(writer.list_value(heading, asked)) }
+    writer.add_line(writer.cells(values))
   }
 
   writer.maybe_spoiled()
 }
 
-fn Writer.list_cell(edit self, heading: Str, asked: Int) -> Text {
+fn Writer.list_value(edit self, heading: Str, asked: Int) -> Text {
   match heading {
     "juror" => @juror()
     "week" => @number(asked)
     "Given" => if @rng.below(3) == 0 { "" } else { @number(max(asked - 1 + @rng.below(5), 1)) }
     else => @rng.choice(names + odd_names + ["", "kept"]) else ""
   }
-}
-
-fn Writer.add_line(edit self, values: [Text]) {
-  if @is_odd() { @text.add(@spaces() + @ending) }
-  var cells = List<Text>()
-  for value in values { cells.push(@cell(value)) }
-  @text.add(cells.join(",") + @ending)
 }
 
 // A file with a pair of stray quotes, and the line of the row that has the first.
@@ -188,15 +204,9 @@ pub fn joined_file(seed: Int) -> Joined {
   opening = (first, columns[writer.rng.below(columns.size)])
   closing = (first + 1 + writer.rng.below(4), columns[writer.rng.below(columns.size)])
 
-  writer.add_line(headings)
+  writer.add_line(writer.cells(headings))
   var line = 0
   for row in 1..=closing.0 + writer.rng.below(3) {
-    if writer.is_odd() {
-      writer.text.add(["", " \t", "\"\""][writer.rng.below(3)] + writer.ending)
-    }
-
-    if row == first { line = writer.text.count("\n") + 1 }
-
     var cells = List<Text>()
     for column, heading in headings {
       place = (row, column)
@@ -214,7 +224,8 @@ pub fn joined_file(seed: Int) -> Joined {
       )
     }
 
-    writer.text.add(cells.join(",") + writer.ending)
+    writer.add_line(cells)
+    if row == first { line = writer.text[..writer.row_start].count("\n") + 1 }
   }
 
   Joined { text: writer.text, line }
