@@ -1,6 +1,7 @@
 #!/bin/sh
 # Runs the bench in the built program, $PROGRAM, where the clock is real.
 set -eu
+. "$(dirname "$0")/helpers.sh"
 
 "$PROGRAM" bench --weeks 52 --weeks 5000 --load 50 --load 120 > report
 
@@ -24,17 +25,9 @@ jurors() { awk '$1 == "5,000" && $2 == "50%" { print $3 }' "$1"; }
 test "$(jurors reseeded)" != "$(jurors report)"
 
 # Times that can't be written are an error.
-if [ -w /dev/full ]; then
-  status=0
-  "$PROGRAM" bench --weeks 52 --load 50 > /dev/full 2> error || status=$?
-  test "$status" = 3
-  grep -q '^deferrals: the output is incomplete: .*the disk is full' error
-fi
+expect_full_disk "$PROGRAM" bench --weeks 52 --load 50
 
 # A calendar that's too large for memory is refused, before the system has to kill something. This
 # one needs about 250 MB.
-status=0
-STET_MEMORY=100M "$PROGRAM" bench --weeks 1000000 --load 50 > report 2> error || status=$?
-test "$status" = 2
-test ! -s report
-grep -qx "deferrals: there isn't enough memory for 1000000 weeks at 50%" error
+expect_refusal "there isn't enough memory for 1000000 weeks at 50%" \
+  env STET_MEMORY=100M "$PROGRAM" bench --weeks 1000000 --load 50

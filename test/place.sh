@@ -2,6 +2,7 @@
 # Places half a million jurors with the built program, $PROGRAM, in a calendar that's long enough to
 # give the tree four levels. Everyone asks for week 1, which would take the plain scan minutes.
 set -eu
+. "$(dirname "$0")/helpers.sh"
 
 awk 'BEGIN { print "week,capacity"; for (w = 1; w <= 400000; w++) print w "," (w % 2 ? 0 : 2) }' > weeks.csv
 awk 'BEGIN { print "juror,week"; for (j = 1; j <= 500000; j++) print "J" j ",1" }' > requests.csv
@@ -19,24 +20,15 @@ awk 'BEGIN {
 awk '{ $1 = $1; print }' report | cmp - expected
 
 # A report that can't be written is an error, whichever core was writing it.
-if [ -w /dev/full ]; then
-  status=0
-  "$PROGRAM" place weeks.csv requests.csv > /dev/full 2> error || status=$?
-  test "$status" = 3
-  grep -q '^deferrals: the output is incomplete: .*the disk is full' error
-fi
+expect_full_disk "$PROGRAM" place weeks.csv requests.csv
 
 # A pipe can't be read in pieces at once, and has to give the same report.
 cat requests.csv | "$PROGRAM" place weeks.csv /dev/stdin | cmp - report
 
 # Adds rows to the requests, and expects them to be refused with this message.
 refuses() {
-  status=0
   cat requests.csv - > longer.csv
-  "$PROGRAM" place weeks.csv longer.csv > report 2> error || status=$?
-  test "$status" = 2
-  test ! -s report
-  grep -qx "deferrals: longer.csv: $1" error
+  expect_refusal "longer.csv: $1" "$PROGRAM" place weeks.csv longer.csv
 }
 
 # A repeat is found across pieces, and its lines count a cell that runs over many of them. One of the

@@ -3,6 +3,7 @@
 # some lapse and some are lost. Every byte of the list is compared with what awk works out, both
 # with no seats held back and with some.
 set -eu
+. "$(dirname "$0")/helpers.sh"
 
 for hold in 0 6; do
   options="--from 100 --hold $hold"
@@ -73,20 +74,10 @@ cmp expected updated.csv
 echo 'deferrals: --from was left out, so no week was taken to be over' | cmp - error
 
 # A list that can't be written is an error, and brings no reminder.
-if [ -w /dev/full ]; then
-  for option in "" --report; do
-    status=0
-    "$PROGRAM" update weeks.csv list.csv $option > /dev/full 2> error || status=$?
-    test "$status" = 3
-    grep -q '^deferrals: the output is incomplete: .*the disk is full' error
-    test "$(wc -l < error)" -eq 1
-  done
-fi
+expect_full_disk "$PROGRAM" update weeks.csv list.csv
+expect_full_disk "$PROGRAM" update weeks.csv list.csv --report
 
 # A mistake in the last row stops the whole list from being printed.
 echo "J7,1,," >> list.csv
-status=0
-"$PROGRAM" update weeks.csv list.csv > updated.csv 2> error || status=$?
-test "$status" = 2
-test ! -s updated.csv
-grep -qx 'deferrals: list.csv: line 1000002: this juror already has a request, on line 8' error
+expect_refusal 'list.csv: line 1000002: this juror already has a request, on line 8' \
+  "$PROGRAM" update weeks.csv list.csv
