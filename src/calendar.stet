@@ -10,7 +10,7 @@ pub type Week = Int where it >= 0
 pub type Seats = Int where it >= 0
 
 // Reads a week from a trimmed cell. The files number the weeks from 1.
-pub fn parse_week(cell: Str) -> Week? {
+pub inline fn parse_week(cell: Str) -> Week? {
   number = try cell.to_int()
   if number >= 1 { number - 1 } else { none }
 }
@@ -92,5 +92,5 @@ pub fn wait_for(week_count: Size, asked: Week, placed: Week?) -> Int {
 
   claim result >= 0 and week_after(week_count, asked, result) == placed
 
-  if placed is some(week) { week - asked } else { max(week_count - asked, 0) }
+  max((placed else week_count) - asked, 0)
 }

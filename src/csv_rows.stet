@@ -47,7 +47,7 @@ pub fn CsvRows.limit_cells(edit self, cell_count: Size) {
 }
 
 // Moves on to the next row that's more than one blank cell, or returns false if there's none.
-pub fn CsvRows.next(edit self) -> Bool {
+pub inline fn CsvRows.next(edit self) -> Bool {
   {
     while @reader.next() {
       if @reader.row.size > 1 or not @reader.row[0].trim().is_empty() {
@@ -74,9 +74,7 @@ pub fn CsvRows.cells(self) -> [Text] { @reader.row }
 // mistake. The library doesn't say how far it got, so this tries that row with no room to spare.
 fn CsvRows.has_too_many_cells(self) -> Bool {
   cell_count = @cell_count else return false
-
-  var start: Size = 0
-  for _ in 1..@line() { start += @text.bytes[start..].find_or_end('\n') + 1 }
+  start = source.line_start(@text, @line())
 
   // Taking the line break before the row too keeps U+FEFF from passing for a byte order mark.
   var reader = csv.reader(@text[max(start - 1, 0)..], ',')

@@ -84,3 +84,18 @@ pub fn first_row_end(text: [u8]) -> Size? {
 
 // A last line counts only if it has its line break.
 pub fn count_lines(text: [u8]) -> Int { text.count(byte => byte == '\n') }
+
+// Returns where one of the text's lines starts. The first is line 1.
+pub simd fn line_start(text: [u8], line: Int) -> Size {
+  var start: Size = 0, breaks_left = line - 1
+
+  // Counting the breaks in a long stretch is much quicker than finding each one.
+  for stretch in text.chunks(4096) {
+    count = count_lines(stretch)
+    if count >= breaks_left { break }
+    (start, breaks_left) = (start + stretch.size, breaks_left - count)
+  }
+
+  for _ in 0..breaks_left { start += text[start..].find_or_end('\n') + 1 }
+  start
+}

@@ -21,3 +21,9 @@ test "the header goes past blank lines and quoted line breaks" {
   header = each("a,b\n", "\u{feff}\r\n\n\"a\n\"\"\n\",b\r\n", "{"a".repeat(3 * lookahead)}\n")
   expect Source.bytes(copy "{header}1,2\n".bytes).header().utf8() == header
 }
+
+test "each line's start is found, in a short text or a long one" {
+  line = "x".repeat(each(7, 62, 63, 64, 5000)) + "\n"
+  text = line.repeat(10_000.ceil_div(line.size)) + "last"
+  for breaks in 0..=count_lines(text) { expect line_start(text, breaks + 1) == breaks * line.size }
+}
