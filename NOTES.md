@@ -19,21 +19,18 @@
    its capacity is reported as spare.
 
 ## Other rules
-- A request for a week past the horizon is valid, and its juror is listed as unplaced.
-- The first mistake in either file stops the run, with its line number, and nothing is placed. Text
-  that isn't UTF-8 is such a mistake, and so is a booking before `--from` that doesn't fit.
+- Text that isn't UTF-8 is a mistake on its own line, and so is a booking before `--from` that
+  doesn't fit. Either is reported only if no earlier line has a mistake.
 - Of several mistakes in one row, stray quotes that join rows are reported first, then the wrong
   number of cells, a blank or repeated juror, a bad `week`, and last the booking. In a header, the
   first heading that's nearly `given` is reported ahead of `outcome` without `given`.
 - In the rule on stray quotes, a number counts as a week if `week` would accept it, and `""` counts
   as an empty cell.
 - A file that changes while it's read is read again, and is refused if it changes five times running.
-- Columns may be in any order and their names in any case. Other columns are ignored.
 - Spaces, tabs and line breaks around a cell are no part of it, inside its quotes or outside them.
   Two jurors are the same only if what's left matches exactly.
 - A line is skipped as blank if it has only spaces, or one empty cell. A row of commas isn't blank.
 - A juror whose cell has only white space of any kind, or marks of text direction, is refused as blank.
-- For the reminder about `--from`, any week under `given` is a booking, even one that doesn't stand.
 - `--hold` goes up to 9,223,372,036,854,775,807, as a capacity does, so it can hold any week whole.
 - In the report, a control character in a juror's name is printed as U+FFFD, and a mark of text
   direction is left out.
